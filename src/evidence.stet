@@ -1,0 +1,64 @@
+// What the attempts to test one build say about it.
+
+// How an attempt ended. A lost one says nothing about the build.
+pub table Outcome | is_lost: Bool | words: Str {
+  passed          | false         | "passed"
+  failed          | false         | "failed"
+  untestable      | false         | "couldn't be tested"
+  timed_out       | true          | "ran out of time"
+  test_crashed    | true          | "lost its test to a crash"
+  bench_crashed   | true          | "lost its bench to a crash"
+}
+
+pub data Attempt { bench: Text, outcome: Outcome }
+
+// `passed` and `failed` rest on one result, and `good` and `bad` are confirmed. A `split` build has
+// passed as often as it has failed.
+pub table Standing | is_passing: Bool | is_failing: Bool {
+  untested         | false            | false
+  passed           | true             | false
+  failed           | false            | true
+  split            | false            | false
+  good             | true             | false
+  bad              | false            | true
+  untestable       | false            | false
+}
+
+const results_to_confirm = 2
+
+// Without a limit, a build that hangs or crashes every bench would be handed out forever.
+const max_lost_attempts = 3
+
+pub fn count(attempts: [Attempt], outcome: Outcome) -> Size {
+  attempts.count(attempt => attempt.outcome == outcome)
+}
+
+pub fn standing_of(attempts: [Attempt]) -> Standing {
+  // Only real results make a build pass or fail, however many attempts were lost.
+  claim if result.is_failing {
+    any attempt in attempts { attempt.outcome is :failed }
+  }
+
+  claim if result.is_passing {
+    any attempt in attempts { attempt.outcome is :passed }
+  }
+
+  claim if result.is_failing { count(attempts, :failed) > count(attempts, :passed) }
+  claim if result.is_passing { count(attempts, :passed) > count(attempts, :failed) }
+  claim if result is :untested {
+    every attempt in attempts { attempt.outcome.is_lost }
+  }
+
+  passes = count(attempts, :passed)
+  failures = count(attempts, :failed)
+  if passes >= results_to_confirm and passes > failures { return :good }
+  if failures >= results_to_confirm and failures > passes { return :bad }
+
+  // This also sets aside a result that was in doubt and then couldn't be confirmed.
+  lost = attempts.count(attempt => attempt.outcome.is_lost)
+  if count(attempts, :untestable) > 0 or lost >= max_lost_attempts { return :untestable }
+
+  if passes > failures { return :passed }
+  if failures > passes { return :failed }
+  if passes > 0 { :split } else { :untested }
+}
