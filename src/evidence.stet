@@ -1,4 +1,5 @@
 // What the attempts to test one build say about it.
+import ./names { BenchName }
 
 // How an attempt ended. A lost one says nothing about the build.
 pub table Outcome | is_lost: Bool | words: Str {
@@ -10,7 +11,7 @@ pub table Outcome | is_lost: Bool | words: Str {
   bench_crashed   | true          | "lost its bench to a crash"
 }
 
-pub data Attempt { bench: Text, outcome: Outcome }
+pub data Attempt { bench: BenchName, outcome: Outcome }
 
 // `passed` and `failed` rest on one result, and `good` and `bad` are confirmed. A `split` build has
 // passed as often as it has failed.

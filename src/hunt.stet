@@ -1,0 +1,152 @@
+// The state that the benches share, and every change that can be made to it.
+import ./evidence { Attempt, Outcome, standing_of }
+import ./names { BenchName, BuildName }
+import ./search { Conclusion, Need, Standings }
+import ./stretch
+
+pub data Build { name: BuildName, attempts: List<Attempt> = [] }
+
+// The time is only for people to read. Nothing depends on the benches' clocks.
+pub data Claim { build: Size, since: Moment }
+
+pub type Hunt {
+  pub readonly builds: List<Build>,            // oldest first
+  pub readonly benches: List<BenchName> = [],  // those that have joined and not left
+  pub readonly claims: Map<BenchName, Claim> = Map(),
+}
+  claim @builds.size >= 2
+  claim every _, held in @claims { held.build < @builds.size }
+
+  // Two benches never hold the same build.
+  claim every one, first in @claims {
+    every other, second in @claims { one == other or first.build != second.build }
+  }
+
+pub fn Hunt.new(builds: [BuildName]) -> Hunt {
+  require builds.size >= 2
+
+  Hunt { builds: builds.map(name => Build { name }) }
+}
+
+pub fn Hunt.standings(self) -> Standings {
+  claim result.size == @builds.size
+  claim every build in 1..@builds.size - 1 { result[build] == standing_of(@builds[build].attempts) }
+
+  var standings = @builds.map(build => standing_of(build.attempts))
+  standings[0] = :good
+  standings[standings.size - 1] = :bad
+  standings
+}
+
+pub fn Hunt.needs(self) -> List<Need> { search.needs(@standings()) }
+
+pub fn Hunt.conclusion(self) -> Conclusion? { search.conclusion(@standings()) }
+
+pub fn Hunt.join(edit self, bench: BenchName) { @benches.push_unique(bench) }
+
+// Any claim that the bench has is given up, with no mark against the build.
+pub fn Hunt.leave(edit self, bench: BenchName) {
+  claim @builds == old @builds
+
+  @claims.swap_remove(bench)
+  @benches.retain(name => name != bench)
+}
+
+// Returns the build that the bench is to test, or none if it has nothing useful to do for now.
+pub fn Hunt.claim_next(edit self, bench: BenchName, now: Moment) -> Size? {
+  claim result == (old self).choose(bench)
+  claim @builds == old @builds
+  claim if result is some(build) { @claims.get(bench) == Claim { build, since: now } }
+  claim every other: BenchName {
+    other == bench or @claims.get(other) == (old @claims).get(other)
+  }
+
+  build = try @choose(bench)
+  @claims[bench] = Claim { build, since: now }
+  build
+}
+
+fn Hunt.choose(self, bench: BenchName) -> Size? {
+  claim if result is some(build) {
+    build < @builds.size and not @is_claimed(build) and @needs()[build] is not :nothing
+  }
+
+  // Only a retest comes before the middle of the largest stretch.
+  claim if stretch.largest(@free_builds(bench)) is some(largest) {
+    result is some(build) and (build == largest.middle() or @needs()[build] is :retest)
+  }
+
+  if @first_to_repeat(bench, :retest) is some(build) { return build }
+  if stretch.largest(@free_builds(bench)) is some(largest) { return largest.middle() }
+
+  // All that's left is what this bench has already lost an attempt on.
+  @first_to_repeat(bench, :test)
+}
+
+// An untestable build ends a stretch as a claimed one does. Broken builds come in runs, so the next
+// choice should be far from it. So should the next choice of a bench that a build may have crashed.
+fn Hunt.free_builds(self, bench: BenchName) -> List<Bool> {
+  claim result.size == @builds.size
+  claim every build in 0..@builds.size {
+    result[build]
+      == (@needs()[build] is :test and not @is_claimed(build) and not @has_tried(bench, build))
+  }
+
+  needs = @needs()
+  List.filled_by(
+    needs.size,
+    build => needs[build] is :test and not @is_claimed(build) and not @has_tried(bench, build),
+  )
+}
+
+// A bench that's faulty would only agree with itself, so it leaves a build that it has tried to any
+// bench that hasn't.
+fn Hunt.first_to_repeat(self, bench: BenchName, wanted: Need) -> Size? {
+  for build, need in @needs() {
+    if need != wanted or @is_claimed(build) { continue }
+    if not @has_tried(bench, build) or @benches.all(other => @has_tried(other, build)) {
+      return build
+    }
+  }
+
+  none
+}
+
+fn Hunt.is_claimed(self, build: Size) -> Bool { @claims.any((_, held) => held.build == build) }
+
+fn Hunt.has_tried(self, bench: BenchName, build: Size) -> Bool {
+  @builds[build].attempts.any(attempt => attempt.bench == bench)
+}
+
+// Records how the bench's test ended, and gives up its claim. The result is kept even if the search
+// has moved on, since it may contradict another.
+pub fn Hunt.finish(edit self, bench: BenchName, outcome: Outcome) {
+  claim not @claims.has(bench)
+  claim @builds.size == old @builds.size
+  claim every build in 0..@builds.size {
+    if (old @claims).get(bench) is some(held) and held.build == build {
+      @builds[build].attempts == (old @builds)[build].attempts + [Attempt { bench, outcome }]
+    } else {
+      @builds[build] == (old @builds)[build]
+    }
+  }
+
+  held = @claims.swap_remove(bench) else return
+  @builds[held.build].attempts.push(Attempt { bench, outcome })
+}
+
+// Suppose that every build from `culprit` on is bad, and that no bench reports a wrong result. Then
+// whatever crashes or can't be tested, the hunt never blames another build.
+pub proof fn never_blames_the_wrong_build(hunt: Hunt, culprit: Size) {
+  require 0 < culprit < hunt.builds.size
+  require every build in 0..hunt.builds.size {
+    every attempt in hunt.builds[build].attempts {
+      (if attempt.outcome is :passed { build < culprit })
+        and (if attempt.outcome is :failed { build >= culprit })
+    }
+  }
+
+  claim if hunt.conclusion() is some(:first_bad(named)) { named == culprit }
+  claim if hunt.conclusion() is some(:range(first, last)) { first <= culprit <= last }
+  claim hunt.conclusion() is not some(:contradictory)
+}

@@ -1,0 +1,100 @@
+import sim
+
+// A hunt whose builds are named for their positions, from 0 to `last`.
+fn hunt_to(last: Int, benches: [BenchName]) -> Hunt {
+  var hunt = Hunt.new(List.filled_by(last + 1, build => BuildName("{build}")))
+  for bench in benches { hunt.join(bench) }
+  hunt
+}
+
+fn Hunt.next(edit self, bench: BenchName) -> Size? { @claim_next(bench, Moment.epoch()) }
+
+test "each bench splits the largest stretch that the others have left" {
+  var hunt = hunt_to(100, ["a", "b", "c", "d"])
+  expect hunt.next("a") == 50
+  expect hunt.next("b") == 25
+  expect hunt.next("c") == 75
+  hunt.finish("a", :passed)
+  expect hunt.next("a") == 62
+  expect hunt.next("d") == 87
+}
+
+test "a bench waits while the only build is another's, and gets it if that one leaves" {
+  var hunt = hunt_to(2, ["a", "b"])
+  expect hunt.next("a") == 1
+  expect hunt.next("b") is none
+  hunt.leave("a")
+  expect hunt.next("b") == 1
+}
+
+test "the choice after an untestable build is far from it" {
+  var hunt = hunt_to(100, ["a"])
+  expect hunt.next("a") == 50
+  hunt.finish("a", :untestable)
+  expect hunt.next("a") == 25
+}
+
+test "a contradiction is retested first, each side by the other bench" {
+  var hunt = hunt_to(100, ["a", "b"])
+  expect hunt.next("a") == 50 and hunt.next("b") == 25
+  hunt.finish("b", :failed)
+  hunt.finish("a", :passed)
+  expect hunt.next("a") == 25 and hunt.next("b") == 50
+
+  // The two benches disagree about 25, and either may break the tie.
+  hunt.finish("a", :passed)
+  hunt.finish("b", :passed)
+  expect hunt.next("a") == 25 and hunt.next("b") == 75
+}
+
+test "a bench goes back to a build that it lost only when no other can try" {
+  var hunt = hunt_to(2, ["a", "b"])
+  expect hunt.next("a") == 1
+  hunt.finish("a", :timed_out)
+  expect hunt.next("a") is none
+  hunt.leave("b")
+  expect hunt.next("a") == 1
+}
+
+test "one bench takes no more tests than a plain bisection" {
+  culprit = each(1..=256)
+  var hunt = hunt_to(256, ["a"]), tests = 0
+  while hunt.next("a") is some(build) {
+    hunt.finish("a", if build < culprit { :passed } else { :failed })
+    tests += 1
+  }
+
+  expect hunt.conclusion() == :first_bad(culprit)
+  expect tests == 8
+}
+
+type Member = a | b | c
+type Move = take_build(Member) | report(Member, Outcome) | rejoin(Member)
+
+test "after any moves and any results, the benches can bring the hunt to an end" (
+  moves: List<Move>,
+) {
+  var hunt = hunt_to(8, ["a", "b", "c"])
+  for move in moves {
+    match move {
+      :take_build(bench) => if not hunt.claims.has(bench.name) { _ = hunt.next(bench.name) }
+      :report(bench, outcome) => hunt.finish(bench.name, outcome)
+      :rejoin(bench) => {
+        hunt.leave(bench.name)
+        hunt.join(bench.name)
+      }
+    }
+  }
+
+  // No build takes more than five attempts, and each round makes at least one.
+  for _ in 0..7 * 5 {
+    for bench in Member.all {
+      if hunt.claims.has(bench.name) or hunt.next(bench.name) is not none {
+        hunt.finish(bench.name, sim.one_of(Outcome.all))
+      }
+    }
+  }
+
+  expect hunt.conclusion() is not none
+  expect hunt.builds.all(build => build.attempts.size <= 5)
+}
