@@ -1,4 +1,5 @@
 // The state that the benches share, and every change that can be made to it.
+import json { Json }
 import ./evidence { Attempt, Outcome, standing_of }
 import ./names { BenchName, BuildName }
 import ./search { Conclusion, Need, Standings }
@@ -18,9 +19,12 @@ pub type Hunt {
   claim every _, held in @claims { held.build < @builds.size }
 
   // Two benches never hold the same build.
+  // allow(slow-guard): there is only one claim for each bench.
   claim every one, first in @claims {
     every other, second in @claims { one == other or first.build != second.build }
   }
+
+pub Hunt is Json { is_saved = true }
 
 pub fn Hunt.new(builds: [BuildName]) -> Hunt {
   require builds.size >= 2
