@@ -5,10 +5,10 @@ import ./names { BenchName }
 pub table Outcome | is_lost: Bool | words: Str {
   passed          | false         | "passed"
   failed          | false         | "failed"
-  untestable      | false         | "couldn't be tested"
-  timed_out       | true          | "ran out of time"
-  test_crashed    | true          | "lost its test to a crash"
-  bench_crashed   | true          | "lost its bench to a crash"
+  untestable      | false         | "untestable"
+  timed_out       | true          | "timed out"
+  test_crashed    | true          | "test crashed"
+  bench_crashed   | true          | "bench crashed"
 }
 
 pub data Attempt { bench: BenchName, outcome: Outcome }

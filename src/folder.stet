@@ -8,12 +8,14 @@ import ./hunt { Hunt }
 
 pub data Folder { top: Path }
 
-pub type Problem = already_started(folder: Text)
+pub type Problem = already_started(folder: Text) | no_hunt(folder: Text) | damaged(json.Error)
 
 pub Problem is Shown {
   fn text(self) -> LogLine {
     match self {
       :already_started(folder) => "there's already a hunt in {folder}"
+      :no_hunt(folder) => "there's no hunt in {folder}"
+      :damaged(error) => "hunt.json is damaged: {error}"
     }
   }
 }
@@ -31,3 +33,17 @@ pub fn Folder.create(self, hunt: Hunt) {
     fail Problem.already_started(@top.display())
   }
 }
+
+// Reads the hunt between changes. This needs no right to write.
+pub fn Folder.look(self) -> Hunt {
+  lock = io.open(@lock_file()) catch io.Error { reason: :missing, .. } { fail @no_hunt() }
+  lock.lock(shared: true)
+  @load()
+}
+
+fn Folder.load(self) -> Hunt {
+  saved = io.read(@state_file()) catch io.Error { reason: :missing, .. } { fail @no_hunt() }
+  json.decode_saved<Hunt>(saved) catch e { fail Problem.damaged(e) }
+}
+
+fn Folder.no_hunt(self) -> Problem { :no_hunt(@top.display()) }

@@ -1,0 +1,116 @@
+// Puts a hunt into words.
+import time
+import unicode
+import ./evidence { Outcome, Standing }
+import ./hunt { Hunt }
+import ./search
+
+pub fn full(hunt: Hunt) -> Text {
+  [headline(hunt) + "\n", doubts(hunt), benches(hunt), results(hunt)]
+    .filter(section => not section.is_empty())
+    .join("\n")
+}
+
+pub fn headline(hunt: Hunt) -> Text {
+  bounds = search.bounds(hunt.standings())
+  good = hunt.builds[bounds.good].name
+  bad = hunt.builds[bounds.bad].name
+  conclusion = hunt.conclusion() else {
+    between = bounds.bad - bounds.good - 1
+    return "Still searching. So far {good} passes and {bad} fails, with {between.with_noun("build", "builds")} between."
+  }
+
+  match conclusion {
+    :first_bad(build) =>
+      "The first bad build is {hunt.builds[build].name}. The last good one is {good}."
+    :range(first, last) => "The first bad build is one of the {last - first + 1} from {hunt.builds[first].name} to {bad}. "
+      + "{good} passes and {bad} fails, and no build between them could be tested."
+    :contradictory =>
+      "No build is blamed, because the results contradict each other even after retests. "
+        + "The earliest failure is {bad}, and the last pass before it is {good}."
+  }
+}
+
+pub fn contradiction(hunt: Hunt) -> Text? {
+  pair = try search.contradiction(hunt.standings())
+  failing = hunt.builds[pair.failing].name
+  if pair.failing == pair.passing { return "Contradiction: {failing} both passed and failed." }
+  "Contradiction: {failing} failed, but the later {hunt.builds[pair.passing].name} passed."
+}
+
+// A contradiction that retests have settled is still worth knowing about, since it points to a
+// faulty bench or a fault that comes and goes.
+fn doubts(hunt: Hunt) -> Text {
+  var text = if contradiction(hunt) is some(line) { line + "\n" } else { "" }
+  for position, standing in hunt.standings() {
+    build = hunt.builds[position]
+    for attempt in build.attempts {
+      if is_set_aside(attempt.outcome, standing) {
+        text.add(
+          "Set aside: {build.name} {attempt.outcome.words} on {attempt.bench}, which retests didn't confirm.\n"
+        )
+      }
+    }
+  }
+
+  text
+}
+
+table is_set_aside(outcome: Outcome, standing: Standing) -> Bool {
+  :passed | :bad or :untestable  => true
+  :failed | :good or :untestable => true
+  _       | _                    => false
+}
+
+fn benches(hunt: Hunt) -> Text {
+  if hunt.benches.is_empty() {
+    return if hunt.conclusion() is none { "No bench is at work.\n" } else { "" }
+  }
+
+  needs = hunt.needs()
+  var rows: List<List<Text>> = [["BENCH", "DOING", "SINCE"]]
+  for bench in hunt.benches {
+    rows.push(
+      if hunt.claims.get(bench) is some(held) {
+        verb = match needs[held.build] {
+          :test => "testing"
+          :retest => "retesting"
+          :nothing => "abandoning"
+        }
+
+        [
+          bench,
+          "{verb} {hunt.builds[held.build].name}",
+          time.Timestamp.of(held.since).format_fixed(0),
+        ]
+      } else {
+        [bench, "waiting"]
+      }
+    )
+  }
+
+  unicode.format_table(rows, [])
+}
+
+fn results(hunt: Hunt) -> Text {
+  var rows: List<List<Text>> = [["BUILD", "STANDING", "ATTEMPTS"]]
+  for position, standing in hunt.standings() {
+    build = hunt.builds[position]
+    if position == 0 or position == hunt.builds.size - 1 {
+      rows.push([build.name, describe(standing), "known from the start"])
+    } else if not build.attempts.is_empty() {
+      attempts = build.attempts.map(attempt => "{attempt.outcome.words} on {attempt.bench}")
+      rows.push([build.name, describe(standing), attempts.join(", ")])
+    }
+  }
+
+  unicode.format_table(rows, [])
+}
+
+table describe(standing: Standing) -> Str {
+  :untested        => "untested"
+  :passed or :good => "good"
+  :failed or :bad  => "bad"
+  :split           => "disputed"
+  :untestable      => "untestable"
+}

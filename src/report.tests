@@ -1,0 +1,77 @@
+import ./names { BenchName }
+
+// Plays these turns among the builds b0 to b4. In each, a bench takes the next build and reports.
+fn after(turns: [(BenchName, Outcome)]) -> Hunt {
+  var hunt = Hunt.new(["b0", "b1", "b2", "b3", "b4"])
+  for (bench, outcome) in turns { hunt.turn(bench, outcome) }
+  hunt
+}
+
+fn Hunt.turn(edit self, bench: BenchName, outcome: Outcome) {
+  expect @claim_next(bench, Moment.epoch()) is not none
+  @finish(bench, outcome)
+}
+
+// Here b1 fails while b2 passes.
+fn contradicted() -> Hunt {
+  var hunt = after([])
+  _ = hunt.claim_next("a", Moment.epoch())
+  hunt.turn("b", :failed)
+  hunt.finish("a", :passed)
+  hunt
+}
+
+test "a finished hunt names the build, and gives the evidence" {
+  expect full(after([("a", :bench_crashed), ("b", :passed), ("b", :failed)])) == """
+    The first bad build is b3. The last good one is b2.
+
+    BUILD  STANDING  ATTEMPTS
+    b0     good      known from the start
+    b2     good      bench crashed on a, passed on b
+    b3     bad       failed on b
+    b4     bad       known from the start
+
+    """
+}
+
+test "untestable builds leave a range" {
+  expect headline(after([("a", :untestable), ("a", :passed), ("a", :failed)]))
+    == "The first bad build is one of the 2 from b2 to b3. b1 passes and b3 fails, and no build between them could be tested."
+}
+
+test "a hunt in progress shows its contradiction, and what each bench is doing" {
+  var hunt = contradicted()
+  hunt.join("a")
+  hunt.join("b")
+  _ = hunt.claim_next("a", Moment.epoch())
+  expect full(hunt) == """
+    Still searching. So far b0 passes and b1 fails, with 0 builds between.
+
+    Contradiction: b1 failed, but the later b2 passed.
+
+    BENCH  DOING         SINCE
+    a      retesting b1  1970-01-01T00:00:00Z
+    b      waiting
+
+    BUILD  STANDING  ATTEMPTS
+    b0     good      known from the start
+    b1     bad       failed on b
+    b2     good      passed on a
+    b4     bad       known from the start
+
+    """
+}
+
+test "a contradiction that was settled is still shown" {
+  var hunt = contradicted()
+  for bench in ["c", "d"] { hunt.turn(bench, :passed) }
+  expect doubts(hunt) == "Set aside: b1 failed on b, which retests didn't confirm.\n"
+}
+
+test "a contradiction that stands blames no build" {
+  var hunt = contradicted()
+  hunt.turn("c", :failed)
+  hunt.turn("c", :passed)
+  expect headline(hunt).starts_with("No build is blamed")
+  expect doubts(hunt) == "Contradiction: b1 failed, but the later b2 passed.\n"
+}
