@@ -1,14 +1,24 @@
 // The shared folder, through which the benches do all their talking.
 //
-//   hunt.json    the whole state, which is replaced in one step
-//   lock         held by whoever is reading or changing that
+//   hunt.json               the whole state, which is replaced in one step
+//   lock                    held by whoever is reading or changing that
+//   benches/NAME            held by that bench for as long as it lives
+//   logs/POSITION-NAME.log  what that bench's tests of that build printed
 import io
 import json
 import ./hunt { Hunt }
+import ./names { BenchName }
 
 pub data Folder { top: Path }
 
-pub type Problem = already_started(folder: Text) | no_hunt(folder: Text) | damaged(json.Error)
+// A bench's lock on its own name. The kernel releases it however the bench ends.
+pub type Seat { pub readonly file: io.File }
+
+pub type Problem =
+  | already_started(folder: Text)
+  | no_hunt(folder: Text)
+  | damaged(json.Error)
+  | name_taken(BenchName)
 
 pub Problem is Shown {
   fn text(self) -> LogLine {
@@ -16,6 +26,8 @@ pub Problem is Shown {
       :already_started(folder) => "there's already a hunt in {folder}"
       :no_hunt(folder) => "there's no hunt in {folder}"
       :damaged(error) => "hunt.json is damaged: {error}"
+      :name_taken(bench) =>
+        "a bench named {bench} is already at work here. Choose another with --name"
     }
   }
 }
@@ -25,8 +37,16 @@ fn Folder.state_file(self) -> Path { "{@top}/hunt.json" }
 // This is a file, because on NFS a lock on the folder itself may not reach other machines.
 fn Folder.lock_file(self) -> Path { "{@top}/lock" }
 
+fn Folder.seat_file(self, bench: BenchName) -> Path { "{@top}/benches/{bench}" }
+
+pub fn Folder.log_file(self, bench: BenchName, build: Size) -> Path {
+  name = "{build}-{bench}.log"
+  "{@top}/logs/{name}"
+}
+
 pub fn Folder.create(self, hunt: Hunt) {
-  io.make_folders(@top)
+  io.make_folders("{@top}/benches")
+  io.make_folders("{@top}/logs")
   lock = io.open_to_write(@lock_file())
   lock.lock()
   io.save_new(@state_file(), json.encode(hunt)) catch io.Error { reason: :exists, .. } {
@@ -39,6 +59,24 @@ pub fn Folder.look(self) -> Hunt {
   lock = io.open(@lock_file()) catch io.Error { reason: :missing, .. } { fail @no_hunt() }
   lock.lock(shared: true)
   @load()
+}
+
+// Changes the hunt while every other bench is kept out, and returns it once it's safely saved.
+pub fn Folder.change<E>(self, apply: fn(edit Hunt) fails E) -> Hunt {
+  lock = io.open_to_write(@lock_file(), create: false)
+  lock.lock()
+  before = @load()
+  var after = copy before
+  apply(edit after)
+  if after != before { io.save(@state_file(), json.encode(after)) }
+  after
+}
+
+pub fn Folder.take_seat(self, bench: BenchName) -> Seat {
+  _ = @look()  // Nothing is created in a folder that has no hunt.
+  file = io.open_to_write(@seat_file(bench))
+  file.lock(0s) catch io.Error { reason: :busy, .. } { fail Problem.name_taken(bench) }
+  Seat { file }
 }
 
 fn Folder.load(self) -> Hunt {

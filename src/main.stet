@@ -1,19 +1,38 @@
 // The command line, and the exit codes.
 import cli
+import error
 import io
+import unix
+import ./bench { Bench }
 import ./build_list
 import ./folder { Folder }
 import ./hunt { Hunt }
+import ./names { BenchName }
 import ./report
 import ./search { Conclusion }
+import ./tester { Tester }
 
 // Lets test benches share a search for the first bad firmware build.
 type Command =
-  // begin a hunt from a list of builds, good to bad
+  // begin a hunt from a list of builds, good first and bad last
   | start(folder: cli.File, builds: cli.FileOrDash)
-  | report(folder: cli.File)  // name the first bad build, or show how far the hunt has come
+  // join as a bench, and run PROGRAM on each build that it claims
+  | work(Work)
+  // name the first bad build, or show how far the hunt has come
+  | report(folder: cli.File)
+
+data Work {
+  name: BenchName?,  // what to call this bench, if not the host's name
+  folder: cli.File,
+  program: cli.Setting,
+  arguments: List<Text>,
+}
 
 Command is cli.Cli
+
+Work is cli.Cli {
+  name as "--name NAME", folder as "FOLDER", program as "PROGRAM", arguments as "ARGUMENT"
+}
 
 const trouble: u8 = 1
 
@@ -35,6 +54,23 @@ fn start(folder: Folder, list: Path?) -> u8 {
   0
 }
 
+fn host_name() -> BenchName {
+  if Process.host_name() is :ok(text) and BenchName.of(text) is some(name) { return name }
+  fail error.other("this host's name can't name a bench. Choose one with --name")
+}
+
+fn work(options: Work) -> u8 {
+  bench = Bench {
+    name: options.name else host_name(),
+    folder: Folder { top: options.folder.path() },
+    tester: Tester { program: options.program.setting(), arguments: options.arguments },
+  }
+
+  hunt = bench.work()
+  Console.print(report.headline(hunt))
+  exit_code(hunt.conclusion())
+}
+
 fn print_report(folder: Folder) -> u8 {
   hunt = folder.look()
   io.write_stdout(report.full(hunt))
@@ -44,6 +80,7 @@ fn print_report(folder: Folder) -> u8 {
 fn run(command: Command) -> u8 {
   match command {
     :start(folder, builds) => start(Folder { top: folder.path() }, builds.path())
+    :work(options) => work(options)
     :report(folder) => print_report(Folder { top: folder.path() })
   }
 }

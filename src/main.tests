@@ -1,13 +1,77 @@
 // These tests run the real main on a simulated machine.
+import exec
+import tasks
 import server/scenarios {
-  CommandResult, check_all_or_nothing, check_concurrent, run_command, write_file,
+  becomes_true, HostProcess, read_file, start_command, wait, CommandResult, check_all_or_nothing,
+  check_concurrent, run_command, write_file,
 }
 
 const builds = "b0\nb1\nb2\nb3\nb4\nb5\nb6\nb7\nb8\n"
 
-fn with_machine(scene: fn()) {
-  scenarios.run(main, autostart: false, files: [("builds", builds)], scene)
+// How the test command behaves on a build.
+data Behavior { takes: Duration = 10s, exit_code: u8 }
+
+// The cameras. They see every test that any bench starts.
+port Lab {
+  begin(bench: Str, build: Str) -> Behavior
 }
+
+shared type FakeLab {
+  first_bad: Text = "b5",
+  // Exceptions, for a build on any bench ("b2"), on one bench ("a b2"), or for a whole bench ("a").
+  quirks: Map<Text, Behavior> = Map(),
+  started: List<Text> = [],
+}
+
+FakeLab is Lab {
+  fn begin(edit self, bench: Str, build: Str) -> Behavior {
+    @started.push("{bench} {build}")
+    @quirks.get("{bench} {build}")
+      else @quirks.get(build)
+      else @quirks.get(bench)
+      else Behavior { exit_code: if build < @first_bad { 0 } else { 1 } }
+  }
+}
+
+with Lab = FakeLab {}
+
+fn camera_test() -> u8 {
+  bench = Env.get("HUNT_BENCH") else panic("the bench is named")
+  build = Env.get("HUNT_BUILD") else panic("the build is named")
+  expect Env.args().last() == build
+
+  behavior = Lab.begin(bench, build)
+  _ = tasks.sleep(behavior.takes)
+  behavior.exit_code
+}
+
+fn with_machine(scene: fn()) {
+  scenarios.run(
+    main,
+    autostart: false,
+    files: [("builds", builds)],
+    other_programs: _ => camera_test(),
+    scene,
+  )
+}
+
+fn with_hunt(scene: fn()) {
+  with_machine(() => {
+    expect run_command("start cam builds").exit_code == 0
+    scene()
+  })
+}
+
+// Starts a bench, and gives it time to claim a build.
+fn join(name: Str, options: Str = "") -> HostProcess {
+  bench = start_command("work cam --name {name} {options} -- camera-test")
+  wait(100ms)
+  bench
+}
+
+fn report_has(text: Str) -> Bool { run_command("report cam").stdout.contains(text) }
+
+const found_b5 = "The first bad build is b5. The last good one is b4.\n"
 
 fn refusal(message: Str) -> CommandResult {
   CommandResult { exit_code: 1, stderr: "hunt: {message}\n" }
@@ -68,5 +132,88 @@ test "a damaged hunt is refused" with scenarios {
     write_file("cam/hunt.json", damaged)
     report = run_command("report cam")
     expect report.exit_code == 1 and report.stderr.starts_with("hunt: hunt.json is damaged: ")
+  })
+}
+
+test "one bench finds the first bad build" with scenarios {
+  with_hunt(() => {
+    expect run_command("work cam --name a -- camera-test --quick") == CommandResult {
+      stdout: found_b5,
+      stderr: """
+        Testing b4, with its output in cam/logs/4-a.log
+        b4: passed (exit code 0)
+        Testing b6, with its output in cam/logs/6-a.log
+        b6: failed (exit code 1)
+        Testing b5, with its output in cam/logs/5-a.log
+        b5: failed (exit code 1)
+
+        """,
+    }
+
+    expect Exec.calls[0] == ["camera-test", "--quick", "b4"]
+    expect run_command("report cam").exit_code == 0 and report_has(found_b5)
+  })
+}
+
+test "benches that start at the same moment share the work, and agree" with scenarios {
+  with_hunt(() => {
+    results = simulate(
+      only: [],
+      () => tasks.map_index(3, n => run_command("work cam --name n{n} camera-test")),
+    )
+    expect results.all(result => result.exit_code == 0 and result.stdout == found_b5)
+
+    tested = Lab.started.map(line => copy line.last_bytes(2))
+    expect Set.of(tested).size == tested.size
+  })
+}
+
+test "an untestable build just before the failure leaves a range" with scenarios {
+  with_hunt(() => {
+    Lab.quirks["b4"] = Behavior { exit_code: 125 }
+    expect join("a").wait_for_exit(5m) == 3
+    expect report_has("The first bad build is one of the 2 from b4 to b5.")
+  })
+}
+
+test "a faulty bench's result is contradicted, retested and outvoted" with scenarios {
+  with_hunt(() => {
+    Lab.quirks["b b2"] = Behavior { exit_code: 1 }
+    benches = [join("a"), join("b")]
+    wait(15s)
+    expect benches[1].stderr().contains("Contradiction: b2 failed, but the later b4 passed.")
+    expect report_has("Contradiction: b2 failed, but the later b4 passed.")
+    expect becomes_true(10s, () => Lab.started.has("a b2"))  // once a is free
+
+    Lab.quirks.clear()
+    for bench in benches { expect bench.wait_for_exit(5m) == 0 }
+    expect report_has(found_b5) and report_has("Set aside: b2 failed on b")
+  })
+}
+
+test "a contradiction that retests confirm blames no build" with scenarios {
+  with_hunt(() => {
+    Lab.quirks["b2"] = Behavior { exit_code: 1 }
+    for bench in [join("a"), join("b")] { expect bench.wait_for_exit(5m) == 4 }
+    expect report_has("No build is blamed")
+  })
+}
+
+test "two benches can't have one name" with scenarios {
+  with_hunt(() => {
+    first = join("a")
+    expect run_command("work cam --name a camera-test")
+      == refusal("a bench named a is already at work here. Choose another with --name")
+    expect first.wait_for_exit(5m) == 0
+  })
+}
+
+test "a test command that can't start leaves no mark on the hunt" with scenarios {
+  with_hunt(() => {
+    before = read_file("cam/hunt.json")
+    Exec.only_scripts = true
+    result = run_command("work cam camera-test")
+    expect result.exit_code == 1 and result.stderr.contains("hunt: can't run the test command: ")
+    expect read_file("cam/hunt.json") == before
   })
 }

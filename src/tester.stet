@@ -1,0 +1,75 @@
+// Runs the operator's test command on one build, and decides what its ending means.
+import exec
+import ./evidence { Outcome }
+
+pub data Tester { program: Setting, arguments: List<Text> }
+
+pub data Job { bench: Text, build: Text, log: Path }
+
+pub type Ending = exited(Int) | killed(Int)
+
+pub Ending is Shown {
+  fn text(self) -> LogLine {
+    match self {
+      :exited(code) => "exit code {code}"
+      :killed(signal) => "signal {signal}"
+    }
+  }
+}
+
+pub data CannotRun { reason: LogLine }
+
+pub CannotRun is Shown {
+  fn text(self) -> LogLine { "can't run the test command: {@reason}" }
+}
+
+// Codes such as 2, 101, 127 and 255 are how scripts and tools end when they're broken themselves.
+pub fn outcome_of(ending: Ending) -> Outcome {
+  claim (result is :failed) == (ending is :exited(1))
+  claim (result is :passed) == (ending is :exited(0))
+
+  match ending {
+    :exited(0) => :passed
+    :exited(1) => :failed
+    :exited(125) => :untestable
+    :exited(_) | :killed(_) => :test_crashed
+  }
+}
+
+// Returns once the test and every process that it started have ended.
+pub fn Tester.run(self, job: Job) -> Ending {
+  child = @start(job)
+  match exec.wait_for_end(child) {
+    :exited(code) => :exited(code)
+    :killed(signal) => :killed(signal)
+    :gone | :timed_out => panic("nothing else waits for the test, or cancels this wait")
+  }
+}
+
+fn Tester.start(self, job: Job) -> exec.Child {
+  options = exec.Start {
+    output: :file(job.log, :append),
+    error: :same_as_output,
+    group: :tree(0s),
+    env: [
+      exec.Variable { name: "HUNT_BUILD", value: job.build },
+      exec.Variable { name: "HUNT_BENCH", value: job.bench },
+    ],
+  }
+
+  match exec.start(exec.any_program(@program, @arguments + [job.build]), options) {
+    :started(child) => child
+    :not_runnable => fail CannotRun {
+      reason: "it isn't a program, or a script that begins with #!",
+    }
+    :failed(cause) => fail CannotRun {
+      reason: "{cause} (the program, or the log {job.log.display()})",
+    }
+  }
+}
+
+test "only the codes 0, 1 and 125 say anything about the build" {
+  expect outcome_of(:exited(125)) == :untestable
+  expect outcome_of(:exited(each(2, 101, 124, 126, 127, 139, 255))) == :test_crashed
+  expect outcome_of(:killed(each(1, 9, 11))) == :test_crashed
+}
