@@ -2,7 +2,7 @@
 //
 //   hunt.json               the whole state, which is replaced in one step
 //   lock                    held by whoever is reading or changing that
-//   benches/NAME            held by that bench for as long as it lives
+//   benches/NAME            held by that bench for as long as it or its test lives
 //   logs/POSITION-NAME.log  what that bench's tests of that build printed
 import io
 import json
@@ -27,7 +27,7 @@ pub Problem is Shown {
       :no_hunt(folder) => "there's no hunt in {folder}"
       :damaged(error) => "hunt.json is damaged: {error}"
       :name_taken(bench) =>
-        "a bench named {bench} is already at work here. Choose another with --name"
+        "a bench named {bench} is still at work here, or its test is. Choose another with --name"
     }
   }
 }
@@ -58,7 +58,7 @@ pub fn Folder.create(self, hunt: Hunt) {
 pub fn Folder.look(self) -> Hunt {
   lock = io.open(@lock_file()) catch io.Error { reason: :missing, .. } { fail @no_hunt() }
   lock.lock(shared: true)
-  @load()
+  @without_crashed(@load())
 }
 
 // Changes the hunt while every other bench is kept out, and returns it once it's safely saved.
@@ -66,7 +66,7 @@ pub fn Folder.change<E>(self, apply: fn(edit Hunt) fails E) -> Hunt {
   lock = io.open_to_write(@lock_file(), create: false)
   lock.lock()
   before = @load()
-  var after = copy before
+  var after = @without_crashed(before)
   apply(edit after)
   if after != before { io.save(@state_file(), json.encode(after)) }
   after
@@ -75,8 +75,25 @@ pub fn Folder.change<E>(self, apply: fn(edit Hunt) fails E) -> Hunt {
 pub fn Folder.take_seat(self, bench: BenchName) -> Seat {
   _ = @look()  // Nothing is created in a folder that has no hunt.
   file = io.open_to_write(@seat_file(bench))
-  file.lock(0s) catch io.Error { reason: :busy, .. } { fail Problem.name_taken(bench) }
+
+  // Another run may have the lock for an instant, to see whether this bench is alive.
+  file.lock(2s) catch io.Error { reason: :busy, .. } { fail Problem.name_taken(bench) }
   Seat { file }
+}
+
+// A bench is judged by its lock and not by a heartbeat, so a slow one is never taken for dead.
+fn Folder.without_crashed(self, take hunt: Hunt) -> Hunt {
+  for bench in copy hunt.benches {
+    if not @is_seated(bench) { hunt.remove_crashed(bench) }
+  }
+
+  hunt
+}
+
+fn Folder.is_seated(self, bench: BenchName) -> Bool {
+  file = io.open(@seat_file(bench)) catch io.Error { reason: :missing, .. } { return false }
+  file.lock(0s, shared: true) catch io.Error { reason: :busy, .. } { return true }
+  false
 }
 
 fn Folder.load(self) -> Hunt {

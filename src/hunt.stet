@@ -46,7 +46,29 @@ pub fn Hunt.needs(self) -> List<Need> { search.needs(@standings()) }
 
 pub fn Hunt.conclusion(self) -> Conclusion? { search.conclusion(@standings()) }
 
-pub fn Hunt.join(edit self, bench: BenchName) { @benches.push_unique(bench) }
+// A bench that's already here under this name is an earlier run, which never left.
+pub fn Hunt.join(edit self, bench: BenchName) {
+  @remove_crashed(bench)
+  @benches.push(bench)
+}
+
+pub fn Hunt.remove_crashed(edit self, bench: BenchName) {
+  claim not @claims.has(bench)
+
+  // No build starts to fail or to pass because a bench crashed.
+  claim @builds.size == old @builds.size
+  claim every build in 0..@builds.size {
+    (if standing_of(@builds[build].attempts).is_failing {
+      standing_of((old @builds)[build].attempts).is_failing
+    })
+      and (if standing_of(@builds[build].attempts).is_passing {
+        standing_of((old @builds)[build].attempts).is_passing
+      })
+  }
+
+  @finish(bench, :bench_crashed)
+  @leave(bench)
+}
 
 // Any claim that the bench has is given up, with no mark against the build.
 pub fn Hunt.leave(edit self, bench: BenchName) {

@@ -22,16 +22,23 @@ type Command =
   | report(folder: cli.File)
 
 data Work {
-  name: BenchName?,  // what to call this bench, if not the host's name
+  name: BenchName?,    // what to call this bench, if not the host's name
+  grace: Grace = 10s,  // how long a test that's being stopped has to clean up
   folder: cli.File,
   program: cli.Setting,
   arguments: List<Text>,
 }
 
+type Grace = Duration where it >= 0s
+
 Command is cli.Cli
 
 Work is cli.Cli {
-  name as "--name NAME", folder as "FOLDER", program as "PROGRAM", arguments as "ARGUMENT"
+  name as "--name NAME",
+  grace as "--grace TIME",
+  folder as "FOLDER",
+  program as "PROGRAM",
+  arguments as "ARGUMENT"
 }
 
 const trouble: u8 = 1
@@ -63,7 +70,11 @@ fn work(options: Work) -> u8 {
   bench = Bench {
     name: options.name else host_name(),
     folder: Folder { top: options.folder.path() },
-    tester: Tester { program: options.program.setting(), arguments: options.arguments },
+    tester: Tester {
+      program: options.program.setting(),
+      arguments: options.arguments,
+      grace: options.grace,
+    },
   }
 
   hunt = bench.work()

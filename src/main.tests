@@ -2,8 +2,8 @@
 import exec
 import tasks
 import server/scenarios {
-  becomes_true, HostProcess, read_file, start_command, wait, CommandResult, check_all_or_nothing,
-  check_concurrent, run_command, write_file,
+  becomes_true, HostProcess, read_file, remove_file, move_clock, start_command, wait, CommandResult,
+  check_all_or_nothing, check_concurrent, run_command, write_file,
 }
 
 const builds = "b0\nb1\nb2\nb3\nb4\nb5\nb6\nb7\nb8\n"
@@ -202,8 +202,9 @@ test "a contradiction that retests confirm blames no build" with scenarios {
 test "two benches can't have one name" with scenarios {
   with_hunt(() => {
     first = join("a")
-    expect run_command("work cam --name a camera-test")
-      == refusal("a bench named a is already at work here. Choose another with --name")
+    expect run_command("work cam --name a camera-test") == refusal(
+      "a bench named a is still at work here, or its test is. Choose another with --name"
+    )
     expect first.wait_for_exit(5m) == 0
   })
 }
@@ -215,5 +216,43 @@ test "a test command that can't start leaves no mark on the hunt" with scenarios
     result = run_command("work cam camera-test")
     expect result.exit_code == 1 and result.stderr.contains("hunt: can't run the test command: ")
     expect read_file("cam/hunt.json") == before
+  })
+}
+
+test "a killed bench's build goes to another, and doesn't fail" with scenarios {
+  with_hunt(() => {
+    join("a").signal(:kill)
+    wait(1s)
+    expect report_has("b4     untested  bench crashed on a") and report_has("No bench is at work.")
+    expect join("b").wait_for_exit(5m) == 0
+    expect report_has(found_b5) and report_has("bench crashed on a, passed on b")
+  })
+}
+
+test "a bench that comes back after a crash doesn't keep its old claim" with scenarios {
+  with_hunt(() => {
+    join("a").signal(:kill)
+    expect join("a").wait_for_exit(5m) == 0
+    expect report_has(found_b5) and report_has("bench crashed on a, passed on a")
+  })
+}
+
+test "a slow bench keeps its build, whatever the clock says" with scenarios {
+  with_hunt(() => {
+    Lab.quirks["a b4"] = Behavior { takes: 10m, exit_code: 0 }
+    benches = [join("a"), join("b")]
+    move_clock(1000h)
+    for bench in benches { expect bench.wait_for_exit(15m) == 0 }
+    expect Lab.started.has("a b4") and not Lab.started.has("b b4")
+  })
+}
+
+test "a bench whose lock is gone stops, and records nothing" with scenarios {
+  with_hunt(() => {
+    Lab.first_bad = "b1"
+    bench = join("a")
+    remove_file("cam/benches/a")
+    expect bench.wait_for_exit(1m) == 1 and bench.stderr().contains("no longer in the hunt")
+    expect report_has("b4     untested  bench crashed on a\n")
   })
 }

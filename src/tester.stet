@@ -1,8 +1,13 @@
 // Runs the operator's test command on one build, and decides what its ending means.
 import exec
 import ./evidence { Outcome }
+import ./folder { Seat }
 
-pub data Tester { program: Setting, arguments: List<Text> }
+// `grace` is how long a test has between SIGTERM and SIGKILL, as to finish flashing a camera.
+pub data Tester { program: Setting, arguments: List<Text>, grace: Duration }
+
+// This is far above the numbers that scripts use for their own files and locks.
+const seat_descriptor = 250
 
 pub data Job { bench: Text, build: Text, log: Path }
 
@@ -37,8 +42,8 @@ pub fn outcome_of(ending: Ending) -> Outcome {
 }
 
 // Returns once the test and every process that it started have ended.
-pub fn Tester.run(self, job: Job) -> Ending {
-  child = @start(job)
+pub fn Tester.run(self, job: Job, seat: Seat) -> Ending {
+  child = @start(job, seat)
   match exec.wait_for_end(child) {
     :exited(code) => :exited(code)
     :killed(signal) => :killed(signal)
@@ -46,11 +51,22 @@ pub fn Tester.run(self, job: Job) -> Ending {
   }
 }
 
-fn Tester.start(self, job: Job) -> exec.Child {
+fn Tester.start(self, job: Job, seat: Seat) -> exec.Child {
+  // The test shares the bench's lock. So if the bench is killed, its build isn't handed to another
+  // until the last of the test's processes has gone.
+  lock = match Exec.from_file(seat.file.handle, 0) {
+    :ok(shared) => shared
+    :failed(cause) => fail seat.file.error(cause)
+  }
+
   options = exec.Start {
     output: :file(job.log, :append),
     error: :same_as_output,
     group: :tree(0s),
+    ends_group: :after(@grace),
+    parent_death_signal: :term,
+    extra_fds: [lock.id()],
+    first_extra_fd: seat_descriptor,
     env: [
       exec.Variable { name: "HUNT_BUILD", value: job.build },
       exec.Variable { name: "HUNT_BENCH", value: job.bench },
