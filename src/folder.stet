@@ -63,12 +63,20 @@ pub fn Folder.look(self) -> Hunt {
 
 // Changes the hunt while every other bench is kept out, and returns it once it's safely saved.
 pub fn Folder.change<E>(self, apply: fn(edit Hunt) fails E) -> Hunt {
-  lock = io.open_to_write(@lock_file(), create: false)
+  lock = io.open_to_write(@lock_file(), create: false) catch io.Error { reason: :missing, .. } {
+    fail @no_hunt()
+  }
+
   lock.lock()
   before = @load()
   var after = @without_crashed(before)
   apply(edit after)
-  if after != before { io.save(@state_file(), json.encode(after)) }
+  if after != before {
+    io.save(@state_file(), json.encode(after))
+  } else {
+    io.sync_parent(@state_file())  // Whoever saved it last may have died before this step.
+  }
+
   after
 }
 

@@ -161,6 +161,21 @@ pub fn Hunt.finish(edit self, bench: BenchName, outcome: Outcome) {
   @builds[held.build].attempts.push(Attempt { bench, outcome })
 }
 
+// Gives each untestable build a fresh start, and returns how many there were.
+pub fn Hunt.retry_untestable(edit self) -> Size {
+  claim @builds.size == old @builds.size
+
+  var reopened: Size = 0
+  for edit build in @builds {
+    if standing_of(build.attempts) is :untestable {
+      build.attempts.retain(attempt => attempt.outcome is :passed | :failed)
+      reopened += 1
+    }
+  }
+
+  reopened
+}
+
 // Suppose that every build from `culprit` on is bad, and that no bench reports a wrong result. Then
 // whatever crashes or can't be tested, the hunt never blames another build.
 pub proof fn never_blames_the_wrong_build(hunt: Hunt, culprit: Size) {

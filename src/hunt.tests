@@ -98,3 +98,15 @@ test "after any moves and any results, the benches can bring the hunt to an end"
   expect hunt.conclusion() is not none
   expect hunt.builds.all(build => build.attempts.size <= 5)
 }
+
+test "a retry keeps every pass and failure" {
+  var hunt = hunt_to(3, ["a", "b"])
+  expect hunt.next("a") == 1 and hunt.next("b") == 2
+  hunt.finish("a", :failed)
+  hunt.finish("b", :passed)
+  expect hunt.next("b") == 1
+  hunt.finish("b", :untestable)
+
+  expect hunt.retry_untestable() == 1
+  expect hunt.standings() == [:good, :failed, :passed, :bad]
+}

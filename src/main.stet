@@ -20,6 +20,8 @@ type Command =
   | work(Work)
   // name the first bad build, or show how far the hunt has come
   | report(folder: cli.File)
+  // let the benches try the untestable builds again
+  | retry(folder: cli.File)
 
 data Work {
   name: BenchName?,    // what to call this bench, if not the host's name
@@ -88,10 +90,18 @@ fn print_report(folder: Folder) -> u8 {
   exit_code(hunt.conclusion())
 }
 
+fn retry(folder: Folder) -> u8 {
+  var reopened = 0
+  _ = folder.change((edit hunt) => reopened = hunt.retry_untestable())
+  Console.print("{reopened.with_noun("build", "builds")} can be tried again.")
+  0
+}
+
 fn run(command: Command) -> u8 {
   match command {
     :start(folder, builds) => start(Folder { top: folder.path() }, builds.path())
     :work(options) => work(options)
+    :retry(folder) => retry(Folder { top: folder.path() })
     :report(folder) => print_report(Folder { top: folder.path() })
   }
 }

@@ -256,3 +256,42 @@ test "a bench whose lock is gone stops, and records nothing" with scenarios {
     expect report_has("b4     untested  bench crashed on a\n")
   })
 }
+
+test "a build that crashes three tests is set aside, until it's retried" with scenarios {
+  with_hunt(() => {
+    Lab.quirks["b5"] = Behavior { exit_code: 139 }
+    expect join("a").wait_for_exit(5m) == 3
+    expect report_has(
+      "b5     untestable  test crashed on a, test crashed on a, test crashed on a\n"
+    )
+
+    Lab.quirks.clear()
+    expect run_command("retry cam") == CommandResult { stdout: "1 build can be tried again.\n" }
+    expect run_command("work cam --name a camera-test").stdout == found_b5
+    expect run_command("retry elsewhere") == refusal("there's no hunt in elsewhere")
+  })
+}
+
+test "whatever fails, a retry is made whole or not at all" with scenarios {
+  with_hunt(() => {
+    Lab.quirks["a"] = Behavior { exit_code: 125 }
+    expect join("a").wait_for_exit(5m) == 3
+    check_all_or_nothing("retry cam", reads: ["report cam"])
+  })
+}
+
+test "whatever fails, saved results are kept and the right build is named" with scenarios {
+  with_hunt(() => {
+    Lab.quirks["b4"] = Behavior { takes: 1s, exit_code: 0 }
+    first = join("first")
+    wait(2s)
+    first.signal(:kill)
+
+    _ = simulate(() => tasks.map_index(2, n => run_command("work cam --name n{n} camera-test")))
+
+    // The faults may have crashed three tests of one build, which sets it aside.
+    expect run_command("retry cam").exit_code == 0
+    expect run_command("work cam --name last camera-test").stdout == found_b5
+    expect Lab.started.filter(line => line.ends_with("b4")) == ["first b4"]
+  })
+}
