@@ -10,6 +10,10 @@ import ./tester { Job, Tester, outcome_of }
 // The folder is polled, since inotify doesn't see what other machines write.
 const poll_interval = 1s
 
+// A result that comes just as the hunt ends may contradict its answer. A live bench reports it, or
+// abandons its test, well within this many polls.
+const polls_for_late_results = 3
+
 pub data Bench { name: BenchName, folder: Folder, tester: Tester }
 
 pub type Problem = lost_seat
@@ -47,20 +51,25 @@ fn Bench.change(self, apply: fn(edit Hunt)) -> Hunt {
 fn Bench.leave(self) { _ = @folder.change((edit hunt) => hunt.leave(@name)) }
 
 fn Bench.take_turns(self, seat: Seat) -> Hunt {
-  var is_waiting = false
+  var is_waiting = false, polls_since_end = 0
   loop {
     now = Clock.now()
     hunt = @change((edit hunt) => { _ = hunt.claim_next(@name, now) })
+    polls_since_end = if hunt.conclusion() is none { 0 } else { polls_since_end + 1 }
     if hunt.claims.get(@name) is some(held) {
       is_waiting = false
       @test(hunt, held.build, seat)
-    } else if hunt.conclusion() is not none {
-      return hunt
-    } else {
-      if not is_waiting { say("Waiting for the other benches.") }
-      is_waiting = true
-      _ = tasks.sleep(poll_interval)
+      continue
     }
+
+    if polls_since_end > 0 {
+      if hunt.claims.is_empty() or polls_since_end > polls_for_late_results { return hunt }
+    } else if not is_waiting {
+      say("Waiting for the other benches.")
+      is_waiting = true
+    }
+
+    _ = tasks.sleep(poll_interval)
   }
 }
 
@@ -69,12 +78,29 @@ fn Bench.test(self, hunt: Hunt, build: Size, seat: Seat) {
   verb = if hunt.needs()[build] is :retest { "Retesting" } else { "Testing" }
   say("{verb} {job.build}, with its output in {job.log.display()}")
 
-  ending = @tester.run(job, seat)
+  ending = @tester.run(job, seat, () => @watch(job.build)) else {
+    _ = @change((edit latest) => latest.release(@name))
+    return
+  }
+
   outcome = outcome_of(ending)
   say("{job.build}: {outcome.words} ({ending})")
 
   updated = @change((edit latest) => latest.finish(@name, outcome))
   if report.contradiction(updated) is some(line) { say(line) }
+}
+
+// Returns when this bench's test should be stopped.
+fn Bench.watch(self, build: Str) {
+  while tasks.sleep(poll_interval) is :woke {
+    // A bench that can't see the folder can't be sure that the build is still its own.
+    hunt = @folder.look() catch e {
+      if not tasks.is_canceled() { say("Abandoning {build}: {e}") }
+      return
+    }
+
+    if not hunt.is_waiting_for(@name) { return say("Abandoning {build}, which no longer matters.") }
+  }
 }
 
 // Progress goes to standard error, where a reader that has gone away doesn't stop the bench.

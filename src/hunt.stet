@@ -70,11 +70,22 @@ pub fn Hunt.remove_crashed(edit self, bench: BenchName) {
   @leave(bench)
 }
 
-// Any claim that the bench has is given up, with no mark against the build.
-pub fn Hunt.leave(edit self, bench: BenchName) {
+// Whether the bench has a claim, and the hunt still needs its result.
+pub fn Hunt.is_waiting_for(self, bench: BenchName) -> Bool {
+  @claims.get(bench) is some(held) and @needs()[held.build] is not :nothing
+}
+
+// Gives up the bench's claim, with no mark against the build.
+pub fn Hunt.release(edit self, bench: BenchName) {
   claim @builds == old @builds
 
   @claims.swap_remove(bench)
+}
+
+pub fn Hunt.leave(edit self, bench: BenchName) {
+  claim @builds == old @builds
+
+  @release(bench)
   @benches.retain(name => name != bench)
 }
 

@@ -1,15 +1,16 @@
 // These tests run the real main on a simulated machine.
 import exec
+import sockets
 import tasks
 import server/scenarios {
-  becomes_true, HostProcess, read_file, remove_file, move_clock, start_command, wait, CommandResult,
+  HostProcess, read_file, remove_file, move_clock, start_command, wait, CommandResult,
   check_all_or_nothing, check_concurrent, run_command, write_file,
 }
 
 const builds = "b0\nb1\nb2\nb3\nb4\nb5\nb6\nb7\nb8\n"
 
 // How the test command behaves on a build.
-data Behavior { takes: Duration = 10s, exit_code: u8 }
+data Behavior { takes: Duration = 10s, exit_code: u8, cleanup_takes: Duration = 0s }
 
 // The cameras. They see every test that any bench starts.
 port Lab {
@@ -41,8 +42,11 @@ fn camera_test() -> u8 {
   expect Env.args().last() == build
 
   behavior = Lab.begin(bench, build)
-  _ = tasks.sleep(behavior.takes)
-  behavior.exit_code
+  sockets.receive_signals([:term], signals => {
+    if signals.next(wait: behavior.takes) is none { return behavior.exit_code }
+    _ = tasks.sleep(behavior.cleanup_takes)
+    1  // Many scripts exit like this when they're interrupted.
+  })
 }
 
 fn with_machine(scene: fn()) {
@@ -183,7 +187,7 @@ test "a faulty bench's result is contradicted, retested and outvoted" with scena
     wait(15s)
     expect benches[1].stderr().contains("Contradiction: b2 failed, but the later b4 passed.")
     expect report_has("Contradiction: b2 failed, but the later b4 passed.")
-    expect becomes_true(10s, () => Lab.started.has("a b2"))  // once a is free
+    expect Lab.started.has("a b2")
 
     Lab.quirks.clear()
     for bench in benches { expect bench.wait_for_exit(5m) == 0 }
@@ -293,5 +297,37 @@ test "whatever fails, saved results are kept and the right build is named" with 
     expect run_command("retry cam").exit_code == 0
     expect run_command("work cam --name last camera-test").stdout == found_b5
     expect Lab.started.filter(line => line.ends_with("b4")) == ["first b4"]
+  })
+}
+
+test "a test that no longer matters is abandoned, and its exit code is ignored" with scenarios {
+  with_hunt(() => {
+    Lab.quirks["b2"] = Behavior { takes: 1h, exit_code: 0 }
+    (a, b) = (join("a"), join("b"))
+    wait(12s)
+    expect b.stderr().contains("Abandoning b2, which no longer matters.\nTesting b5")
+    expect a.wait_for_exit(1m) == 0 and b.wait_for_exit(1m) == 0
+    expect report_has(found_b5) and not report_has("b2")
+  })
+}
+
+test "an abandoned test has its grace period, and is then killed" with scenarios {
+  with_hunt(() => {
+    Lab.quirks["b2"] = Behavior { takes: 1h, exit_code: 0, cleanup_takes: 1h }
+    (a, b) = (join("a"), join("b", "--grace 2m"))
+
+    // The first bench doesn't wait for the straggler.
+    expect a.wait_for_exit(1m) == 0
+    expect report_has(found_b5) and report_has("abandoning b2")
+    expect b.wait_for_exit(1m) is none and b.wait_for_exit(1m) == 0
+  })
+}
+
+test "a bench stops its test when the hunt is removed" with scenarios {
+  with_hunt(() => {
+    bench = join("a")
+    remove_file("cam/hunt.json")
+    expect bench.wait_for_exit(3s) == 1
+    expect bench.stderr().ends_with("hunt: there's no hunt in cam\n")
   })
 }

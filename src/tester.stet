@@ -1,5 +1,6 @@
 // Runs the operator's test command on one build, and decides what its ending means.
 import exec
+import tasks
 import ./evidence { Outcome }
 import ./folder { Seat }
 
@@ -41,13 +42,28 @@ pub fn outcome_of(ending: Ending) -> Outcome {
   }
 }
 
-// Returns once the test and every process that it started have ended.
-pub fn Tester.run(self, job: Job, seat: Seat) -> Ending {
+// Returns once the test and every process that it started have ended. If `watch` returns first, or
+// this task is canceled, the test is stopped and the result is none.
+pub fn Tester.run(self, job: Job, seat: Seat, watch: concurrent fn()) -> Ending? {
+  // A test that's told to stop may exit with any code.
+  claim if succeeds and result is some(:exited(_)) { exec.stop never called }
+
   child = @start(job, seat)
-  match exec.wait_for_end(child) {
+  match tasks.cancel_when(() => exec.wait_for_end(child), watch) {
     :exited(code) => :exited(code)
     :killed(signal) => :killed(signal)
-    :gone | :timed_out => panic("nothing else waits for the test, or cancels this wait")
+    :timed_out => {
+      @stop(child)
+      none
+    }
+    :gone => panic("nothing else waits for the test")
+  }
+}
+
+fn Tester.stop(self, child: exec.Child) {
+  // A process that's stuck in a driver can outlast SIGKILL, and it may still be using the camera.
+  if exec.stop(child, :term, @grace) is :timed_out {
+    _ = tasks.uncanceled(forever, () => exec.wait_for_end(child))
   }
 }
 
