@@ -14,25 +14,34 @@ const poll_interval = 1s
 // abandons its test, well within this many polls.
 const polls_for_late_results = 3
 
+// At a shutdown the test may get its signal before the bench does, and exit as if it had failed.
+const time_for_signals = 250ms
+
+// How long a bench that's stopping early tries to give up its claim.
+pub const time_to_leave = 10s
+
 pub data Bench { name: BenchName, folder: Folder, tester: Tester }
 
-pub type Problem = lost_seat
+pub type Problem = lost_seat | interrupted
 
 pub Problem is Shown {
   fn text(self) -> LogLine {
     match self {
       :lost_seat =>
         "this bench is no longer in the hunt. Its lock was lost, or the hunt was replaced"
+      :interrupted => "interrupted"
     }
   }
 }
 
-// Works until the hunt is over, and returns it as it then stood.
+// Works until the hunt is over, and returns it as it then stood. If it's canceled, it stops its
+// test, leaves the hunt and fails.
 pub fn Bench.work(self) -> Hunt {
   seat = @folder.take_seat(@name)
   _ = @folder.change((edit hunt) => hunt.join(@name))
   ended = @take_turns(seat) catch e {
-    @leave() catch _ {}  // The first failure is the one to report.
+    // This needs a limit of its own, since stopping the test may use up the time for cleanups.
+    tasks.uncanceled(time_to_leave, () => @leave()) catch _ {}  // `e` is the failure to report.
     fail e
   }
 
@@ -53,6 +62,7 @@ fn Bench.leave(self) { _ = @folder.change((edit hunt) => hunt.leave(@name)) }
 fn Bench.take_turns(self, seat: Seat) -> Hunt {
   var is_waiting = false, polls_since_end = 0
   loop {
+    if tasks.is_canceled() { fail Problem.interrupted }
     now = Clock.now()
     hunt = @change((edit hunt) => { _ = hunt.claim_next(@name, now) })
     polls_since_end = if hunt.conclusion() is none { 0 } else { polls_since_end + 1 }
@@ -69,7 +79,7 @@ fn Bench.take_turns(self, seat: Seat) -> Hunt {
       is_waiting = true
     }
 
-    _ = tasks.sleep(poll_interval)
+    pause(poll_interval)
   }
 }
 
@@ -83,6 +93,7 @@ fn Bench.test(self, hunt: Hunt, build: Size, seat: Seat) {
     return
   }
 
+  pause(time_for_signals)
   outcome = outcome_of(ending)
   say("{job.build}: {outcome.words} ({ending})")
 
@@ -101,6 +112,10 @@ fn Bench.watch(self, build: Str) {
 
     if not hunt.is_waiting_for(@name) { return say("Abandoning {build}, which no longer matters.") }
   }
+}
+
+fn pause(time: Duration) {
+  if tasks.sleep(time) is not :woke { fail Problem.interrupted }
 }
 
 // Progress goes to standard error, where a reader that has gone away doesn't stop the bench.

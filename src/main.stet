@@ -2,8 +2,10 @@
 import cli
 import error
 import io
+import sockets
+import tasks
 import unix
-import ./bench { Bench }
+import ./bench { Bench, time_to_leave }
 import ./build_list
 import ./folder { Folder }
 import ./hunt { Hunt }
@@ -79,9 +81,22 @@ fn work(options: Work) -> u8 {
     },
   }
 
-  hunt = bench.work()
-  Console.print(report.headline(hunt))
-  exit_code(hunt.conclusion())
+  (code, received) = sockets.until_signal(
+    [:int, :term, :hup],
+    options.grace + time_to_leave * 2,
+    () => {
+      hunt = bench.work() catch e {
+        if tasks.is_canceled() { return io.report(trouble, "hunt: interrupted") }
+        fail e
+      }
+
+      Console.print(report.headline(hunt))
+      exit_code(hunt.conclusion())
+    },
+  )
+
+  if received is some(signal) { Signals.exit_with_signal(signal) }
+  code
 }
 
 fn print_report(folder: Folder) -> u8 {

@@ -331,3 +331,27 @@ test "a bench stops its test when the hunt is removed" with scenarios {
     expect bench.stderr().ends_with("hunt: there's no hunt in cam\n")
   })
 }
+
+test "an interrupted bench stops its test, and leaves no mark on the hunt" with scenarios {
+  with_hunt(() => {
+    Lab.quirks["b4"] = Behavior { exit_code: 0, cleanup_takes: 8s }
+    before = read_file("cam/hunt.json")
+    signal = each(unix.SignalKind.int, unix.SignalKind.term, unix.SignalKind.hup)
+    bench = join("a")
+    bench.signal(signal)
+    expect bench.wait_for_exit(7s) is none and report_has("testing b4")
+    expect bench.wait_for_exit(2s) == Int(signal.exit_code())
+    expect read_file("cam/hunt.json") == before
+  })
+}
+
+test "a failure just before the bench's own signal isn't believed" with scenarios {
+  with_hunt(() => {
+    Lab.quirks["b4"] = Behavior { takes: 1s, exit_code: 1 }
+    before = read_file("cam/hunt.json")
+    bench = join("a")
+    wait(1s)
+    bench.signal(:term)
+    expect bench.wait_for_exit(1s) == 143 and read_file("cam/hunt.json") == before
+  })
+}
