@@ -1,6 +1,7 @@
 // One bench's part in a hunt: claim a build, test it, record the result, and go round again.
 import io
 import tasks
+import ./evidence { Outcome }
 import ./folder { Folder, Seat }
 import ./hunt { Hunt }
 import ./names { BenchName }
@@ -20,15 +21,19 @@ const time_for_signals = 250ms
 // How long a bench that's stopping early tries to give up its claim.
 pub const time_to_leave = 10s
 
+// A broken bench has to stop before it sets aside build after build.
+const max_lost_in_a_row = 3
+
 pub data Bench { name: BenchName, folder: Folder, tester: Tester }
 
-pub type Problem = lost_seat | interrupted
+pub type Problem = lost_seat | interrupted | broken
 
 pub Problem is Shown {
   fn text(self) -> LogLine {
     match self {
       :lost_seat =>
         "this bench is no longer in the hunt. Its lock was lost, or the hunt was replaced"
+      :broken => "this bench seems broken, since {max_lost_in_a_row} tests in a row gave no result"
       :interrupted => "interrupted"
     }
   }
@@ -50,7 +55,7 @@ pub fn Bench.work(self) -> Hunt {
 }
 
 // A bench whose lock can't be seen is taken for crashed, even by itself, and then mustn't go on.
-fn Bench.change(self, apply: fn(edit Hunt)) -> Hunt {
+fn Bench.change(self, apply: fn(edit Hunt) fails Problem) -> Hunt {
   @folder.change((edit hunt) => {
     if not hunt.benches.has(@name) { fail Problem.lost_seat }
     apply(edit hunt)
@@ -60,15 +65,22 @@ fn Bench.change(self, apply: fn(edit Hunt)) -> Hunt {
 fn Bench.leave(self) { _ = @folder.change((edit hunt) => hunt.leave(@name)) }
 
 fn Bench.take_turns(self, seat: Seat) -> Hunt {
-  var is_waiting = false, polls_since_end = 0
+  var is_waiting = false, polls_since_end = 0, lost_in_a_row = 0
   loop {
     if tasks.is_canceled() { fail Problem.interrupted }
     now = Clock.now()
-    hunt = @change((edit hunt) => { _ = hunt.claim_next(@name, now) })
+    hunt = @change((edit hunt) => {
+      if lost_in_a_row >= max_lost_in_a_row and hunt.conclusion() is none { fail Problem.broken }
+      _ = hunt.claim_next(@name, now)
+    })
+
     polls_since_end = if hunt.conclusion() is none { 0 } else { polls_since_end + 1 }
     if hunt.claims.get(@name) is some(held) {
       is_waiting = false
-      @test(hunt, held.build, seat)
+      if @test(hunt, held.build, seat) is some(outcome) {
+        lost_in_a_row = if outcome.is_lost { lost_in_a_row + 1 } else { 0 }
+      }
+
       continue
     }
 
@@ -83,14 +95,15 @@ fn Bench.take_turns(self, seat: Seat) -> Hunt {
   }
 }
 
-fn Bench.test(self, hunt: Hunt, build: Size, seat: Seat) {
+// Returns none if the test was abandoned.
+fn Bench.test(self, hunt: Hunt, build: Size, seat: Seat) -> Outcome? {
   job = Job { bench: @name, build: hunt.builds[build].name, log: @folder.log_file(@name, build) }
   verb = if hunt.needs()[build] is :retest { "Retesting" } else { "Testing" }
   say("{verb} {job.build}, with its output in {job.log.display()}")
 
   ending = @tester.run(job, seat, () => @watch(job.build)) else {
     _ = @change((edit latest) => latest.release(@name))
-    return
+    return none
   }
 
   pause(time_for_signals)
@@ -99,6 +112,7 @@ fn Bench.test(self, hunt: Hunt, build: Size, seat: Seat) {
 
   updated = @change((edit latest) => latest.finish(@name, outcome))
   if report.contradiction(updated) is some(line) { say(line) }
+  outcome
 }
 
 // Returns when this bench's test should be stopped.

@@ -27,22 +27,21 @@ type Command =
 
 data Work {
   name: BenchName?,    // what to call this bench, if not the host's name
+  timeout: Timeout?,   // stop a test that takes longer, which then counts as neither good nor bad
   grace: Grace = 10s,  // how long a test that's being stopped has to clean up
   folder: cli.File,
   program: cli.Setting,
   arguments: List<Text>,
 }
 
+type Timeout = Duration where it > 0s
 type Grace = Duration where it >= 0s
 
 Command is cli.Cli
 
 Work is cli.Cli {
-  name as "--name NAME",
-  grace as "--grace TIME",
-  folder as "FOLDER",
-  program as "PROGRAM",
-  arguments as "ARGUMENT"
+  name as "--name NAME", timeout as "--timeout TIME"
+  grace as "--grace TIME", folder as "FOLDER", program as "PROGRAM", arguments as "ARGUMENT"
 }
 
 const trouble: u8 = 1
@@ -77,6 +76,7 @@ fn work(options: Work) -> u8 {
     tester: Tester {
       program: options.program.setting(),
       arguments: options.arguments,
+      timeout: options.timeout else forever,
       grace: options.grace,
     },
   }

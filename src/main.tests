@@ -355,3 +355,22 @@ test "a failure just before the bench's own signal isn't believed" with scenario
     expect bench.wait_for_exit(1s) == 143 and read_file("cam/hunt.json") == before
   })
 }
+
+test "a test that hangs is stopped, and its build isn't blamed" with scenarios {
+  with_hunt(() => {
+    Lab.quirks["b4"] = Behavior { takes: 100h, exit_code: 0 }
+    expect join("a", "--timeout 1m").wait_for_exit(1h) == 3
+    expect report_has("one of the 2 from b4 to b5")
+    expect report_has("b4     untestable  timed out on a, timed out on a, timed out on a\n")
+  })
+}
+
+test "a broken bench gives up, and the others finish the hunt" with scenarios {
+  with_hunt(() => {
+    Lab.quirks["broken"] = Behavior { takes: 1s, exit_code: 127 }
+    broken = join("broken")
+    expect broken.wait_for_exit(1m) == 1 and broken.stderr().contains("this bench seems broken")
+    expect Lab.started == ["broken b4", "broken b2", "broken b6"]
+    expect run_command("work cam --name a camera-test").stdout == found_b5
+  })
+}

@@ -1,24 +1,27 @@
 // Runs the operator's test command on one build, and decides what its ending means.
 import exec
 import tasks
+import unix
 import ./evidence { Outcome }
 import ./folder { Seat }
 
 // `grace` is how long a test has between SIGTERM and SIGKILL, as to finish flashing a camera.
-pub data Tester { program: Setting, arguments: List<Text>, grace: Duration }
+pub data Tester { program: Setting, arguments: List<Text>, timeout: Duration, grace: Duration }
 
 // This is far above the numbers that scripts use for their own files and locks.
 const seat_descriptor = 250
 
 pub data Job { bench: Text, build: Text, log: Path }
 
-pub type Ending = exited(Int) | killed(Int)
+pub type Ending = exited(Int) | killed(Int) | timed_out | needed_terminal
 
 pub Ending is Shown {
   fn text(self) -> LogLine {
     match self {
       :exited(code) => "exit code {code}"
       :killed(signal) => "signal {signal}"
+      :timed_out => "stopped at its time limit"
+      :needed_terminal => "stopped because it tried to use the terminal"
     }
   }
 }
@@ -38,7 +41,8 @@ pub fn outcome_of(ending: Ending) -> Outcome {
     :exited(0) => :passed
     :exited(1) => :failed
     :exited(125) => :untestable
-    :exited(_) | :killed(_) => :test_crashed
+    :exited(_) | :killed(_) | :needed_terminal => :test_crashed
+    :timed_out => :timed_out
   }
 }
 
@@ -49,15 +53,31 @@ pub fn Tester.run(self, job: Job, seat: Seat, watch: concurrent fn()) -> Ending?
   claim if succeeds and result is some(:exited(_)) { exec.stop never called }
 
   child = @start(job, seat)
-  match tasks.cancel_when(() => exec.wait_for_end(child), watch) {
-    :exited(code) => :exited(code)
-    :killed(signal) => :killed(signal)
-    :timed_out => {
-      @stop(child)
-      none
-    }
-    :gone => panic("nothing else waits for the test")
-  }
+  ending = tasks.cancel_when(() => @wait(child), watch)
+  if ending is not some(:exited(_) | :killed(_)) { @stop(child) }
+  ending
+}
+
+// Returns none if it's canceled.
+fn Tester.wait(self, child: exec.Child) -> Ending? {
+  ending: Ending = tasks.limit_waits(
+    @timeout,
+    () => loop {
+      match Exec.wait(child) {
+        :exited(code) => return :exited(code)
+        :killed(signal) => return :killed(signal)
+
+        // A test runs in the background, so one that asks for a password would be paused for good.
+        :stopped(signal) => if unix.SignalKind.of_number(signal) is some(:ttin | :ttou) {
+          return :needed_terminal
+        }
+        :timed_out | :canceled => return :timed_out
+        :closed | :malformed => panic("nothing else waits for the test")
+      }
+    },
+  )
+
+  if ending is :timed_out and tasks.is_canceled() { none } else { ending }
 }
 
 fn Tester.stop(self, child: exec.Child) {
