@@ -12,6 +12,7 @@ pub data Claim { build: Size, since: Moment }
 
 pub type Hunt {
   pub readonly builds: List<Build>,            // oldest first
+  pub readonly confirms: Bool = false,         // whether the answer has to be retested
   pub readonly benches: List<BenchName> = [],  // those that have joined and not left
   pub readonly claims: Map<BenchName, Claim> = Map(),
 }
@@ -26,10 +27,10 @@ pub type Hunt {
 
 pub Hunt is Json { is_saved = true }
 
-pub fn Hunt.new(builds: [BuildName]) -> Hunt {
+pub fn Hunt.new(builds: [BuildName], confirms: Bool = false) -> Hunt {
   require builds.size >= 2
 
-  Hunt { builds: builds.map(name => Build { name }) }
+  Hunt { builds: builds.map(name => Build { name }), confirms }
 }
 
 pub fn Hunt.standings(self) -> Standings {
@@ -42,9 +43,9 @@ pub fn Hunt.standings(self) -> Standings {
   standings
 }
 
-pub fn Hunt.needs(self) -> List<Need> { search.needs(@standings()) }
+pub fn Hunt.needs(self) -> List<Need> { search.needs(@standings(), @confirms) }
 
-pub fn Hunt.conclusion(self) -> Conclusion? { search.conclusion(@standings()) }
+pub fn Hunt.conclusion(self) -> Conclusion? { search.conclusion(@standings(), @confirms) }
 
 // A bench that's already here under this name is an earlier run, which never left.
 pub fn Hunt.join(edit self, bench: BenchName) {

@@ -1,8 +1,8 @@
 import sim
 
 // A hunt whose builds are named for their positions, from 0 to `last`.
-fn hunt_to(last: Int, benches: [BenchName]) -> Hunt {
-  var hunt = Hunt.new(List.filled_by(last + 1, build => BuildName("{build}")))
+fn hunt_to(last: Int, benches: [BenchName], confirms: Bool = false) -> Hunt {
+  var hunt = Hunt.new(List.filled_by(last + 1, build => BuildName("{build}")), confirms)
   for bench in benches { hunt.join(bench) }
   hunt
 }
@@ -73,8 +73,9 @@ type Move = take_build(Member) | report(Member, Outcome) | rejoin(Member)
 
 test "after any moves and any results, the benches can bring the hunt to an end" (
   moves: List<Move>,
+  confirms: Bool,
 ) {
-  var hunt = hunt_to(8, ["a", "b", "c"])
+  var hunt = hunt_to(8, ["a", "b", "c"], confirms)
   for move in moves {
     match move {
       :take_build(bench) => if not hunt.claims.has(bench.name) { _ = hunt.next(bench.name) }

@@ -17,13 +17,17 @@ import ./tester { Tester }
 // Lets test benches share a search for the first bad firmware build.
 type Command =
   // begin a hunt from a list of builds, good first and bad last
-  | start(folder: cli.File, builds: cli.FileOrDash)
+  | start(folder: cli.File, builds: cli.FileOrDash, Start)
   // join as a bench, and run PROGRAM on each build that it claims
   | work(Work)
   // name the first bad build, or show how far the hunt has come
   | report(folder: cli.File)
   // let the benches try the untestable builds again
   | retry(folder: cli.File)
+
+data Start {
+  confirm: Bool,  // test the last good build and the first bad one twice before naming them
+}
 
 data Work {
   name: BenchName?,    // what to call this bench, if not the host's name
@@ -38,6 +42,7 @@ type Timeout = Duration where it > 0s
 type Grace = Duration where it >= 0s
 
 Command is cli.Cli
+Start is cli.Cli
 
 Work is cli.Cli {
   name as "--name NAME", timeout as "--timeout TIME"
@@ -53,11 +58,11 @@ table exit_code(conclusion: Conclusion?) -> u8 {
   none                 => 5
 }
 
-fn start(folder: Folder, list: Path?) -> u8 {
+fn start(folder: Folder, list: Path?, options: Start) -> u8 {
   var input = io.reader_or_stdin(list)
   text = input.read_all().into_text() else return io.report(trouble, "hunt: the list isn't UTF-8")
   builds = build_list.parse(text)
-  folder.create(Hunt.new(builds))
+  folder.create(Hunt.new(builds, options.confirm))
   Console.print(
     "Hunting through {builds.size} builds. {builds[0]} works, and {builds[builds.size - 1]} doesn't."
   )
@@ -114,7 +119,7 @@ fn retry(folder: Folder) -> u8 {
 
 fn run(command: Command) -> u8 {
   match command {
-    :start(folder, builds) => start(Folder { top: folder.path() }, builds.path())
+    :start(folder, builds, options) => start(Folder { top: folder.path() }, builds.path(), options)
     :work(options) => work(options)
     :retry(folder) => retry(Folder { top: folder.path() })
     :report(folder) => print_report(Folder { top: folder.path() })

@@ -374,3 +374,15 @@ test "a broken bench gives up, and the others finish the hunt" with scenarios {
     expect run_command("work cam --name a camera-test").stdout == found_b5
   })
 }
+
+test "with --confirm, one wrong result doesn't blame the wrong build" with scenarios {
+  with_machine(() => {
+    expect run_command("start cam builds --confirm").exit_code == 0
+    Lab.quirks["b4"] = Behavior { exit_code: 1 }
+    bench = join("a")
+    Lab.quirks.clear()
+    expect bench.wait_for_exit(10m) == 0
+    expect report_has(found_b5) and report_has("Set aside: b4 failed on a")
+    expect report_has("b5     bad       failed on a, failed on a\n")
+  })
+}

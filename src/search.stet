@@ -41,14 +41,23 @@ pub fn contradiction(standings: Standings) -> Contradiction? {
   if failing <= passing { Contradiction { failing, passing } } else { none }
 }
 
-// Returns what the hunt still needs of each build.
-pub fn needs(standings: Standings) -> List<Need> {
+// Returns what the hunt still needs of each build. With `confirms`, the two results that the answer
+// rests on are retested too.
+pub fn needs(standings: Standings, confirms: Bool) -> List<Need> {
   claim result.size == standings.size
 
   // A first test is needed just where it could narrow the search.
   claim every build in 0..standings.size {
     (result[build] is :test)
       == (standings[build] is :untested and bounds(standings).good < build < bounds(standings).bad)
+  }
+
+  // A build is tested again only to confirm a result, on request or in a contradiction.
+  claim every build in 0..standings.size {
+    if result[build] is :retest {
+      standings[build] is :passed | :failed | :split
+        and (confirms or contradiction(standings) is not none)
+    }
   }
 
   // Both sides of every contradiction are retested, until they're confirmed.
@@ -63,18 +72,20 @@ pub fn needs(standings: Standings) -> List<Need> {
 
   open = bounds(standings)
   disputed = contradiction(standings)
+  is_confirming = confirms and not standings[open.good..open.bad].has(:untested)
   List.filled_by(standings.size, build => match standings[build] {
     :untested if open.good < build < open.bad => Need.test
     :split => Need.retest
     :passed | :failed if disputed is some(pair) and pair.failing <= build <= pair.passing =>
       Need.retest
+    :passed | :failed if is_confirming and (build == open.good or build == open.bad) => Need.retest
     :untested | :passed | :failed | :good | :bad | :untestable => Need.nothing
   })
 }
 
 // Returns none while there's a test left that could change the answer.
-pub fn conclusion(standings: Standings) -> Conclusion? {
-  claim (result is none) == needs(standings).any(need => need is not :nothing)
+pub fn conclusion(standings: Standings, confirms: Bool) -> Conclusion? {
+  claim (result is none) == needs(standings, confirms).any(need => need is not :nothing)
 
   // A build is named only if it fails and the one before it passes, and nothing says otherwise.
   claim if result is some(:first_bad(named)) {
@@ -83,6 +94,10 @@ pub fn conclusion(standings: Standings) -> Conclusion? {
       and standings[named - 1].is_passing
       and (every build in 0..named { not standings[build].is_failing })
       and (every build in named..standings.size { not standings[build].is_passing })
+  }
+
+  claim if confirms and result is some(:first_bad(named)) {
+    standings[named] is :bad and standings[named - 1] is :good
   }
 
   // A range runs from a pass to a failure, and is only given if nothing between can be tested.
@@ -99,7 +114,7 @@ pub fn conclusion(standings: Standings) -> Conclusion? {
     }
   }
 
-  if needs(standings).any(need => need is not :nothing) { return none }
+  if needs(standings, confirms).any(need => need is not :nothing) { return none }
   if contradiction(standings) is not none { return :contradictory }
 
   Bounds { good, bad } = bounds(standings)

@@ -19,8 +19,8 @@ fn between(letters: Str) -> Standings {
 }
 
 // Shows the needs in the same way: t for a test, and r for a retest.
-fn needed(letters: Str) -> Text {
-  all = needs(between(letters))
+fn needed(letters: Str, confirms: Bool = false) -> Text {
+  all = needs(between(letters), confirms)
   all[1..all.size - 1]
     .map(need => match need {
       :nothing => "-"
@@ -30,29 +30,31 @@ fn needed(letters: Str) -> Text {
     .join("")
 }
 
+fn concluded(letters: Str) -> Conclusion? { conclusion(between(letters), false) }
+
 test "results narrow the builds that need a test" {
   expect needed(".....") == "ttttt"
   expect needed(".p...") == "--ttt"
   expect needed(".p.u.f.") == "--t-t--"
-  expect conclusion(between(".p.f.")) is none
+  expect concluded(".p.f.") is none
 }
 
 test "the first bad build is the failure that comes just after a pass" {
-  expect conclusion(between("")) == :first_bad(1)
-  expect conclusion(between(".pf.")) == :first_bad(3)
-  expect conclusion(between("upfu")) == :first_bad(3)
-  expect conclusion(between("..p")) == :first_bad(4)
+  expect concluded("") == :first_bad(1)
+  expect concluded(".pf.") == :first_bad(3)
+  expect concluded("upfu") == :first_bad(3)
+  expect concluded("..p") == :first_bad(4)
 }
 
 test "untestable builds just before the failure leave a range" {
-  expect conclusion(between("puf")) == :range(2, 3)
-  expect conclusion(between("uuu")) == :range(1, 4)
+  expect concluded("puf") == :range(2, 3)
+  expect concluded("uuu") == :range(1, 4)
 }
 
 test "a pass later than a failure has both retested, and names no build" {
   expect needed("pf.p.f") == "-r-r--"
   expect contradiction(between("pf.p.f")) == Contradiction { failing: 2, passing: 4 }
-  expect conclusion(between("pf.p.f")) is none
+  expect concluded("pf.p.f") is none
 }
 
 test "a build that passed and failed is retested, with the results that depend on it" {
@@ -63,5 +65,12 @@ test "a build that passed and failed is retested, with the results that depend o
 
 test "a contradiction that's confirmed ends the hunt, once the earliest failure is found" {
   expect needed("p.BG.") == "-t---"
-  expect conclusion(between("ppBG.")) == :contradictory
+  expect concluded("ppBG.") == :contradictory
+}
+
+test "on request, the builds on each side of the answer are confirmed at the end" {
+  expect needed("pp.ff", confirms: true) == "--t--"
+  expect needed("ppuff", confirms: true) == "-r-r-"
+  expect conclusion(between("pGff"), true) is none
+  expect conclusion(between("pGBf"), true) == :first_bad(3)
 }
