@@ -24,7 +24,7 @@ pub const time_to_leave = 10s
 // A broken bench has to stop before it sets aside build after build.
 const max_lost_in_a_row = 3
 
-pub data Bench { name: BenchName, folder: Folder, tester: Tester }
+type Bench { name: BenchName, folder: Folder, seat: Seat, tester: Tester }
 
 pub type Problem = lost_seat | interrupted | broken
 
@@ -41,30 +41,40 @@ pub Problem is Shown {
 
 // Works until the hunt is over, and returns it as it then stood. If it's canceled, it stops its
 // test, leaves the hunt and fails.
-pub fn Bench.work(self) -> Hunt {
-  seat = @folder.take_seat(@name)
-  _ = @folder.change((edit hunt) => hunt.join(@name))
-  ended = @take_turns(seat) catch e {
+pub fn work(name: BenchName, folder: Folder, tester: Tester) -> Hunt {
+  bench = Bench { name, folder, seat: folder.take_seat(name), tester }
+  _ = folder.change((edit hunt) => hunt.join(name))
+  ended = bench.take_turns() catch e {
     // This needs a limit of its own, since stopping the test may use up the time for cleanups.
-    tasks.uncanceled(time_to_leave, () => @leave()) catch _ {}  // `e` is the failure to report.
+    tasks.uncanceled(time_to_leave, () => bench.leave()) catch _ {}  // `e` is the one to report.
     fail e
   }
 
-  @leave()
+  bench.leave()
   ended
 }
 
 // A bench whose lock can't be seen is taken for crashed, even by itself, and then mustn't go on.
+fn Bench.check_seat(self, hunt: Hunt) {
+  if not hunt.benches.has(@name) or not @folder.has_seat(@seat) { fail Problem.lost_seat }
+}
+
 fn Bench.change(self, apply: fn(edit Hunt) fails Problem) -> Hunt {
   @folder.change((edit hunt) => {
-    if not hunt.benches.has(@name) { fail Problem.lost_seat }
+    @check_seat(hunt)
     apply(edit hunt)
   })
 }
 
-fn Bench.leave(self) { _ = @folder.change((edit hunt) => hunt.leave(@name)) }
+fn Bench.look(self) -> Hunt {
+  hunt = @folder.look()
+  @check_seat(hunt)
+  hunt
+}
 
-fn Bench.take_turns(self, seat: Seat) -> Hunt {
+fn Bench.leave(self) { _ = @change((edit hunt) => hunt.leave(@name)) }
+
+fn Bench.take_turns(self) -> Hunt {
   var is_waiting = false, polls_since_end = 0, lost_in_a_row = 0
   loop {
     if tasks.is_canceled() { fail Problem.interrupted }
@@ -77,7 +87,7 @@ fn Bench.take_turns(self, seat: Seat) -> Hunt {
     polls_since_end = if hunt.conclusion() is none { 0 } else { polls_since_end + 1 }
     if hunt.claims.get(@name) is some(held) {
       is_waiting = false
-      if @test(hunt, held.build, seat) is some(outcome) {
+      if @test(hunt, held.build) is some(outcome) {
         lost_in_a_row = if outcome.is_lost { lost_in_a_row + 1 } else { 0 }
       }
 
@@ -96,12 +106,12 @@ fn Bench.take_turns(self, seat: Seat) -> Hunt {
 }
 
 // Returns none if the test was abandoned.
-fn Bench.test(self, hunt: Hunt, build: Size, seat: Seat) -> Outcome? {
+fn Bench.test(self, hunt: Hunt, build: Size) -> Outcome? {
   job = Job { bench: @name, build: hunt.builds[build].name, log: @folder.log_file(@name, build) }
   verb = if hunt.needs()[build] is :retest { "Retesting" } else { "Testing" }
   say("{verb} {job.build}, with its output in {job.log.display()}")
 
-  ending = @tester.run(job, seat, () => @watch(job.build)) else {
+  ending = @tester.run(job, @seat, () => @watch(job.build)) else {
     _ = @change((edit latest) => latest.release(@name))
     return none
   }
@@ -119,7 +129,7 @@ fn Bench.test(self, hunt: Hunt, build: Size, seat: Seat) -> Outcome? {
 fn Bench.watch(self, build: Str) {
   while tasks.sleep(poll_interval) is :woke {
     // A bench that can't see the folder can't be sure that the build is still its own.
-    hunt = @folder.look() catch e {
+    hunt = @look() catch e {
       if not tasks.is_canceled() { say("Abandoning {build}: {e}") }
       return
     }

@@ -4,6 +4,7 @@
 //   lock                    held by whoever is reading or changing that
 //   benches/NAME            held by that bench for as long as it or its test lives
 //   logs/POSITION-NAME.log  what that bench's tests of that build printed
+import file_details
 import io
 import json
 import ./hunt { Hunt }
@@ -12,7 +13,7 @@ import ./names { BenchName }
 pub data Folder { top: Path }
 
 // A bench's lock on its own name. The kernel releases it however the bench ends.
-pub type Seat { pub readonly file: io.File }
+pub type Seat { pub readonly bench: BenchName, pub readonly file: io.File }
 
 pub type Problem =
   | already_started(folder: Text)
@@ -86,7 +87,13 @@ pub fn Folder.take_seat(self, bench: BenchName) -> Seat {
 
   // Another run may have the lock for an instant, to see whether this bench is alive.
   file.lock(2s) catch io.Error { reason: :busy, .. } { fail Problem.name_taken(bench) }
-  Seat { file }
+  Seat { bench, file }
+}
+
+// False if the seat's file was removed, even if a namesake has made another since.
+pub fn Folder.has_seat(self, seat: Seat) -> Bool {
+  file_details.metadata(@seat_file(seat.bench), true) is some(current)
+    and current.is_same_file(file_details.metadata_of(seat.file))
 }
 
 // A bench is judged by its lock and not by a heartbeat, so a slow one is never taken for dead.

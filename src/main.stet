@@ -5,7 +5,7 @@ import io
 import sockets
 import tasks
 import unix
-import ./bench { Bench, time_to_leave }
+import ./bench
 import ./build_list
 import ./folder { Folder }
 import ./hunt { Hunt }
@@ -75,30 +75,25 @@ fn host_name() -> BenchName {
 }
 
 fn work(options: Work) -> u8 {
-  bench = Bench {
-    name: options.name else host_name(),
-    folder: Folder { top: options.folder.path() },
-    tester: Tester {
-      program: options.program.setting(),
-      arguments: options.arguments,
-      timeout: options.timeout else forever,
-      grace: options.grace,
-    },
+  name = options.name else host_name()
+  folder = Folder { top: options.folder.path() }
+  tester = Tester {
+    program: options.program.setting(),
+    arguments: options.arguments,
+    timeout: options.timeout else forever,
+    grace: options.grace,
   }
 
-  (code, received) = sockets.until_signal(
-    [:int, :term, :hup],
-    options.grace + time_to_leave * 2,
-    () => {
-      hunt = bench.work() catch e {
-        if tasks.is_canceled() { return io.report(trouble, "hunt: interrupted") }
-        fail e
-      }
+  time_to_stop = options.grace + bench.time_to_leave * 2
+  (code, received) = sockets.until_signal([:int, :term, :hup], time_to_stop, () => {
+    hunt = bench.work(name, folder, tester) catch e {
+      if tasks.is_canceled() { return io.report(trouble, "hunt: interrupted") }
+      fail e
+    }
 
-      Console.print(report.headline(hunt))
-      exit_code(hunt.conclusion())
-    },
-  )
+    Console.print(report.headline(hunt))
+    exit_code(hunt.conclusion())
+  })
 
   if received is some(signal) { Signals.exit_with_signal(signal) }
   code

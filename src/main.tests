@@ -386,3 +386,18 @@ test "with --confirm, one wrong result doesn't blame the wrong build" with scena
     expect report_has("b5     bad       failed on a, failed on a\n")
   })
 }
+
+test "a bench from a hunt that was replaced can't pass for its namesake in the new one"
+    with scenarios {
+  with_hunt(() => {
+    Lab.quirks["b4"] = Behavior { takes: each(500ms, 1m), exit_code: 1 }
+    stale = join("a")
+    Lab.quirks.clear()
+    for file in ["hunt.json", "lock", "benches/a"] { remove_file("cam/{file}") }
+    expect run_command("start cam builds").exit_code == 0
+
+    fresh = join("a")
+    expect stale.wait_for_exit(2s) == 1 and stale.stderr().contains("no longer in the hunt")
+    expect fresh.wait_for_exit(5m) == 0 and fresh.stdout() == found_b5
+  })
+}
