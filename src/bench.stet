@@ -3,7 +3,7 @@ import io
 import tasks
 import ./evidence { Outcome }
 import ./folder { Folder, Seat }
-import ./hunt { Hunt }
+import ./hunt { Hunt, control_build }
 import ./names { BenchName }
 import ./report
 import ./tester { Job, Tester, outcome_of }
@@ -21,7 +21,8 @@ const time_for_signals = 250ms
 // How long a bench that's stopping early tries to give up its claim.
 pub const time_to_leave = 10s
 
-// A broken bench has to stop before it sets aside build after build.
+// After this many tests with no result, either the bench is broken or it's in a run of builds that
+// hang or crash. It finds out which, since a broken one would set aside build after build.
 const max_lost_in_a_row = 3
 
 type Bench { name: BenchName, folder: Folder, seat: Seat, tester: Tester }
@@ -33,7 +34,7 @@ pub Problem is Shown {
     match self {
       :lost_seat =>
         "this bench is no longer in the hunt. Its lock was lost, or the hunt was replaced"
-      :broken => "this bench seems broken, since {max_lost_in_a_row} tests in a row gave no result"
+      :broken => "this bench seems broken, since it can't pass the build that's known to work"
       :interrupted => "interrupted"
     }
   }
@@ -59,7 +60,7 @@ fn Bench.check_seat(self, hunt: Hunt) {
   if not hunt.benches.has(@name) or not @folder.has_seat(@seat) { fail Problem.lost_seat }
 }
 
-fn Bench.change(self, apply: fn(edit Hunt) fails Problem) -> Hunt {
+fn Bench.change(self, apply: fn(edit Hunt)) -> Hunt {
   @folder.change((edit hunt) => {
     @check_seat(hunt)
     apply(edit hunt)
@@ -80,14 +81,18 @@ fn Bench.take_turns(self) -> Hunt {
     if tasks.is_canceled() { fail Problem.interrupted }
     now = Clock.now()
     hunt = @change((edit hunt) => {
-      if lost_in_a_row >= max_lost_in_a_row and hunt.conclusion() is none { fail Problem.broken }
-      _ = hunt.claim_next(@name, now)
+      if lost_in_a_row < max_lost_in_a_row {
+        _ = hunt.claim_next(@name, now)
+      } else {
+        hunt.claim_control(@name, now)
+      }
     })
 
     polls_since_end = if hunt.conclusion() is none { 0 } else { polls_since_end + 1 }
     if hunt.claims.get(@name) is some(held) {
       is_waiting = false
       if @test(hunt, held.build) is some(outcome) {
+        if held.build == control_build and outcome is not :passed { fail Problem.broken }
         lost_in_a_row = if outcome.is_lost { lost_in_a_row + 1 } else { 0 }
       }
 
@@ -108,8 +113,7 @@ fn Bench.take_turns(self) -> Hunt {
 // Returns none if the test was abandoned.
 fn Bench.test(self, hunt: Hunt, build: Size) -> Outcome? {
   job = Job { bench: @name, build: hunt.builds[build].name, log: @folder.log_file(@name, build) }
-  verb = if hunt.needs()[build] is :retest { "Retesting" } else { "Testing" }
-  say("{verb} {job.build}, with its output in {job.log.display()}")
+  say("{@name} is {report.activity(hunt, @name, build)}, with its output in {job.log.display()}")
 
   ending = @tester.run(job, @seat, () => @watch(job.build)) else {
     _ = @change((edit latest) => latest.release(@name))

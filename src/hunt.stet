@@ -5,6 +5,9 @@ import ./names { BenchName, BuildName }
 import ./search { Conclusion, Need, Standings }
 import ./stretch
 
+// The first build is known to work, so a bench in doubt tests it to check itself.
+pub const control_build = 0
+
 pub data Build { name: BuildName, attempts: List<Attempt> = [] }
 
 // The time is only for people to read. Nothing depends on the benches' clocks.
@@ -73,7 +76,12 @@ pub fn Hunt.remove_crashed(edit self, bench: BenchName) {
 
 // Whether the bench has a claim, and the hunt still needs its result.
 pub fn Hunt.is_waiting_for(self, bench: BenchName) -> Bool {
-  @claims.get(bench) is some(held) and @needs()[held.build] is not :nothing
+  held = @claims.get(bench) else return false
+  if held.build == control_build {
+    @conclusion() is none
+  } else {
+    @needs()[held.build] is not :nothing
+  }
 }
 
 // Gives up the bench's claim, with no mark against the build.
@@ -102,6 +110,13 @@ pub fn Hunt.claim_next(edit self, bench: BenchName, now: Moment) -> Size? {
   build = try @choose(bench)
   @claims[bench] = Claim { build, since: now }
   build
+}
+
+// Does nothing if the hunt is over, or while another bench is checking itself.
+pub fn Hunt.claim_control(edit self, bench: BenchName, now: Moment) {
+  if @conclusion() is none and not @is_claimed(control_build) {
+    @claims[bench] = Claim { build: control_build, since: now }
+  }
 }
 
 fn Hunt.choose(self, bench: BenchName) -> Size? {
@@ -178,9 +193,10 @@ pub fn Hunt.retry_untestable(edit self) -> Size {
   claim @builds.size == old @builds.size
 
   var reopened: Size = 0
-  for edit build in @builds {
-    if standing_of(build.attempts) is :untestable {
-      build.attempts.retain(attempt => attempt.outcome is :passed | :failed)
+  standings = @standings()
+  for build, standing in standings {
+    if standing is :untestable {
+      @builds[build].attempts.retain(attempt => attempt.outcome is :passed | :failed)
       reopened += 1
     }
   }

@@ -111,3 +111,11 @@ test "a retry keeps every pass and failure" {
   expect hunt.retry_untestable() == 1
   expect hunt.standings() == [:good, :failed, :passed, :bad]
 }
+
+test "benches take turns to check themselves, and can't change the first build's standing" {
+  var hunt = hunt_to(4, ["a", "b"])
+  for bench in ["a", "b"] { hunt.claim_control(bench, Moment.epoch()) }
+  expect hunt.is_waiting_for("a") and not hunt.claims.has("b")
+  hunt.finish("a", :failed)
+  expect hunt.standings()[0] == :good and hunt.next("b") == 2
+}

@@ -144,11 +144,11 @@ test "one bench finds the first bad build" with scenarios {
     expect run_command("work cam --name a -- camera-test --quick") == CommandResult {
       stdout: found_b5,
       stderr: """
-        Testing b4, with its output in cam/logs/4-a.log
+        a is testing b4, with its output in cam/logs/4-a.log
         b4: passed (exit code 0)
-        Testing b6, with its output in cam/logs/6-a.log
+        a is testing b6, with its output in cam/logs/6-a.log
         b6: failed (exit code 1)
-        Testing b5, with its output in cam/logs/5-a.log
+        a is testing b5, with its output in cam/logs/5-a.log
         b5: failed (exit code 1)
 
         """,
@@ -305,7 +305,7 @@ test "a test that no longer matters is abandoned, and its exit code is ignored" 
     Lab.quirks["b2"] = Behavior { takes: 1h, exit_code: 0 }
     (a, b) = (join("a"), join("b"))
     wait(12s)
-    expect b.stderr().contains("Abandoning b2, which no longer matters.\nTesting b5")
+    expect b.stderr().contains("Abandoning b2, which no longer matters.\nb is testing b5")
     expect a.wait_for_exit(1m) == 0 and b.wait_for_exit(1m) == 0
     expect report_has(found_b5) and not report_has("b2")
   })
@@ -370,7 +370,7 @@ test "a broken bench gives up, and the others finish the hunt" with scenarios {
     Lab.quirks["broken"] = Behavior { takes: 1s, exit_code: 127 }
     broken = join("broken")
     expect broken.wait_for_exit(1m) == 1 and broken.stderr().contains("this bench seems broken")
-    expect Lab.started == ["broken b4", "broken b2", "broken b6"]
+    expect Lab.started == ["broken b4", "broken b2", "broken b6", "broken b0"]
     expect run_command("work cam --name a camera-test").stdout == found_b5
   })
 }
@@ -399,5 +399,14 @@ test "a bench from a hunt that was replaced can't pass for its namesake in the n
     fresh = join("a")
     expect stale.wait_for_exit(2s) == 1 and stale.stderr().contains("no longer in the hunt")
     expect fresh.wait_for_exit(5m) == 0 and fresh.stdout() == found_b5
+  })
+}
+
+test "a run of builds that hang doesn't drive away a healthy bench" with scenarios {
+  with_hunt(() => {
+    for build in ["b3", "b4", "b5"] { Lab.quirks[build] = Behavior { takes: 100h, exit_code: 0 } }
+    benches = ["a", "b", "c"][..each(1, 3)].map(name => join(name, "--timeout 20s"))
+    for bench in benches { expect bench.wait_for_exit(1h) == 3 }
+    expect report_has("one of the 4 from b3 to b6")
   })
 }

@@ -2,7 +2,8 @@
 import time
 import unicode
 import ./evidence { Outcome, Standing }
-import ./hunt { Hunt }
+import ./hunt { Hunt, control_build }
+import ./names { BenchName }
 import ./search
 
 pub fn full(hunt: Hunt) -> Text {
@@ -47,7 +48,7 @@ fn doubts(hunt: Hunt) -> Text {
     for attempt in build.attempts {
       if is_set_aside(attempt.outcome, standing) {
         text.add(
-          "Set aside: {build.name} {attempt.outcome.words} on {attempt.bench}, which retests didn't confirm.\n"
+          "Set aside: {build.name} {attempt.outcome.words} on {attempt.bench}, but that wasn't confirmed.\n"
         )
       }
     }
@@ -67,22 +68,11 @@ fn benches(hunt: Hunt) -> Text {
     return if hunt.conclusion() is none { "No bench is at work.\n" } else { "" }
   }
 
-  needs = hunt.needs()
   var rows: List<List<Text>> = [["BENCH", "DOING", "SINCE"]]
   for bench in hunt.benches {
     rows.push(
       if hunt.claims.get(bench) is some(held) {
-        verb = match needs[held.build] {
-          :test => "testing"
-          :retest => "retesting"
-          :nothing => "abandoning"
-        }
-
-        [
-          bench,
-          "{verb} {hunt.builds[held.build].name}",
-          time.Timestamp.of(held.since).format_fixed(0),
-        ]
+        [bench, activity(hunt, bench, held.build), time.Timestamp.of(held.since).format_fixed(0)]
       } else {
         [bench, "waiting"]
       }
@@ -92,15 +82,22 @@ fn benches(hunt: Hunt) -> Text {
   unicode.format_table(rows, [])
 }
 
+// What the bench is doing with the build that it has claimed.
+pub fn activity(hunt: Hunt, bench: BenchName, build: Size) -> Text {
+  name = hunt.builds[build].name
+  if not hunt.is_waiting_for(bench) { return "abandoning {name}" }
+  if build == control_build { return "checking itself on {name}" }
+  if hunt.needs()[build] is :retest { "retesting {name}" } else { "testing {name}" }
+}
+
 fn results(hunt: Hunt) -> Text {
   var rows: List<List<Text>> = [["BUILD", "STANDING", "ATTEMPTS"]]
   for position, standing in hunt.standings() {
     build = hunt.builds[position]
-    if position == 0 or position == hunt.builds.size - 1 {
-      rows.push([build.name, describe(standing), "known from the start"])
-    } else if not build.attempts.is_empty() {
-      attempts = build.attempts.map(attempt => "{attempt.outcome.words} on {attempt.bench}")
-      rows.push([build.name, describe(standing), attempts.join(", ")])
+    var notes = build.attempts.map(attempt => "{attempt.outcome.words} on {attempt.bench}")
+    if position == 0 or position == hunt.builds.size - 1 { notes.insert(0, "known from the start") }
+    if not notes.is_empty() {
+      rows.push([build.name, describe(standing), notes.join(", ")])
     }
   }
 

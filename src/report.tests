@@ -1,5 +1,3 @@
-import ./names { BenchName }
-
 // Plays these turns among the builds b0 to b4. In each, a bench takes the next build and reports.
 fn after(turns: [(BenchName, Outcome)]) -> Hunt {
   var hunt = Hunt.new(["b0", "b1", "b2", "b3", "b4"])
@@ -65,7 +63,7 @@ test "a hunt in progress shows its contradiction, and what each bench is doing" 
 test "a contradiction that was settled is still shown" {
   var hunt = contradicted()
   for bench in ["c", "d"] { hunt.turn(bench, :passed) }
-  expect doubts(hunt) == "Set aside: b1 failed on b, which retests didn't confirm.\n"
+  expect doubts(hunt) == "Set aside: b1 failed on b, but that wasn't confirmed.\n"
 }
 
 test "a contradiction that stands blames no build" {
