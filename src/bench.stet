@@ -112,6 +112,12 @@ fn Bench.take_turns(self) -> Hunt {
 
 // Returns none if the test was abandoned.
 fn Bench.test(self, hunt: Hunt, build: Size) -> Outcome? {
+  // A bench records a pass or a failure only if its test ended by itself, with that exit code.
+  claim before Bench.record(_, outcome) {
+    (if outcome is :passed { last Tester.run returned some(:exited(0)) })
+      and (if outcome is :failed { last Tester.run returned some(:exited(1)) })
+  }
+
   job = Job { bench: @name, build: hunt.builds[build].name, log: @folder.log_file(@name, build) }
   say("{@name} is {report.activity(hunt, @name, build)}, with its output in {job.log.display()}")
 
@@ -123,10 +129,13 @@ fn Bench.test(self, hunt: Hunt, build: Size) -> Outcome? {
   pause(time_for_signals)
   outcome = outcome_of(ending)
   say("{job.build}: {outcome.words} ({ending})")
-
-  updated = @change((edit latest) => latest.finish(@name, outcome))
-  if report.contradiction(updated) is some(line) { say(line) }
+  @record(outcome)
   outcome
+}
+
+fn Bench.record(self, outcome: Outcome) {
+  updated = @change((edit hunt) => hunt.finish(@name, outcome))
+  if report.contradiction(updated) is some(line) { say(line) }
 }
 
 // Returns when this bench's test should be stopped.

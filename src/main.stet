@@ -14,6 +14,10 @@ import ./report
 import ./search { Conclusion }
 import ./tester { Tester }
 
+// Results come only from a bench's own test, and all else that's recorded is a crash.
+claim never uses Hunt.finish except [bench.Bench.record, Hunt.remove_crashed]
+claim never uses bench.Bench.record except [bench.Bench.test]
+
 // Lets test benches share a search for the first bad firmware build.
 type Command =
   // begin a hunt from a list of builds, good first and bad last

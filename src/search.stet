@@ -36,6 +36,20 @@ fn has_pass(standing: Standing) -> Bool { standing is :passed | :good | :split }
 
 // Returns the widest contradiction, which has every other one inside it.
 pub fn contradiction(standings: Standings) -> Contradiction? {
+  claim if result is some(pair) {
+    pair.failing <= pair.passing < standings.size
+      and standings[pair.failing] is :failed | :bad | :split
+      and standings[pair.passing] is :passed | :good | :split
+  }
+
+  claim if result is none {
+    every early in 0..standings.size {
+      standings[early] is not :split and every late in early..standings.size {
+        not (standings[early].is_failing and standings[late].is_passing)
+      }
+    }
+  }
+
   failing = standings.find_where(has_failure) else panic("the last build is bad")
   passing = standings.find_last_where(has_pass) else panic("the first build is good")
   if failing <= passing { Contradiction { failing, passing } } else { none }
