@@ -1,0 +1,36 @@
+#!/bin/sh
+# Runs whole hunts with the built program, $PROGRAM, and real test commands.
+set -eu
+
+expect_exit() {
+  expected=$1
+  shift
+  code=0
+  "$@" > out 2> err || code=$?
+  [ "$code" = "$expected" ] || { echo "$*: exit code $code, not $expected"; cat err; exit 1; }
+}
+
+expect_text() { grep -qF -- "$2" "$1" || { echo "no '$2' in $1:"; cat "$1"; exit 1; }; }
+
+# The test gets its own arguments and then the build, and what it prints goes in a log.
+printf '%s\n' 'v 1' 'v 2; rm x' 'v 3' | "$PROGRAM" start words - > out
+expect_exit 5 "$PROGRAM" report words
+expect_exit 0 "$PROGRAM" work words --name a -- \
+  sh -c 'echo "$1|$2|$HUNT_BUILD|$HUNT_BENCH"; echo oops >&2; exit 1' sh --quick
+expect_text out 'The first bad build is v 2; rm x.'
+expect_text words/logs/1-a.log '--quick|v 2; rm x|v 2; rm x|a'
+expect_text words/logs/1-a.log oops
+
+# Neither a missing command, a signal nor a hang makes a build fail.
+for folder in missing killed hung; do seq 3 | "$PROGRAM" start $folder - > out; done
+expect_exit 1 "$PROGRAM" work missing ./no-such-test
+expect_text err "can't run the test command"
+expect_exit 3 "$PROGRAM" work killed -- sh -c 'kill -9 $$'
+expect_text err '2: test crashed (signal 9)'
+expect_exit 3 "$PROGRAM" work hung --timeout 500ms -- sh -c 'trap "exit 1" TERM; sleep 30 & wait'
+expect_text out 'one of the 2 from 2 to 3'
+
+# A list that's far longer than the hundreds of builds that testers have.
+seq 100000 | "$PROGRAM" start large - > out
+expect_exit 0 "$PROGRAM" work large -- test 77777 -gt
+expect_text out 'The first bad build is 77777.'
