@@ -11,7 +11,8 @@ SPEC.md is a short brief, so these were decided without the owner.
   outvoted, so its test command should repeat the test itself.
 - **Does a bench that's frozen, and not dead, lose its build?** No, since its test may still be
   running. If the hunt can't end without that build, it waits, and the report says who has it.
-- **Are the first and last builds tested?** No. The testers know about those, and are believed.
+- **Are the first and last builds in doubt?** No. The testers know about those, and are believed. So
+  a test that always passes blames the last build, whose only evidence is "known from the start".
 
 ## Rules that must always hold
 1. Two benches never test the same build at once, and a build with a result is tested again only as
@@ -23,3 +24,23 @@ SPEC.md is a short brief, so these were decided without the owner.
 5. A pass later than a failure is flagged and retested, and no build is named while it stands.
 6. A test that no longer matters is abandoned, and one that still matters isn't.
 7. A result that was saved is never lost, whichever bench crashes and whenever it does.
+
+## Other rules
+- A build counts as untestable after one exit code of 125, or after three attempts that ended in a
+  crash or a timeout. Ctrl-C and abandoned tests leave no mark on it.
+- A stretch ends at a claimed build, an untestable one, or one that this bench has already tried.
+  Ties go to the earlier build.
+- Retests come before new tests. A bench leaves a build that it has tried to any bench in the hunt
+  that hasn't, even a busy one.
+- A result whose retest finds the build untestable is set aside. The report lists every result that
+  was set aside or outvoted.
+- A result that arrives after the search has moved on is kept. If it contradicts an answer, the hunt
+  reopens. So a bench waits up to three seconds at the end for those that are still testing.
+- After three attempts in a row with no result, a bench tests the first build to check itself. It
+  carries on if that passes, and otherwise leaves with an error.
+- A bench looks at the folder every second. It stops its test if it can't read the hunt, or has lost
+  its lock.
+- A bench's name can't be used again until that bench and all of its test's processes have gone.
+- A list's blank lines, and the space around a name, are ignored. A name can't be repeated, begin
+  with a dash or have control characters.
+- `start` never replaces a hunt. To begin again, remove the folder or use another.
