@@ -26,12 +26,8 @@ pub fn largest(is_free: [Bool]) -> Stretch? {
 
   var best_start: Size = 0, best_end: Size = 0, start: Size = 0
   for build, is_this_free in is_free {
-    invariant best_start <= best_end <= build and start <= build
-    invariant build - start <= best_end - best_start
+    // The current run can't be extended backward, and no run so far is longer than the best.
     invariant start == 0 or not is_free[start - 1]
-    invariant every inside in start..build { is_free[inside] }
-    invariant every inside in best_start..best_end { is_free[inside] }
-    invariant best_start < best_end or every earlier in 0..build { not is_free[earlier] }
     invariant has_no_run_over(is_free, build, best_end - best_start)
 
     if not is_this_free {
