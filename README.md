@@ -60,7 +60,7 @@ another while its old test is still running, and it stops without a result once 
   Removing a crashed bench never makes a build pass or fail.
 - A build is named only if it fails, the one before it passes, no earlier one fails and no later one
   passes. A range is given only if it runs from a pass to a failure with just untestable builds
-  between. A build passes or fails by most of its results.
+  between. A build passes or fails by most of its results, and the first and last are taken as given.
 - If builds stay bad once they go bad, and every result is right, then a build that's named is the
   first bad one, and a range includes it, whatever crashes or can't be tested.
 - While a build fails and a later one passes, each is marked for a retest unless it's confirmed.

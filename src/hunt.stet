@@ -114,6 +114,10 @@ pub fn Hunt.claim_next(edit self, bench: BenchName, now: Moment) -> Size? {
 
 // Does nothing if the hunt is over, or while another bench is checking itself.
 pub fn Hunt.claim_control(edit self, bench: BenchName, now: Moment) {
+  claim every name, held in @claims {
+    (old @claims).get(name) == held or (name == bench and held.build == 0)
+  }
+
   if @conclusion() is none and not @is_claimed(control_build) {
     @claims[bench] = Claim { build: control_build, since: now }
   }

@@ -50,7 +50,9 @@ pub fn outcome_of(ending: Ending) -> Outcome {
 // this task is canceled, the test is stopped and the result is none.
 pub fn Tester.run(self, job: Job, seat: Seat, watch: concurrent fn()) -> Ending? {
   // A test that's told to stop may exit with any code.
-  claim if succeeds and result is some(:exited(_)) { exec.stop never called }
+  claim if succeeds and result is some(:exited(code)) {
+    Exec.wait returned :exited(code) and exec.stop never called
+  }
 
   child = @start(job, seat)
   ending = tasks.cancel_when(() => @wait(child), watch)
