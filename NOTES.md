@@ -43,4 +43,5 @@ SPEC.md is a short brief, so these were decided without the owner.
 - A bench's name can't be used again until that bench and all of its test's processes have gone.
 - A list's blank lines, and the space around a name, are ignored. A name can't be repeated, begin
   with a dash or have control characters.
+- Every file in the folder gets its mode from the umask, including the logs.
 - `start` never replaces a hunt. To begin again, remove the folder or use another.

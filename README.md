@@ -46,10 +46,13 @@ that's long enough for it.
 ## The shared folder
 
 Every bench has to be able to write the folder and its files, so benches that run as different users
-need a common group and `umask 002`. A bench is known to be alive by its `flock`, so the folder's
-locks have to reach all the machines, as on NFS 4 but not with `nolock`. No network file system has
-been tested. On one, a bench that's cut off for long enough loses its lock. Its build may then go to
-another while its old test is still running, and it stops without a result once it's back in touch.
+need a common group and `umask 002`. Unless that's everyone's main group, make the folder first, and
+give it the group and `chmod g+s`.
+
+A bench is known to be alive by its `flock`, so the folder's locks have to reach all the machines,
+as on NFS 4 but not with `nolock`. No network file system has been tested. On one, a bench that's
+cut off for long enough loses its lock. Its build may then go to another while its old test is still
+running, and it stops without a result once it's back in touch.
 
 ## What's proved
 

@@ -1,5 +1,6 @@
 // Runs the operator's test command on one build, and decides what its ending means.
 import exec
+import io
 import tasks
 import unix
 import ./evidence { Outcome }
@@ -96,6 +97,9 @@ fn Tester.start(self, job: Job, seat: Seat) -> exec.Child {
     :ok(shared) => shared
     :failed(cause) => fail seat.file.error(cause)
   }
+
+  // If `exec` created the log, only this user could read it, whatever the umask.
+  _ = io.open_to_write(job.log, durable: false)
 
   options = exec.Start {
     output: :file(job.log, :append),
