@@ -34,6 +34,22 @@ pub fn count(attempts: [Attempt], outcome: Outcome) -> Size {
   attempts.count(attempt => attempt.outcome == outcome)
 }
 
+// The claims do their own counting, with the numbers in NOTES.md, so that they don't share a slip
+// in the table or the constants above.
+pub spec fn passes_in(attempts: [Attempt]) -> Int {
+  attempts.count(attempt => attempt.outcome is :passed)
+}
+
+pub spec fn failures_in(attempts: [Attempt]) -> Int {
+  attempts.count(attempt => attempt.outcome is :failed)
+}
+
+pub spec fn is_given_up(attempts: [Attempt]) -> Bool {
+  attempts.count(attempt => attempt.outcome is :untestable) >= 1
+    or attempts.count(attempt => attempt.outcome is :timed_out | :test_crashed | :bench_crashed)
+      >= 3
+}
+
 pub fn standing_of(attempts: [Attempt]) -> Standing {
   // Only real results make a build pass or fail, however many attempts were lost.
   claim if result.is_failing {
@@ -48,6 +64,21 @@ pub fn standing_of(attempts: [Attempt]) -> Standing {
   claim if result.is_passing { count(attempts, :passed) > count(attempts, :failed) }
   claim if result is :untested {
     every attempt in attempts { attempt.outcome.is_lost }
+  }
+
+  // It takes two results that agree, and outnumber the others, to confirm a build.
+  claim (result is :good) == (passes_in(attempts) >= max(2, failures_in(attempts) + 1))
+  claim (result is :bad) == (failures_in(attempts) >= max(2, passes_in(attempts) + 1))
+
+  // Any other build is untestable just if a test said so, or three attempts were lost.
+  claim (result is :untestable) == (result is not :good | :bad and is_given_up(attempts))
+
+  // The rest go by their results.
+  claim if result is not :untestable {
+    result.is_passing == (passes_in(attempts) > failures_in(attempts))
+      and result.is_failing == (failures_in(attempts) > passes_in(attempts))
+      and (result is :untested) == (passes_in(attempts) + failures_in(attempts) == 0)
+      and (result is :split) == (passes_in(attempts) == failures_in(attempts) > 0)
   }
 
   passes = count(attempts, :passed)

@@ -1,6 +1,6 @@
 // The state that the benches share, and every change that can be made to it.
 import json { Json }
-import ./evidence { Attempt, Outcome, standing_of }
+import ./evidence { Attempt, Outcome, failures_in, is_given_up, passes_in, standing_of }
 import ./names { BenchName, BuildName }
 import ./search { Conclusion, Need, Standings }
 import ./stretch
@@ -222,4 +222,24 @@ pub proof fn never_blames_the_wrong_build(hunt: Hunt, culprit: Size) {
   claim if hunt.conclusion() is some(:first_bad(named)) { named == culprit }
   claim if hunt.conclusion() is some(:range(first, last)) { first <= culprit <= last }
   claim hunt.conclusion() is not some(:contradictory)
+}
+
+// With --confirm the same holds even if every build has had one wrong result.
+pub proof fn confirming_outlasts_a_wrong_result(hunt: Hunt, culprit: Size) {
+  require hunt.confirms and 0 < culprit < hunt.builds.size
+  require every build in 0..hunt.builds.size {
+    attempts = hunt.builds[build].attempts
+    if build < culprit { failures_in(attempts) <= 1 } else { passes_in(attempts) <= 1 }
+  }
+
+  claim if hunt.conclusion() is some(:first_bad(named)) { named == culprit }
+  claim if hunt.conclusion() is some(:range(first, last)) { first <= culprit <= last }
+  claim hunt.conclusion() is not some(:contradictory)
+}
+
+// The testers are never left with a range while a build in it could still be tried.
+pub proof fn gives_a_range_only_after_trying(hunt: Hunt) {
+  claim if hunt.conclusion() is some(:range(first, last)) {
+    every build in first..last { is_given_up(hunt.builds[build].attempts) }
+  }
 }

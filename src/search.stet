@@ -122,6 +122,10 @@ pub fn conclusion(standings: Standings, confirms: Bool) -> Conclusion? {
       and (every build in first..last { standings[build] is :untestable })
   }
 
+  claim if confirms and result is some(:range(first, last)) {
+    standings[last] is :bad and standings[first - 1] is :good
+  }
+
   claim if result is some(:contradictory) {
     any early in 0..standings.size {
       any late in early..standings.size { standings[early] is :bad and standings[late] is :good }
