@@ -30,6 +30,20 @@ pub type Hunt {
 
 pub Hunt is Json { is_saved = true }
 
+// Every other bench keeps its claim, and gains none. Without this, a build could be taken from a
+// bench that's still testing it, and handed to another.
+spec fn spares_other_claims(was: Hunt, now: Hunt, bench: BenchName) -> Bool {
+  every other: BenchName {
+    other == bench or now.claims.get(other) == was.claims.get(other)
+  }
+}
+
+spec fn spares_other_benches(was: Hunt, now: Hunt, bench: BenchName) -> Bool {
+  every other: BenchName {
+    other == bench or now.benches.has(other) == was.benches.has(other)
+  }
+}
+
 pub fn Hunt.new(builds: [BuildName], confirms: Bool = false) -> Hunt {
   require builds.size >= 2
 
@@ -52,12 +66,17 @@ pub fn Hunt.conclusion(self) -> Conclusion? { search.conclusion(@standings(), @c
 
 // A bench that's already here under this name is an earlier run, which never left.
 pub fn Hunt.join(edit self, bench: BenchName) {
+  claim @benches.has(bench) and not @claims.has(bench)
+  claim spares_other_claims(old self, self, bench) and spares_other_benches(old self, self, bench)
+  claim if not (old @claims).has(bench) { @builds == old @builds }
+
   @remove_crashed(bench)
   @benches.push(bench)
 }
 
 pub fn Hunt.remove_crashed(edit self, bench: BenchName) {
-  claim not @claims.has(bench)
+  claim not @benches.has(bench) and not @claims.has(bench)
+  claim spares_other_claims(old self, self, bench) and spares_other_benches(old self, self, bench)
 
   // No build starts to fail or to pass because a bench crashed.
   claim @builds.size == old @builds.size
@@ -86,13 +105,16 @@ pub fn Hunt.is_waiting_for(self, bench: BenchName) -> Bool {
 
 // Gives up the bench's claim, with no mark against the build.
 pub fn Hunt.release(edit self, bench: BenchName) {
-  claim @builds == old @builds
+  claim @builds == old @builds and @benches == old @benches
+  claim not @claims.has(bench) and spares_other_claims(old self, self, bench)
 
   @claims.swap_remove(bench)
 }
 
 pub fn Hunt.leave(edit self, bench: BenchName) {
   claim @builds == old @builds
+  claim not @benches.has(bench) and not @claims.has(bench)
+  claim spares_other_claims(old self, self, bench) and spares_other_benches(old self, self, bench)
 
   @release(bench)
   @benches.retain(name => name != bench)
@@ -101,11 +123,10 @@ pub fn Hunt.leave(edit self, bench: BenchName) {
 // Returns the build that the bench is to test, or none if it has nothing useful to do for now.
 pub fn Hunt.claim_next(edit self, bench: BenchName, now: Moment) -> Size? {
   claim result == (old self).choose(bench)
-  claim @builds == old @builds
+  claim @builds == old @builds and @benches == old @benches
   claim if result is some(build) { @claims.get(bench) == Claim { build, since: now } }
-  claim every other: BenchName {
-    other == bench or @claims.get(other) == (old @claims).get(other)
-  }
+  claim if result is none { identical(@claims, old @claims) }
+  claim spares_other_claims(old self, self, bench)
 
   build = try @choose(bench)
   @claims[bench] = Claim { build, since: now }
@@ -117,6 +138,9 @@ pub fn Hunt.claim_control(edit self, bench: BenchName, now: Moment) {
   claim every name, held in @claims {
     (old @claims).get(name) == held or (name == bench and held.build == 0)
   }
+
+  claim @builds == old @builds and @benches == old @benches
+  claim spares_other_claims(old self, self, bench)
 
   if @conclusion() is none and not @is_claimed(control_build) {
     @claims[bench] = Claim { build: control_build, since: now }
@@ -178,8 +202,8 @@ fn Hunt.has_tried(self, bench: BenchName, build: Size) -> Bool {
 // Records how the bench's test ended, and gives up its claim. The result is kept even if the search
 // has moved on, since it may contradict another.
 pub fn Hunt.finish(edit self, bench: BenchName, outcome: Outcome) {
-  claim not @claims.has(bench)
-  claim @builds.size == old @builds.size
+  claim not @claims.has(bench) and spares_other_claims(old self, self, bench)
+  claim @builds.size == old @builds.size and @benches == old @benches
   claim every build in 0..@builds.size {
     if (old @claims).get(bench) is some(held) and held.build == build {
       @builds[build].attempts == (old @builds)[build].attempts + [Attempt { bench, outcome }]
@@ -195,6 +219,7 @@ pub fn Hunt.finish(edit self, bench: BenchName, outcome: Outcome) {
 // Gives each untestable build a fresh start, and returns how many there were.
 pub fn Hunt.retry_untestable(edit self) -> Size {
   claim @builds.size == old @builds.size
+  claim identical(@claims, old @claims) and @benches == old @benches
 
   var reopened: Size = 0
   standings = @standings()
