@@ -28,7 +28,20 @@ pub type Hunt {
     every other, second in @claims { one == other or first.build != second.build }
   }
 
+  claim every method { keeps_results(old self, self) }
+
 pub Hunt is Json { is_saved = true }
+
+// The hunt is still for the same builds, and each has all the passes and failures that it had.
+pub spec fn keeps_results(was: Hunt, now: Hunt) -> Bool {
+  now.confirms == was.confirms
+    and now.builds.size == was.builds.size
+    and every build in 0..was.builds.size {
+      now.builds[build].name == was.builds[build].name
+        and passes_in(now.builds[build].attempts) >= passes_in(was.builds[build].attempts)
+        and failures_in(now.builds[build].attempts) >= failures_in(was.builds[build].attempts)
+    }
+}
 
 // Every other bench keeps its claim, and gains none. Without this, a build could be taken from a
 // bench that's still testing it, and handed to another.
@@ -220,6 +233,18 @@ pub fn Hunt.finish(edit self, bench: BenchName, outcome: Outcome) {
 pub fn Hunt.retry_untestable(edit self) -> Size {
   claim @builds.size == old @builds.size
   claim identical(@claims, old @claims) and @benches == old @benches
+  claim result == (old self).standings().count(standing => standing is :untestable)
+
+  // An untestable build keeps just its passes and failures, and no other build changes.
+  claim every build in 0..@builds.size {
+    before = (old @builds)[build].attempts
+    @builds[build].attempts
+      == if (old self).standings()[build] is :untestable {
+        before.filter(attempt => attempt.outcome is :passed | :failed)
+      } else {
+        before
+      }
+  }
 
   var reopened: Size = 0
   standings = @standings()

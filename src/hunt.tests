@@ -110,6 +110,12 @@ test "a retry keeps every pass and failure" {
 
   expect hunt.retry_untestable() == 1
   expect hunt.standings() == [:good, :failed, :passed, :bad]
+
+  // Now it's the pass that can't be confirmed.
+  expect hunt.next("a") == 2
+  hunt.finish("a", :untestable)
+  expect hunt.retry_untestable() == 1
+  expect hunt.builds[2].attempts == [Attempt { bench: "b", outcome: :passed }]
 }
 
 test "benches take turns to check themselves, and can't change the first build's standing" {
