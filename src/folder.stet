@@ -64,6 +64,12 @@ pub fn Folder.look(self) -> Hunt {
 
 // Changes the hunt while every other bench is kept out, and returns it once it's safely saved.
 pub fn Folder.change<E>(self, apply: fn(edit Hunt) fails E) -> Hunt {
+  claim before Folder.load(_) { io.File.lock(shared: false) returned _ }
+  claim if succeeds {
+    (last Folder.save(_, saved) returned _ and identical(saved, result))
+      or (last Folder.load returned was and result == was and io.sync_parent returned _)
+  }
+
   lock = io.open_to_write(@lock_file(), create: false) catch io.Error { reason: :missing, .. } {
     fail @no_hunt()
   }
@@ -73,7 +79,7 @@ pub fn Folder.change<E>(self, apply: fn(edit Hunt) fails E) -> Hunt {
   var after = @without_crashed(before)
   apply(edit after)
   if after != before {
-    io.save(@state_file(), json.encode(after))
+    @save(after)
   } else {
     io.sync_parent(@state_file())  // Whoever saved it last may have died before this step.
   }
@@ -114,6 +120,12 @@ fn Folder.is_seated(self, bench: BenchName) -> Bool {
 fn Folder.load(self) -> Hunt {
   saved = io.read(@state_file()) catch io.Error { reason: :missing, .. } { fail @no_hunt() }
   json.decode_saved<Hunt>(saved) catch e { fail Problem.damaged(e) }
+}
+
+fn Folder.save(self, hunt: Hunt) {
+  claim if succeeds { io.save(durable: true) returned _ }
+
+  io.save(@state_file(), json.encode(hunt))
 }
 
 fn Folder.no_hunt(self) -> Problem { :no_hunt(@top.display()) }

@@ -1,6 +1,7 @@
 // The command line, and the exit codes.
 import cli
 import error
+import exec
 import io
 import sockets
 import tasks
@@ -8,7 +9,7 @@ import unix
 import ./bench
 import ./build_list
 import ./folder { Folder }
-import ./hunt { Hunt }
+import ./hunt { Hunt, keeps_results }
 import ./names { BenchName }
 import ./report
 import ./search { Conclusion }
@@ -17,6 +18,21 @@ import ./tester { Tester }
 // Results come only from a bench's own test, and all else that's recorded is a crash.
 claim never uses Hunt.finish except [bench.Bench.record, Hunt.remove_crashed]
 claim never uses bench.Bench.record except [bench.Bench.test]
+
+// Whatever the command, what's saved has every result that had just been read.
+claim before Folder.save(_, now) { last Folder.load returned was and keeps_results(was, now) }
+
+// Nothing else replaces or removes a file. The rest are for locks, logs and a new hunt.
+claim never uses files except [
+  files.read,
+  io.open_to_write,
+  io.File.lock,
+  io.sync_parent,
+  io.make_folders,
+  io.save_new,
+  exec.start,
+  Folder.save,
+]
 
 // Lets test benches share a search for the first bad firmware build.
 type Command =
