@@ -108,6 +108,18 @@ pub fn Hunt.remove_crashed(edit self, bench: BenchName) {
 
 // Whether the bench has a claim, and the hunt still needs its result.
 pub fn Hunt.is_waiting_for(self, bench: BenchName) -> Bool {
+  claim if result { @claims.has(bench) and @conclusion() is none }
+
+  // A bench's check of itself matters for as long as the hunt goes on.
+  claim if @claims.get(bench) is some(held) {
+    result
+      == if held.build == 0 {
+        @conclusion() is none
+      } else {
+        @needs()[held.build] is :test | :retest
+      }
+  }
+
   held = @claims.get(bench) else return false
   if held.build == control_build {
     @conclusion() is none
@@ -138,6 +150,7 @@ pub fn Hunt.claim_next(edit self, bench: BenchName, now: Moment) -> Size? {
   claim result == (old self).choose(bench)
   claim @builds == old @builds and @benches == old @benches
   claim if result is some(build) { @claims.get(bench) == Claim { build, since: now } }
+  claim if result is not none { @is_waiting_for(bench) }
   claim if result is none { identical(@claims, old @claims) }
   claim spares_other_claims(old self, self, bench)
 
@@ -285,6 +298,20 @@ pub proof fn confirming_outlasts_a_wrong_result(hunt: Hunt, culprit: Size) {
   claim if hunt.conclusion() is some(:first_bad(named)) { named == culprit }
   claim if hunt.conclusion() is some(:range(first, last)) { first <= culprit <= last }
   claim hunt.conclusion() is not some(:contradictory)
+}
+
+// A first test goes on just as long as no other result tells what its own would be. One does if an
+// earlier build fails, or if a later one passes with no failure before it.
+pub proof fn abandons_just_the_tests_that_are_answered(hunt: Hunt, bench: BenchName, build: Size) {
+  require hunt.claims.get(bench) is some(held) and held.build == build
+  require hunt.standings()[build] is :untested
+
+  spec standings = hunt.standings()
+  claim hunt.is_waiting_for(bench)
+    == not ((any early in 0..build { standings[early].is_failing })
+      or any late in build + 1..standings.size {
+        standings[late].is_passing and every early in 0..late { not standings[early].is_failing }
+      })
 }
 
 // The testers are never left with a range while a build in it could still be tried.

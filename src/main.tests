@@ -311,6 +311,20 @@ test "a test that no longer matters is abandoned, and its exit code is ignored" 
   })
 }
 
+test "a bench that's checking itself abandons that test when the hunt ends" with scenarios {
+  with_hunt(() => {
+    Lab.quirks["a"] = Behavior { takes: 1s, exit_code: 127 }
+    Lab.quirks["a b0"] = Behavior { takes: 1h, exit_code: 0 }
+    a = join("a")
+    wait(1m)
+    expect report_has("checking itself on b0")
+
+    expect join("b").wait_for_exit(5m) == 0
+    expect a.wait_for_exit(1s) == 0 and a.stdout() == found_b5
+    expect a.stderr().ends_with("Abandoning b0, which no longer matters.\n")
+  })
+}
+
 test "an abandoned test has its grace period, and is then killed" with scenarios {
   with_hunt(() => {
     Lab.quirks["b2"] = Behavior { takes: 1h, exit_code: 0, cleanup_takes: 1h }
