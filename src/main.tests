@@ -3,7 +3,7 @@ import exec
 import sockets
 import tasks
 import server/scenarios {
-  HostProcess, read_file, remove_file, move_clock, start_command, wait, CommandResult,
+  HostProcess, read_file, remove_file, move_clock, start_command, wait, wait_for, CommandResult,
   check_all_or_nothing, check_concurrent, run_command, write_file,
 }
 
@@ -334,6 +334,47 @@ test "an abandoned test has its grace period, and is then killed" with scenarios
     expect a.wait_for_exit(1m) == 0
     expect report_has(found_b5) and report_has("abandoning b2")
     expect b.wait_for_exit(1m) is none and b.wait_for_exit(1m) == 0
+  })
+}
+
+// The first bench takes b1 and the second b2, so a failure of b1 ends the hunt while b2 is tested.
+fn with_short_hunt(scene: fn()) {
+  with_machine(() => {
+    expect run_command("start cam -", input: "b0\nb1\nb2\nb3\n").exit_code == 0
+    scene()
+  })
+}
+
+test "a bench waits at the end for a result that reopens the hunt" with scenarios {
+  with_short_hunt(() => {
+    Lab.first_bad = "b3"
+    Lab.quirks["a b1"] = Behavior { exit_code: 1 }
+    Lab.quirks["b b2"] = Behavior { takes: 10.5s, exit_code: 0 }
+    (a, b) = (join("a"), join("b"))
+    Lab.quirks.clear()
+    wait(10.3s)
+    expect report_has("The first bad build is b1.")
+
+    for bench in [a, b] {
+      expect bench.wait_for_exit(5m) == 0
+      expect bench.stdout() == "The first bad build is b3. The last good one is b2.\n"
+    }
+
+    expect Lab.started.has("a b2") and report_has("Set aside: b1 failed on a")
+  })
+}
+
+test "the wait at the end is three seconds, and only while another bench is testing"
+    with scenarios {
+  with_short_hunt(() => {
+    Lab.first_bad = "b1"
+    Lab.quirks["b2"] = Behavior { takes: 1h, exit_code: 1, cleanup_takes: 1h }
+    (a, _) = (join("a"), join("b", "--grace 1m"))
+    wait_for(1m, () => a.stderr().contains("b1: failed"))
+    expect a.wait_for_exit(2.5s) is none and a.wait_for_exit(1s) == 0
+
+    wait(2m)
+    expect join("c").exit_code() == 0
   })
 }
 
