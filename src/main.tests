@@ -420,6 +420,37 @@ test "a test that hangs is stopped, and its build isn't blamed" with scenarios {
   })
 }
 
+test "a test that's paused for using the terminal is stopped at once, as a crash" with scenarios {
+  with_hunt(() => {
+    Exec.wait.answer_next(:stopped(each(unix.SignalKind.ttin, unix.SignalKind.ttou).number))
+    bench = join("a")
+    wait(1s)
+    expect bench.stderr()
+      .contains("b4: test crashed (stopped because it tried to use the terminal)")
+    expect bench.wait_for_exit(5m) == 0 and bench.stdout() == found_b5
+  })
+}
+
+test "a test that's paused by hand is waited for" with scenarios {
+  with_hunt(() => {
+    Exec.wait.answer_next(:stopped(each(unix.SignalKind.stop, unix.SignalKind.tstp).number))
+    expect join("a").wait_for_exit(5m) == 0
+    expect report_has("b4     good      passed on a\n")
+  })
+}
+
+test "a test that outlasts SIGKILL keeps its build until it has gone" with scenarios {
+  with_hunt(() => {
+    Lab.quirks["b4"] = Behavior { takes: 10m, exit_code: 1 }
+    for _ in 0..3 { Exec.signal.answer_next(:done) }  // So none of them arrives.
+    bench = join("a", "--timeout 1m")
+    Lab.quirks.clear()
+    wait(9m)
+    expect Lab.started == ["a b4"] and report_has("testing b4")
+    expect bench.wait_for_exit(5m) == 0 and report_has("timed out on a, passed on a")
+  })
+}
+
 test "a broken bench gives up, and the others finish the hunt" with scenarios {
   with_hunt(() => {
     Lab.quirks["broken"] = Behavior { takes: 1s, exit_code: 127 }

@@ -55,6 +55,11 @@ pub fn Tester.run(self, job: Job, seat: Seat, watch: concurrent fn()) -> Ending?
     Exec.wait returned :exited(code) and exec.stop never called
   }
 
+  // A test that didn't end by itself is always stopped.
+  claim if succeeds {
+    Exec.wait returned :exited(_) | :killed(_) or exec.stop called
+  }
+
   child = @start(job, seat)
   ending = tasks.cancel_when(() => @wait(child), watch)
   if ending is not some(:exited(_) | :killed(_)) { @stop(child) }
@@ -63,6 +68,10 @@ pub fn Tester.run(self, job: Job, seat: Seat, watch: concurrent fn()) -> Ending?
 
 // Returns none if it's canceled.
 fn Tester.wait(self, child: exec.Child) -> Ending? {
+  // It gives up on a paused test just if that was by SIGTTIN (21) or SIGTTOU (22).
+  claim before Exec.wait(_) { not Exec.wait returned :stopped(21 | 22) }
+  claim (result is some(:needed_terminal)) == Exec.wait returned :stopped(21 | 22)
+
   ending: Ending = tasks.limit_waits(
     @timeout,
     () => loop {
