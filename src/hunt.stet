@@ -167,10 +167,24 @@ pub fn Hunt.claim_control(edit self, bench: BenchName, now: Moment) {
 
   claim @builds == old @builds and @benches == old @benches
   claim spares_other_claims(old self, self, bench)
+  claim if @conclusion() is none and (every _, held in old @claims { held.build != 0 }) {
+    @claims.get(bench) == Claim { build: 0, since: now }
+  }
 
   if @conclusion() is none and not @is_claimed(control_build) {
     @claims[bench] = Claim { build: control_build, since: now }
   }
+}
+
+// Nobody holds the build, and if this bench has tried it, so has every other.
+spec fn is_open_to(hunt: Hunt, bench: BenchName, build: Size) -> Bool {
+  attempts = hunt.builds[build].attempts
+  (every _, held in hunt.claims { held.build != build })
+    and if (any attempt in attempts { attempt.bench == bench }) {
+      every other in hunt.benches {
+        any attempt in attempts { attempt.bench == other }
+      }
+    }
 }
 
 fn Hunt.choose(self, bench: BenchName) -> Size? {
@@ -181,6 +195,14 @@ fn Hunt.choose(self, bench: BenchName) -> Size? {
   // Only a retest comes before the middle of the largest stretch.
   claim if stretch.largest(@free_builds(bench)) is some(largest) {
     result is some(build) and (build == largest.middle() or @needs()[build] is :retest)
+  }
+
+  // A bench waits only if nothing that's needed is open to it, and it takes a retest if it can.
+  claim if result is some(build) { is_open_to(self, bench, build) }
+  claim every build in 0..@builds.size {
+    if @needs()[build] is not :nothing and is_open_to(self, bench, build) {
+      result is some(chosen) and if @needs()[build] is :retest { @needs()[chosen] is :retest }
+    }
   }
 
   if @first_to_repeat(bench, :retest) is some(build) { return build }
@@ -219,9 +241,16 @@ fn Hunt.first_to_repeat(self, bench: BenchName, wanted: Need) -> Size? {
   none
 }
 
-fn Hunt.is_claimed(self, build: Size) -> Bool { @claims.any((_, held) => held.build == build) }
+fn Hunt.is_claimed(self, build: Size) -> Bool {
+  claim result == any _, held in @claims { held.build == build }
+
+  @claims.any((_, held) => held.build == build)
+}
 
 fn Hunt.has_tried(self, bench: BenchName, build: Size) -> Bool {
+  require build < @builds.size
+  claim result == any attempt in @builds[build].attempts { attempt.bench == bench }
+
   @builds[build].attempts.any(attempt => attempt.bench == bench)
 }
 
@@ -312,6 +341,13 @@ pub proof fn abandons_just_the_tests_that_are_answered(hunt: Hunt, bench: BenchN
       or any late in build + 1..standings.size {
         standings[late].is_passing and every early in 0..late { not standings[early].is_failing }
       })
+}
+
+// The benches never all wait for each other, as they would if each left a build to the others.
+pub proof fn some_bench_can_always_go_on(hunt: Hunt) {
+  require hunt.conclusion() is none and hunt.claims.is_empty() and not hunt.benches.is_empty()
+
+  claim any bench in hunt.benches { hunt.choose(bench) is not none }
 }
 
 // The testers are never left with a range while a build in it could still be tried.

@@ -24,6 +24,11 @@ pub fn largest(is_free: [Bool]) -> Stretch? {
     has_no_run_over(is_free, is_free.size, found.end - found.start)
   }
 
+  // No run that ends earlier is as long.
+  claim if result is some(found) {
+    has_no_run_over(is_free, found.end - 1, found.end - found.start - 1)
+  }
+
   var best_start: Size = 0, best_end: Size = 0, start: Size = 0
   for build, is_this_free in is_free {
     // The current run can't be extended backward, and no run so far is longer than the best.
