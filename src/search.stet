@@ -42,6 +42,13 @@ pub fn contradiction(standings: Standings) -> Contradiction? {
       and standings[pair.passing] is :passed | :good | :split
   }
 
+  claim if result is some(pair) {
+    every build in 0..standings.size {
+      (if standings[build] is :failed | :bad | :split { pair.failing <= build })
+        and (if standings[build] is :passed | :good | :split { build <= pair.passing })
+    }
+  }
+
   claim if result is none {
     every early in 0..standings.size {
       standings[early] is not :split and every late in early..standings.size {
@@ -53,6 +60,18 @@ pub fn contradiction(standings: Standings) -> Contradiction? {
   failing = standings.find_where(has_failure) else panic("the last build is bad")
   passing = standings.find_last_where(has_pass) else panic("the first build is good")
   if failing <= passing { Contradiction { failing, passing } } else { none }
+}
+
+// There's a failure at or before the build, and a pass at or after it.
+spec fn is_disputed(standings: Standings, build: Size) -> Bool {
+  (any early in 0..=build { standings[early] is :failed | :bad | :split })
+    and any late in build..standings.size { standings[late] is :passed | :good | :split }
+}
+
+spec fn is_beside_the_answer(standings: Standings, build: Size) -> Bool {
+  Bounds { good, bad } = bounds(standings)
+  (build == good or build == bad)
+    and every between in good..bad { standings[between] is not :untested }
 }
 
 // Returns what the hunt still needs of each build. With `confirms`, the two results that the answer
@@ -72,6 +91,14 @@ pub fn needs(standings: Standings, confirms: Bool) -> List<Need> {
       standings[build] is :passed | :failed | :split
         and (confirms or contradiction(standings) is not none)
     }
+  }
+
+  // And then only a build that's in the contradiction, or beside the answer once that's been found.
+  claim every build in 0..standings.size {
+    (result[build] is :retest)
+      == (standings[build] is :passed | :failed | :split
+        and (is_disputed(standings, build)
+          or (confirms and is_beside_the_answer(standings, build))))
   }
 
   // Both sides of every contradiction are retested, until they're confirmed.
@@ -120,6 +147,11 @@ pub fn conclusion(standings: Standings, confirms: Bool) -> Conclusion? {
       and standings[first - 1].is_passing
       and standings[last].is_failing
       and (every build in first..last { standings[build] is :untestable })
+  }
+
+  // Neither is given while a pass comes after a failure, or a build has as many of each.
+  claim if result is some(:first_bad(_) | :range(_, _)) {
+    every build in 0..standings.size { not is_disputed(standings, build) }
   }
 
   claim if confirms and result is some(:range(first, last)) {
