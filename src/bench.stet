@@ -112,11 +112,20 @@ fn Bench.take_turns(self) -> Hunt {
 
 // Returns none if the test was abandoned.
 fn Bench.test(self, hunt: Hunt, build: Size) -> Outcome? {
-  // A bench records a pass or a failure only if its test ended by itself, with that exit code.
+  // A bench records a result only if its test ended by itself, with that exit code.
   claim before Bench.record(_, outcome) {
     (if outcome is :passed { last Tester.run returned some(:exited(0)) })
+      and (if outcome is :untestable { last Tester.run returned some(:exited(125)) })
       and (if outcome is :failed { last Tester.run returned some(:exited(1)) })
   }
+
+  // It keeps the claim until its test is over, and records every ending.
+  claim before Bench.change(_, _) { Tester.run returned _ }
+  claim if succeeds {
+    after Tester.run(_, _, _, _) returned some(_) { Bench.record returned _ }
+  }
+
+  claim before Tester.run(_, job, _, _) { job.build == hunt.builds[build].name }
 
   job = Job { bench: @name, build: hunt.builds[build].name, log: @folder.log_file(@name, build) }
   say("{@name} is {report.activity(hunt, @name, build)}, with its output in {job.log.display()}")
@@ -134,6 +143,12 @@ fn Bench.test(self, hunt: Hunt, build: Size) -> Outcome? {
 }
 
 fn Bench.record(self, outcome: Outcome) {
+  claim before Hunt.finish(_, name, recorded) {
+    (name == @name and recorded == outcome) or recorded is :bench_crashed
+  }
+
+  claim if succeeds { Hunt.finish(_, @name, outcome) called }
+
   updated = @change((edit hunt) => hunt.finish(@name, outcome))
   if report.contradiction(updated) is some(line) { say(line) }
 }

@@ -104,6 +104,8 @@ pub fn Folder.has_seat(self, seat: Seat) -> Bool {
 
 // A bench is judged by its lock and not by a heartbeat, so a slow one is never taken for dead.
 fn Folder.without_crashed(self, take hunt: Hunt) -> Hunt {
+  claim before Hunt.remove_crashed(_, bench) { last Folder.is_seated(_, bench) returned false }
+
   for bench in copy hunt.benches {
     if not @is_seated(bench) { hunt.remove_crashed(bench) }
   }

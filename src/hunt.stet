@@ -91,6 +91,8 @@ pub fn Hunt.remove_crashed(edit self, bench: BenchName) {
   claim not @benches.has(bench) and not @claims.has(bench)
   claim spares_other_claims(old self, self, bench) and spares_other_benches(old self, self, bench)
 
+  claim before Hunt.finish(_, _, outcome) { outcome is :bench_crashed }
+
   // No build starts to fail or to pass because a bench crashed.
   claim @builds.size == old @builds.size
   claim every build in 0..@builds.size {

@@ -37,6 +37,7 @@ pub CannotRun is Shown {
 pub fn outcome_of(ending: Ending) -> Outcome {
   claim (result is :failed) == (ending is :exited(1))
   claim (result is :passed) == (ending is :exited(0))
+  claim (result is :untestable) == (ending is :exited(125))
 
   match ending {
     :exited(0) => :passed
