@@ -57,6 +57,9 @@ pub fn Folder.create(self, hunt: Hunt) {
 
 // Reads the hunt between changes. This needs no right to write.
 pub fn Folder.look(self) -> Hunt {
+  claim before Folder.load(_) { io.File.lock returned _ }
+  claim never uses files except [files.read, io.File.lock]
+
   lock = io.open(@lock_file()) catch io.Error { reason: :missing, .. } { fail @no_hunt() }
   lock.lock(shared: true)
   @without_crashed(@load())
@@ -114,6 +117,11 @@ fn Folder.without_crashed(self, take hunt: Hunt) -> Hunt {
 }
 
 fn Folder.is_seated(self, bench: BenchName) -> Bool {
+  // A lock that couldn't be tried says nothing about its bench.
+  claim if succeeds and not result {
+    io.File.lock returned _ or io.open failed io.Error { reason: :missing, .. }
+  }
+
   file = io.open(@seat_file(bench)) catch io.Error { reason: :missing, .. } { return false }
   file.lock(0s, shared: true) catch io.Error { reason: :busy, .. } { return true }
   false

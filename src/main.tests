@@ -1,10 +1,10 @@
 // These tests run the real main on a simulated machine.
-import exec
+import json
 import sockets
 import tasks
 import server/scenarios {
-  HostProcess, read_file, remove_file, move_clock, start_command, wait, wait_for, CommandResult,
-  check_all_or_nothing, check_concurrent, run_command, write_file,
+  HostProcess, main_host, read_file, remove_file, move_clock, start_command, wait, wait_for,
+  CommandResult, check_all_or_nothing, check_concurrent, run_command, write_file,
 }
 
 const builds = "b0\nb1\nb2\nb3\nb4\nb5\nb6\nb7\nb8\n"
@@ -258,6 +258,42 @@ test "a bench whose lock is gone stops, and records nothing" with scenarios {
     remove_file("cam/benches/a")
     expect bench.wait_for_exit(1m) == 1 and bench.stderr().contains("no longer in the hunt")
     expect report_has("b4     untested  bench crashed on a\n")
+  })
+}
+
+test "a bench that was taken for crashed stops, even if it has its lock back" with scenarios {
+  with_hunt(() => {
+    Lab.first_bad = "b1"
+    without_bench = read_file("cam/hunt.json") else panic("the hunt has started")
+    bench = join("a")
+    write_file("cam/hunt.json", without_bench)
+    expect bench.wait_for_exit(2s) == 1 and bench.stderr().contains("no longer in the hunt")
+    expect read_file("cam/hunt.json") == without_bench
+  })
+}
+
+test "a bench whose lock a colleague may not open isn't taken for crashed" with scenarios {
+  with_hunt(() => {
+    _ = join("a")
+    before = read_file("cam/hunt.json")
+    main_host().edit_disk(disk => disk.denied = ["cam/benches/a"])
+    expect run_command(each("work cam --name b camera-test", "retry cam", "report cam"))
+      == refusal("\"cam/benches/a\": access is denied")
+    expect read_file("cam/hunt.json") == before
+  })
+}
+
+test "a bench that has finished is no longer in the saved hunt" with scenarios {
+  with_hunt(() => {
+    expect join("a").wait_for_exit(5m) == 0
+    saved = json.decode_saved<Hunt>(read_file("cam/hunt.json") else "")
+    expect saved.benches.is_empty() and saved.claims.is_empty()
+  })
+}
+
+test "a bench can't join a hunt that isn't there" with scenarios {
+  with_machine(() => {
+    expect run_command("work cam --name a camera-test") == refusal("there's no hunt in cam")
   })
 }
 
