@@ -414,6 +414,17 @@ test "the wait at the end is three seconds, and only while another bench is test
   })
 }
 
+test "an abandoned test that outlasts SIGKILL is waited for, even after Ctrl-C" with scenarios {
+  with_short_hunt(() => {
+    Lab.quirks["b1"] = Behavior { takes: 10m, exit_code: 0 }
+    for _ in 0..3 { Exec.signal.answer_next(:done) }  // So none of them arrives.
+    (a, _) = (join("a"), join("b"))
+    wait(1m)
+    a.signal(:int)
+    expect a.wait_for_exit(25s) is none and report_has("abandoning b1")
+  })
+}
+
 test "a bench stops its test when the hunt is removed" with scenarios {
   with_hunt(() => {
     bench = join("a")
@@ -436,6 +447,19 @@ test "an interrupted bench stops its test, and leaves no mark on the hunt" with 
   })
 }
 
+test "an interrupted bench gives its test the whole grace period, and then kills it"
+    with scenarios {
+  with_hunt(() => {
+    (options, grace) = each(("", 10s), ("--grace 5m", 5m))
+    Lab.quirks["b4"] = Behavior { exit_code: 0, cleanup_takes: 1h }
+    before = read_file("cam/hunt.json")
+    bench = join("a", options)
+    bench.signal(:int)
+    expect bench.wait_for_exit(grace - 500ms) is none and report_has("testing b4")
+    expect bench.wait_for_exit(1s) == 130 and read_file("cam/hunt.json") == before
+  })
+}
+
 test "a failure just before the bench's own signal isn't believed" with scenarios {
   with_hunt(() => {
     Lab.quirks["b4"] = Behavior { takes: 1s, exit_code: 1 }
@@ -453,6 +477,17 @@ test "a test that hangs is stopped, and its build isn't blamed" with scenarios {
     expect join("a", "--timeout 1m").wait_for_exit(1h) == 3
     expect report_has("one of the 2 from b4 to b5")
     expect report_has("b4     untestable  timed out on a, timed out on a, timed out on a\n")
+  })
+}
+
+test "a test has just the time that --timeout gives it, and no limit without one" with scenarios {
+  with_hunt(() => {
+    (options, takes, outcome) =
+      each(("--timeout 1m", 59s, "passed"), ("--timeout 1m", 61s, "timed out"), ("", 2h, "passed"))
+    Lab.quirks["b4"] = Behavior { takes, exit_code: 0 }
+    bench = join("a", options)
+    wait(takes + 1s)
+    expect bench.stderr().contains("b4: {outcome} (")
   })
 }
 

@@ -30,6 +30,25 @@ expect_text err '2: test crashed (signal 9)'
 expect_exit 3 "$PROGRAM" work hung --timeout 500ms -- sh -c 'trap "exit 1" TERM; sleep 30 & wait'
 expect_text out 'one of the 2 from 2 to 3'
 
+# A test has no input, and may use the low descriptors without touching the bench's lock.
+seq 3 | "$PROGRAM" start plain - > out
+echo 'for the bench' > input
+expect_exit 0 "$PROGRAM" work plain -- \
+  sh -c 'cat; for n in 3 4 5 6 7 8 9; do readlink /proc/$$/fd/$n; done; exit 0' < input
+if grep -e 'for the bench' -e benches/ plain/logs/*; then exit 1; fi
+
+# What a test leaves running gets SIGTERM, and has gone before the bench goes on.
+cat > leaves-a-helper <<'END'
+#!/bin/sh
+setsid sh -c 'trap "sleep 1; echo stopped > helper; exit" TERM; echo running > helper; sleep 60 & wait' &
+until [ -s helper ]; do sleep 0.1; done
+END
+chmod +x leaves-a-helper
+seq 3 | "$PROGRAM" start left - > out
+expect_exit 0 timeout 30 "$PROGRAM" work left ./leaves-a-helper
+expect_text out 'The first bad build is 3.'
+expect_text helper stopped
+
 # A list that's far longer than the hundreds of builds that testers have.
 seq 100000 | "$PROGRAM" start large - > out
 expect_exit 0 "$PROGRAM" work large -- test 77777 -gt
