@@ -532,6 +532,27 @@ test "a broken bench gives up, and the others finish the hunt" with scenarios {
   })
 }
 
+test "a bench that fails its own check, or can't run it, leaves without blaming a build"
+    with scenarios {
+  with_hunt(() => {
+    Lab.quirks["a"] = Behavior { exit_code: 127 }
+    Lab.quirks["a b0"] = Behavior { exit_code: each(1, 125) }
+    bench = join("a")
+    expect bench.wait_for_exit(1m) == 1 and bench.stderr().contains("this bench seems broken")
+    expect Lab.started.last() == "a b0" and report_has("So far b0 passes and b8 fails")
+  })
+}
+
+test "a bench doesn't check itself for lost attempts that have results between them"
+    with scenarios {
+  with_hunt(() => {
+    Lab.first_bad = "b8"
+    for build in ["b3", "b4", "b6"] { Lab.quirks[build] = Behavior { exit_code: 139 } }
+    expect join("a").wait_for_exit(5m) == 0
+    expect Lab.started == ["a b4", "a b2", "a b6", "a b3", "a b5", "a b7"]
+  })
+}
+
 test "with --confirm, one wrong result doesn't blame the wrong build" with scenarios {
   with_machine(() => {
     expect run_command("start cam builds --confirm").exit_code == 0
