@@ -59,6 +59,11 @@ spec fn spares_other_benches(was: Hunt, now: Hunt, bench: BenchName) -> Bool {
 
 pub fn Hunt.new(builds: [BuildName], confirms: Bool = false) -> Hunt {
   require builds.size >= 2
+  claim result.confirms == confirms and result.benches.is_empty() and result.claims.is_empty()
+  claim result.builds.size == builds.size
+  claim every build in 0..builds.size {
+    result.builds[build].name == builds[build] and result.builds[build].attempts.is_empty()
+  }
 
   Hunt { builds: builds.map(name => Build { name }), confirms }
 }

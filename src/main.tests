@@ -177,6 +177,7 @@ test "an untestable build just before the failure leaves a range" with scenarios
     Lab.quirks["b4"] = Behavior { exit_code: 125 }
     expect join("a").wait_for_exit(5m) == 3
     expect report_has("The first bad build is one of the 2 from b4 to b5.")
+    expect run_command("report cam").exit_code == 3
   })
 }
 
@@ -199,7 +200,7 @@ test "a contradiction that retests confirm blames no build" with scenarios {
   with_hunt(() => {
     Lab.quirks["b2"] = Behavior { exit_code: 1 }
     for bench in [join("a"), join("b")] { expect bench.wait_for_exit(5m) == 4 }
-    expect report_has("No build is blamed")
+    expect report_has("No build is blamed") and run_command("report cam").exit_code == 4
   })
 }
 

@@ -60,6 +60,34 @@ test "a hunt in progress shows its contradiction, and what each bench is doing" 
     """
 }
 
+test "a range of several builds is given whole" {
+  expect headline(after([("a", :untestable), ("a", :untestable), ("a", :untestable)]))
+    == "The first bad build is one of the 4 from b1 to b4. b0 passes and b4 fails, and no build between them could be tested."
+}
+
+test "a build that passed and failed is shown as disputed" {
+  var hunt = contradicted()
+  hunt.turn("c", :passed)
+  expect doubts(hunt) == "Contradiction: b1 failed, but the later b2 passed.\n"
+  expect results(hunt).contains("b1     disputed  failed on b, passed on c\n")
+
+  var alone = Hunt.new(["b0", "b1", "b2"], confirms: true)
+  alone.turn("a", :passed)
+  alone.turn("b", :failed)
+  expect doubts(alone) == "Contradiction: b1 both passed and failed.\n"
+}
+
+test "every result that was outvoted, or couldn't be confirmed, is shown" {
+  (first, opposite) = each((Outcome.passed, Outcome.failed), (Outcome.failed, Outcome.passed))
+  var hunt = Hunt.new(["b0", "b1", "b2"], confirms: true)
+  hunt.turn("a", first)
+  for outcome in each([opposite, opposite][..], [Outcome.untestable][..]) {
+    hunt.turn("b", outcome)
+  }
+
+  expect doubts(hunt) == "Set aside: b1 {first.name} on a, but that wasn't confirmed.\n"
+}
+
 test "a contradiction that was settled is still shown" {
   var hunt = contradicted()
   for bench in ["c", "d"] { hunt.turn(bench, :passed) }
@@ -70,6 +98,8 @@ test "a contradiction that stands blames no build" {
   var hunt = contradicted()
   hunt.turn("c", :failed)
   hunt.turn("c", :passed)
-  expect headline(hunt).starts_with("No build is blamed")
+  expect headline(hunt)
+    == "No build is blamed, because the results contradict each other even after retests. "
+      + "The earliest failure is b1, and the last pass before it is b0."
   expect doubts(hunt) == "Contradiction: b1 failed, but the later b2 passed.\n"
 }
