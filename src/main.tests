@@ -6,6 +6,7 @@ import server/scenarios {
   HostProcess, main_host, read_file, remove_file, move_clock, start_command, wait, wait_for,
   CommandResult, check_all_or_nothing, check_concurrent, run_command, write_file,
 }
+import ./evidence { Outcome }
 
 const builds = "b0\nb1\nb2\nb3\nb4\nb5\nb6\nb7\nb8\n"
 
@@ -14,24 +15,34 @@ data Behavior { takes: Duration = 10s, exit_code: u8, cleanup_takes: Duration = 
 
 // The cameras. They see every test that any bench starts.
 port Lab {
-  begin(bench: Str, build: Str) -> Behavior
+  begin(bench: Str, build: Str) -> (Size, Behavior)  // The number is for `end`.
+  end(number: Size)
 }
+
+data Run { bench: Text, build: Text }
 
 shared type FakeLab {
   first_bad: Text = "b5",
   // Exceptions, for a build on any bench ("b2"), on one bench ("a b2"), or for a whole bench ("a").
   quirks: Map<Text, Behavior> = Map(),
   started: List<Text> = [],
+  running: Map<Size, Run> = Map(),  // A test that's ended by SIGKILL stays in here.
+  overlaps: List<Text> = [],
 }
 
 FakeLab is Lab {
-  fn begin(edit self, bench: Str, build: Str) -> Behavior {
+  fn begin(edit self, bench: Str, build: Str) -> (Size, Behavior) {
     @started.push("{bench} {build}")
-    @quirks.get("{bench} {build}")
+    if @running.any((_, other) => other.build == build) { @overlaps.push(build) }
+    @running[@started.size] = Run { bench, build }
+    behavior = @quirks.get("{bench} {build}")
       else @quirks.get(build)
       else @quirks.get(bench)
       else Behavior { exit_code: if build < @first_bad { 0 } else { 1 } }
+    (@started.size, behavior)
   }
+
+  fn end(edit self, number: Size) { _ = @running.swap_remove(number) }
 }
 
 with Lab = FakeLab {}
@@ -41,11 +52,14 @@ fn camera_test() -> u8 {
   build = Env.get("HUNT_BUILD") else panic("the build is named")
   expect Env.args().last() == build
 
-  behavior = Lab.begin(bench, build)
   sockets.receive_signals([:term], signals => {
-    if signals.next(wait: behavior.takes) is none { return behavior.exit_code }
-    _ = tasks.sleep(behavior.cleanup_takes)
-    1  // Many scripts exit like this when they're interrupted.
+    (number, behavior) = Lab.begin(bench, build)
+    is_interrupted = signals.next(wait: behavior.takes) is not none
+    if is_interrupted { _ = tasks.sleep(behavior.cleanup_takes) }
+    Lab.end(number)
+
+    // Many scripts exit with 1 when they're interrupted.
+    if is_interrupted { 1 } else { behavior.exit_code }
   })
 }
 
@@ -74,6 +88,8 @@ fn join(name: Str, options: Str = "") -> HostProcess {
 }
 
 fn report_has(text: Str) -> Bool { run_command("report cam").stdout.contains(text) }
+
+fn saved_hunt() -> Hunt { json.decode_saved<Hunt>(read_file("cam/hunt.json") else "") }
 
 const found_b5 = "The first bad build is b5. The last good one is b4.\n"
 
@@ -287,7 +303,7 @@ test "a bench whose lock a colleague may not open isn't taken for crashed" with 
 test "a bench that has finished is no longer in the saved hunt" with scenarios {
   with_hunt(() => {
     expect join("a").wait_for_exit(5m) == 0
-    saved = json.decode_saved<Hunt>(read_file("cam/hunt.json") else "")
+    saved = saved_hunt()
     expect saved.benches.is_empty() and saved.claims.is_empty()
   })
 }
@@ -461,6 +477,20 @@ test "an interrupted bench gives its test the whole grace period, and then kills
   })
 }
 
+test "a test that's interrupted just as it starts can clean up like any other" with scenarios {
+  with_hunt(() => {
+    Lab.quirks["b4"] = Behavior { exit_code: 0, cleanup_takes: 3s }
+    bench = start_command("work cam --name a -- camera-test")
+    delay = each(0..100)
+    wait(1ms * delay)
+    if delay == 99 { expect Lab.started == ["a b4"] }  // So the start was among the moments tried.
+
+    bench.signal(:term)
+    expect bench.wait_for_exit(1m) == 143 and Lab.running.is_empty()
+    expect saved_hunt().builds.all(build => build.attempts.is_empty())
+  })
+}
+
 test "a failure just before the bench's own signal isn't believed" with scenarios {
   with_hunt(() => {
     Lab.quirks["b4"] = Behavior { takes: 1s, exit_code: 1 }
@@ -587,5 +617,81 @@ test "a run of builds that hang doesn't drive away a healthy bench" with scenari
     benches = ["a", "b", "c"][..each(1, 3)].map(name => join(name, "--timeout 20s"))
     for bench in benches { expect bench.wait_for_exit(1h) == 3 }
     expect report_has("one of the 4 from b3 to b6")
+  })
+}
+
+type Member = a | b | c
+type Action = join | kill | interrupt | freeze | retry
+type Kind = quick | slow | broken | crashing
+type Seconds = Int where 0 <= it <= 6
+type Events = List<(Member, Action, Seconds)> where it.size <= 10
+type Culprit = Int where 1 <= it <= 8
+
+// Every pass and failure that's saved, in the order of the builds.
+fn saved_results() -> List<(Text, Outcome)> {
+  saved_hunt().builds[1..].flat_map(build => {
+    build.attempts
+      .filter(attempt => attempt.outcome is :passed | :failed)
+      .map(attempt => (copy build.name[..], attempt.outcome))
+  })
+}
+
+test "however benches come, go and freeze, they never overlap, lose a result or blame wrongly" (
+  culprit: Culprit,
+  kinds: [Kind; 7],
+  events: Events,
+) with scenarios {
+  with_hunt(() => {
+    Lab.first_bad = "b{culprit}"
+    for index, kind in kinds {
+      truth: u8 = if index + 1 < culprit { 0 } else { 1 }
+      Lab.quirks["b{index + 1}"] = Behavior {
+        takes: if kind is :slow { 9s } else { 2s },
+        exit_code: match kind {
+          :quick | :slow => truth
+          :broken => 125
+          :crashing => 139
+        },
+        cleanup_takes: 3s,
+      }
+    }
+
+    var benches = Member.all.map(member => join(member.name)), results = saved_results()
+    for (member, action, seconds) in events {
+      edit bench = benches[Int(member)]
+      match action {
+        :join => if bench.exit_code() is not none { bench = join(member.name) }
+        :kill => {
+          // On the simulated machine a test doesn't share its bench's lock, so one whose bench was
+          // killed can't keep its build while it cleans up. test/crash.sh checks that a real one
+          // does.
+          bench.signal(:kill)
+          Lab.running.retain((_, test_run) => test_run.bench != member.name)
+        }
+        :interrupt => bench.signal(:term)
+        :freeze => bench.signal(:stop)
+        :retry => expect run_command("retry cam").exit_code == 0
+      }
+
+      wait(1s * seconds)
+      if action is :freeze { bench.signal(:cont) }
+      latest = saved_results()
+      expect results.all(result => latest.has(result))
+      results = latest
+    }
+
+    for bench in benches { expect bench.wait_for_exit(10m) is not none }
+    expect join("last").wait_for_exit(10m) is some(0 | 3)
+    expect Lab.overlaps == [] and Lab.running.is_empty()
+
+    // Every result is true, and none was needed twice.
+    results = saved_results()
+    expect results.all(((build, outcome)) => (outcome is :failed) == (build >= Lab.first_bad))
+    expect Set.of(results.map(((build, _)) => build)).size == results.size
+    match saved_hunt().conclusion() {
+      some(:first_bad(named)) => expect named == culprit
+      some(:range(first, last)) => expect first <= culprit <= last
+      some(:contradictory) | none => panic("the hunt has an answer")
+    }
   })
 }

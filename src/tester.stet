@@ -125,7 +125,9 @@ fn Tester.start(self, job: Job, seat: Seat) -> exec.Child {
     ],
   }
 
-  match exec.start(exec.any_program(@program, @arguments + [job.build]), options) {
+  // A start that's canceled halfway would kill the test at once, with no SIGTERM and no grace.
+  command = exec.any_program(@program, @arguments + [job.build])
+  match tasks.uncanceled(forever, () => exec.start(command, options)) {
     :started(child) => child
     :not_runnable => fail CannotRun {
       reason: "it isn't a program, or a script that begins with #!",
