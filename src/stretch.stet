@@ -31,8 +31,10 @@ pub fn largest(is_free: [Bool]) -> Stretch? {
 
   var best_start: Size = 0, best_end: Size = 0, start: Size = 0
   for build, is_this_free in is_free {
-    // The current run can't be extended backward, and no run so far is longer than the best.
+    // The current run can't be extended backward.
     invariant start == 0 or not is_free[start - 1]
+
+    // No run so far is longer than the best.
     invariant has_no_run_over(is_free, build, best_end - best_start)
 
     if not is_this_free {
