@@ -41,7 +41,8 @@ Its output goes in FOLDER/logs, and it has no input and can't use the terminal.
 To stop a test, the bench sends SIGTERM to it and to all that it started, and SIGKILL after `--grace`
 (10s). That happens even if the bench itself is killed, and to whatever a test leaves running. **If
 an interrupted flash could harm a camera,** have the flashing step ignore SIGTERM, and give a grace
-that's long enough for it.
+that's long enough for it. A process that the bench isn't allowed to signal, as under `sudo`, can't
+be stopped. It's given up on within ten seconds, and its build may then go to another bench.
 
 ## The shared folder
 
@@ -56,20 +57,51 @@ running, and it stops without a result once it's back in touch.
 
 ## What's proved
 
-- The shared state never has two benches holding one build. A build is handed out only if its result
-  could narrow the search, or as a retest, or for a bench to check itself on the first build.
-- Unless a retest comes first, a bench gets the middle of a longest stretch that's free for it.
-- A bench records a pass or a failure only if its test ended with 0 or 1 and hadn't been stopped.
-  Removing a crashed bench never makes a build pass or fail.
-- A build is named only if it fails, the one before it passes, no earlier one fails and no later one
-  passes. A range is given only if it runs from a pass to a failure with just untestable builds
-  between. A build passes or fails by most of its results, and the first and last are taken as given.
-- If builds stay bad once they go bad, and every result is right, then a build that's named is the
-  first bad one, and a range includes it, whatever crashes or can't be tested.
-- While a build fails and a later one passes, each is marked for a retest unless it's confirmed.
+**Who tests what**
+- The shared state never has two benches holding one build. When a bench joins, leaves, crashes, or
+  takes, gives up or finishes a build, every other bench keeps the build that it had.
+- A bench is taken for crashed only if its lock was found free or missing, or its name has been taken
+  up again. An error in opening the lock doesn't count.
+- A build is handed out only if its result could narrow the search, or as a retest, or for a bench to
+  check itself on the first build. A retest is for an unconfirmed build that's in a contradiction, or
+  with `--confirm` beside the answer, and each such build is marked for one.
+- Unless a retest comes first, a bench gets the middle of the longest stretch that's free for it. If
+  the hunt isn't over and nobody is testing, there's a build for at least one of its benches.
+- The hunt wants a test's result just while that build needs a test or a retest, and a bench's check
+  of itself just until the hunt is over. A first test stops being wanted just when an earlier build
+  fails, or a later one passes with no failure before it.
 
-These are about the decisions. The rest is only tested: that the locks make benches take turns and
-reveal a crash, that tests are abandoned and their processes stopped, that saved results survive
-kills, power cuts and disk errors, that a hunt comes to an end, and the wording of the report. Those
-tests run on a simulated machine, and the scripts in test/ use real processes. The shared state is
-checked each time that it's read.
+**What the results mean**
+- A bench records a pass, a failure or an untestable build only if its test ended with 0, 1 or 125
+  and the bench hadn't stopped it. Removing a crashed bench never makes a build pass or fail.
+- A build passes or fails by most of its results, and is confirmed only if at least two of them
+  agree. One that isn't confirmed is untestable just if a test said so or three attempts were lost.
+  The first and last builds are taken as given.
+- A build is named only if it fails and the one before it passes. A range is given only if it runs
+  from a pass to a failure with just untestable builds between. Neither is given while a build fails
+  and a later one passes, or while one is disputed.
+- If builds stay bad once they go bad, and every result is right, then a build that's named is the
+  first bad one, and a range includes it, whatever crashes or can't be tested. With `--confirm`, that
+  holds even if each build has had one wrong result.
+
+**What's saved**
+- Whatever the command, the hunt that it saves has every build's passes and failures, at least as
+  many as in the one that it had just read. `retry` removes only the attempts that gave neither, and
+  only from untestable builds.
+
+## What's only tested
+
+The proofs are about the decisions, and stop at the operating system and at the words on the screen.
+
+- **On a simulated machine:** that the locks make benches take turns and reveal a crash; that the
+  saved file reads back, and survives kills, power cuts and disk errors; that a bench notices when its
+  test isn't wanted, and stops it with its full grace; the time limit, a bench's check of itself and
+  its wait at the end; that a hunt comes to an end; and the report and the exit codes. One test runs
+  three benches through generated kills, signals, freezes and retries.
+- **With real processes, by the scripts in test/:** that a killed bench's build waits until its test
+  has gone; that what a test leaves running is stopped; that a test which uses the terminal is
+  stopped; twelve benches at once; and the modes of the folder's files under `umask 002` and `077`.
+- **Checked as it runs:** the shared state, each time that it's read, for bad names, for a claim on no
+  build and for two claims on one.
+- **Not tried:** a network file system, `sudo` in a test, and benches that really run as different
+  users. For those users, only the files' modes are checked.
