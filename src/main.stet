@@ -19,6 +19,9 @@ import ./tester { Tester }
 claim never uses Hunt.finish except [bench.Bench.record, Hunt.remove_crashed]
 claim never uses bench.Bench.record except [bench.Bench.test]
 
+// A bench is taken for crashed only by its lock, or when a namesake has taken that.
+claim never uses Hunt.remove_crashed except [Folder.without_crashed, Hunt.join]
+
 // Whatever the command, what's saved has every result that had just been read.
 claim before Folder.save(_, now) { last Folder.load returned was and keeps_results(was, now) }
 
