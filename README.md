@@ -41,8 +41,12 @@ Its output goes in FOLDER/logs, and it has no input and can't use the terminal.
 To stop a test, the bench sends SIGTERM to it and to all that it started, and SIGKILL after `--grace`
 (10s). That happens even if the bench itself is killed, and to whatever a test leaves running. **If
 an interrupted flash could harm a camera,** have the flashing step ignore SIGTERM, and give a grace
-that's long enough for it. A process that the bench isn't allowed to signal, as under `sudo`, can't
-be stopped. It's given up on within ten seconds, and its build may then go to another bench.
+that's long enough for it.
+
+A process can't be stopped if the bench isn't allowed to signal it, as under `sudo`, or if someone
+kills `stet-exec`, which tracks the test. Unless the test gave a result, its build then waits until
+that process has gone, and `fuser FOLDER/benches/NAME` finds it. The bench can't see one that has
+closed the descriptors it inherited, so that build may go to another bench too soon.
 
 ## The shared folder
 
@@ -98,9 +102,10 @@ The proofs are about the decisions, and stop at the operating system and at the 
   test isn't wanted, and stops it with its full grace; the time limit, a bench's check of itself and
   its wait at the end; that a hunt comes to an end; and the report and the exit codes. One test runs
   three benches through generated kills, signals, freezes and retries.
-- **With real processes, by the scripts in test/:** that a killed bench's build waits until its test
-  has gone; that what a test leaves running is stopped; that a test which uses the terminal is
-  stopped; twelve benches at once; and the modes of the folder's files under `umask 002` and `077`.
+- **With real processes, by the scripts in test/:** that a build waits until its test has gone,
+  whichever of the bench, the test and its tracker is killed; that what a test leaves running is
+  stopped; that a test which uses the terminal is stopped; twelve benches at once; and the modes of
+  the folder's files under `umask 002` and `077`.
 - **Checked as it runs:** the shared state, each time that it's read, for bad names, for a claim on no
   build and for two claims on one.
 - **Not tried:** a network file system, `sudo` in a test, and benches that really run as different

@@ -1,6 +1,7 @@
 // Runs the operator's test command on one build, and decides what its ending means.
 import exec
 import io
+import net
 import tasks
 import unix
 import ./evidence { Outcome }
@@ -9,8 +10,8 @@ import ./folder { Seat }
 // `grace` is how long a test has between SIGTERM and SIGKILL, as to finish flashing a camera.
 pub data Tester { program: Setting, arguments: List<Text>, timeout: Duration, grace: Duration }
 
-// This is far above the numbers that scripts use for their own files and locks.
-const seat_descriptor = 250
+// A test inherits two descriptors, far above those that scripts use for their own files and locks.
+const first_inherited_descriptor = 250
 
 pub data Job { bench: Text, build: Text, log: Path }
 
@@ -48,8 +49,8 @@ pub fn outcome_of(ending: Ending) -> Outcome {
   }
 }
 
-// Returns once the test and every process that it started have ended. If `watch` returns first, or
-// this task is canceled, the test is stopped and the result is none.
+// Returns once the test has ended, and what it left running has been stopped. If `watch` returns
+// first, or this task is canceled, the test is stopped and the result is none.
 pub fn Tester.run(self, job: Job, seat: Seat, watch: concurrent fn()) -> Ending? {
   // A test that's told to stop may exit with any code.
   claim if succeeds and result is some(:exited(code)) {
@@ -61,10 +62,43 @@ pub fn Tester.run(self, job: Job, seat: Seat, watch: concurrent fn()) -> Ending?
     Exec.wait returned :exited(_) | :killed(_) or exec.stop called
   }
 
-  child = @start(job, seat)
+  // The test's processes inherit one end of this pipe, so it closes when the last has gone.
+  (lifeline, inherited_end) = match Exec.pipe() {
+    :ok(reader, writer) => (reader, writer)
+    :failed(cause) => fail CannotRun { reason: "{cause}" }
+  }
+
+  child = @start(job, seat, inherited_end)
   ending = tasks.cancel_when(() => @wait(child), watch)
   if ending is not some(:exited(_) | :killed(_)) { @stop(child) }
+
+  // With no result, the build may go to another bench as soon as this returns.
+  has_result = ending is some(known) and not outcome_of(known).is_lost
+  if not has_result { wait_for_survivors(lifeline) }
   ending
+}
+
+// `exec` takes a test for over if the process that tracks it is killed, or has given up on one that
+// it can't kill, as under sudo.
+fn wait_for_survivors(lifeline: net.Conn) {
+  if closes_within(lifeline, 1s) { return }
+  io.print_error("Waiting for a process of the test that couldn't be stopped.")
+  _ = closes_within(lifeline, forever)
+}
+
+fn closes_within(pipe: net.Conn, time: Duration) -> Bool {
+  tasks.uncanceled(
+    time,
+    () => loop {
+      var ignored: List<u8> = []
+      match Net.read(pipe, edit ignored, 4096) {
+        :ok(_) => {}
+        :closed => return true
+        :timed_out | :canceled => return false
+        :malformed => panic("a pipe can't be reset")
+      }
+    },
+  )
 }
 
 // Returns none if it's canceled.
@@ -100,7 +134,7 @@ fn Tester.stop(self, child: exec.Child) {
   }
 }
 
-fn Tester.start(self, job: Job, seat: Seat) -> exec.Child {
+fn Tester.start(self, job: Job, seat: Seat, take lifeline: net.Conn) -> exec.Child {
   // The test shares the bench's lock. So if the bench is killed, its build isn't handed to another
   // until the last of the test's processes has gone.
   lock = match Exec.from_file(seat.file.handle, 0) {
@@ -117,8 +151,8 @@ fn Tester.start(self, job: Job, seat: Seat) -> exec.Child {
     group: :tree(0s),
     ends_group: :after(@grace),
     parent_death_signal: :term,
-    extra_fds: [lock.id()],
-    first_extra_fd: seat_descriptor,
+    extra_fds: [lock.id(), lifeline.id()],
+    first_extra_fd: first_inherited_descriptor,
     env: [
       exec.Variable { name: "HUNT_BUILD", value: job.build },
       exec.Variable { name: "HUNT_BENCH", value: job.bench },
