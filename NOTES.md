@@ -40,6 +40,8 @@ SPEC.md is a short brief, so these were decided without the owner.
   carries on if that passes, and otherwise leaves with an error.
 - A bench looks at the folder every second. It stops its test if it can't read the hunt, or has lost
   its lock.
+- A test that has ended by itself keeps its result, however long what it left running takes to stop.
+  That time doesn't count toward `--timeout`.
 - A test that's paused for using the terminal is stopped, and counts as a crash. One that's paused in
   any other way is waited for.
 - A bench's name can't be used again until that bench and all of its test's processes have gone.

@@ -104,8 +104,8 @@ The proofs are about the decisions, and stop at the operating system and at the 
   three benches through generated kills, signals, freezes and retries.
 - **With real processes, by the scripts in test/:** that a build waits until its test has gone,
   whichever of the bench, the test and its tracker is killed; that what a test leaves running is
-  stopped; that a test which uses the terminal is stopped; twelve benches at once; and the modes of
-  the folder's files under `umask 002` and `077`.
+  stopped, and doesn't cost it its result; that a test which uses the terminal is stopped; twelve
+  benches at once; and the modes of the folder's files under `umask 002` and `077`.
 - **Checked as it runs:** the shared state, each time that it's read, for bad names, for a claim on no
   build and for two claims on one.
 - **Not tried:** a network file system, `sudo` in a test, and benches that really run as different

@@ -3,7 +3,7 @@ import exec
 import io
 import net
 import tasks
-import unix
+import unix { Machine }
 import ./evidence { Outcome }
 import ./folder { Seat }
 
@@ -12,6 +12,9 @@ pub data Tester { program: Setting, arguments: List<Text>, timeout: Duration, gr
 
 // A test inherits two descriptors, far above those that scripts use for their own files and locks.
 const first_inherited_descriptor = 250
+
+// `exec` gives up within ten seconds on a process that outlasts SIGKILL.
+const time_to_kill = 12s
 
 pub data Job { bench: Text, build: Text, log: Path }
 
@@ -50,7 +53,7 @@ pub fn outcome_of(ending: Ending) -> Outcome {
 }
 
 // Returns once the test has ended, and what it left running has been stopped. If `watch` returns
-// first, or this task is canceled, the test is stopped and the result is none.
+// first, or this task is canceled, a test that's still running is stopped and the result is none.
 pub fn Tester.run(self, job: Job, seat: Seat, watch: concurrent fn()) -> Ending? {
   // A test that's told to stop may exit with any code.
   claim if succeeds and result is some(:exited(code)) {
@@ -69,8 +72,10 @@ pub fn Tester.run(self, job: Job, seat: Seat, watch: concurrent fn()) -> Ending?
   }
 
   child = @start(job, seat, inherited_end)
-  ending = tasks.cancel_when(() => @wait(child), watch)
-  if ending is not some(:exited(_) | :killed(_)) { @stop(child) }
+  var ending = tasks.cancel_when(() => @wait(child), watch)
+  if ending is not some(:exited(_) | :killed(_)) {
+    if @own_ending(child) is some(own) { ending = own } else { @stop(child) }
+  }
 
   // With no result, the build may go to another bench as soon as this returns.
   has_result = ending is some(known) and not outcome_of(known).is_lost
@@ -125,6 +130,20 @@ fn Tester.wait(self, child: exec.Child) -> Ending? {
   )
 
   if ending is :timed_out and tasks.is_canceled() { none } else { ending }
+}
+
+// `exec` says how a test ended only once what it left running has gone too, which may take the
+// whole grace period. This waits for that, or returns none if the test itself is still running.
+fn Tester.own_ending(self, child: exec.Child) -> Ending? {
+  if Machine.process(Exec.pid(child)) is not :failed(:missing) { return none }
+
+  // A process that /proc hides looks the same, so the wait needs a limit.
+  match tasks.uncanceled(@grace + time_to_kill, () => exec.wait_for_end(child)) {
+    :exited(code) => :exited(code)
+    :killed(signal) => :killed(signal)
+    :timed_out => none
+    :gone => panic("nothing else waits for the test")
+  }
 }
 
 fn Tester.stop(self, child: exec.Child) {
