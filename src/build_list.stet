@@ -36,6 +36,12 @@ test "the names keep their order, without blank lines or the space around them" 
   expect parse("9\r\n\n  10 \n2") == ["9", "10", "2"]
 }
 
+test "a name has nothing invisible around it, as when it's pasted or two files are joined" {
+  expect parse("1\n2\u{a0}\n\u{3000}3") == ["1", "2", "3"]
+  expect parse("1\r\n\u{feff}2\r\n\u{feff}\r\n3") == ["1", "2", "3"]
+  expect parse("1\n2\n2\u{a0}") fails BadList.repeated(3)
+}
+
 test "a list that can't be searched is refused" {
   expect parse(each("", "a\n")) fails BadList.too_short
   expect parse("a\n\nb\na\n") fails BadList.repeated(4)
