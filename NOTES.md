@@ -45,7 +45,7 @@ SPEC.md is a short brief, so these were decided without the owner.
 - A test that's paused for using the terminal is stopped, and counts as a crash. One that's paused in
   any other way is waited for.
 - A bench's name can't be used again until that bench and all of its test's processes have gone.
-- A list's blank lines, and the space around a name, are ignored. A name can't be repeated, begin
-  with a dash or have control characters.
+- A list's blank lines and byte-order marks, and any kind of space around a name, are ignored. A name
+  can't be repeated, begin with a dash or have control characters.
 - Every file in the folder gets its mode from the umask, including the logs.
 - `start` never replaces a hunt. To begin again, remove the folder or use another.

@@ -1,5 +1,9 @@
 // Reads the list of builds that a hunt starts from.
+import unicode
 import ./names { BuildName }
+
+// A list that's joined from several files may have one of these on any line.
+const byte_order_mark = "\u{feff}"
 
 pub type BadList = bad_name(line: Size) | repeated(line: Size) | too_short
 
@@ -20,8 +24,9 @@ pub fn parse(text: Str) -> List<BuildName> {
 
   var builds = Set<BuildName>()
   for index, line in text.lines() {
-    if line.is_blank() { continue }
-    name = BuildName.of(line.trim()) else fail BadList.bad_name(index + 1)
+    trimmed = unicode.trim(line.trim_prefix(byte_order_mark))
+    if trimmed.is_empty() { continue }
+    name = BuildName.of(trimmed) else fail BadList.bad_name(index + 1)
 
     // Under two positions, one build could be tested by two benches at once.
     if builds.has(name) { fail BadList.repeated(index + 1) }
