@@ -155,6 +155,13 @@ test "a damaged hunt is refused" with scenarios {
   })
 }
 
+test "a hunt whose lock file was removed isn't said to be gone" with scenarios {
+  with_hunt(() => {
+    remove_file("cam/lock")
+    expect run_command("report cam") == refusal("\"cam/lock\": no such file or folder")
+  })
+}
+
 test "one bench finds the first bad build" with scenarios {
   with_hunt(() => {
     expect run_command("work cam --name a -- camera-test --quick") == CommandResult {
