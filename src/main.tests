@@ -162,6 +162,19 @@ test "a hunt whose lock file was removed isn't said to be gone" with scenarios {
   })
 }
 
+test "whichever files are missing, a command says that there's no hunt just if that's so"
+    with scenarios {
+  with_hunt(() => {
+    expect join("a").wait_for_exit(5m) == 0
+    for file in ["hunt.json", "lock", "benches/a", "logs/4-a.log"] {
+      if each(true, false) { remove_file("cam/{file}") }
+    }
+
+    result = run_command(each("report cam", "retry cam", "work cam --name a camera-test"))
+    expect (result == refusal("there's no hunt in cam")) == (read_file("cam/hunt.json") is none)
+  })
+}
+
 test "one bench finds the first bad build" with scenarios {
   with_hunt(() => {
     expect run_command("work cam --name a -- camera-test --quick") == CommandResult {
