@@ -48,4 +48,6 @@ SPEC.md is a short brief, so these were decided without the owner.
 - A list's blank lines and byte-order marks, and any kind of space around a name, are ignored. A name
   can't be repeated, begin with a dash or have control characters.
 - Every file in the folder gets its mode from the umask, including the logs.
+- If FOLDER/lock is removed, every command stops with an error that names it. An empty file in its
+  place, made once every bench has stopped, mends that.
 - `start` never replaces a hunt. To begin again, remove the folder or use another.

@@ -60,7 +60,11 @@ pub fn Folder.look(self) -> Hunt {
   claim before Folder.load(_) { io.File.lock returned _ }
   claim never uses files except [files.read, io.File.lock]
 
-  lock = io.open(@lock_file()) catch io.Error { reason: :missing, .. } { fail @no_hunt() }
+  lock = io.open(@lock_file()) catch e {
+    @check_started(e)
+    fail e
+  }
+
   lock.lock(shared: true)
   @without_crashed(@load())
 }
@@ -73,8 +77,9 @@ pub fn Folder.change<E>(self, apply: fn(edit Hunt) fails E) -> Hunt {
       or (last Folder.load returned was and result == was and io.sync_parent returned _)
   }
 
-  lock = io.open_to_write(@lock_file(), create: false) catch io.Error { reason: :missing, .. } {
-    fail @no_hunt()
+  lock = io.open_to_write(@lock_file(), create: false) catch e {
+    @check_started(e)
+    fail e
   }
 
   lock.lock()
@@ -136,6 +141,11 @@ fn Folder.save(self, hunt: Hunt) {
   claim if succeeds { io.save(durable: true) returned _ }
 
   io.save(@state_file(), json.encode(hunt))
+}
+
+// A missing lock usually means that there's no hunt, but someone may have removed just that file.
+fn Folder.check_started(self, lock_error: io.Error) {
+  if lock_error.reason is :missing and not io.exists(@state_file()) { fail @no_hunt() }
 }
 
 fn Folder.no_hunt(self) -> Problem { :no_hunt(@top.display()) }
