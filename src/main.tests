@@ -250,6 +250,14 @@ test "two benches can't have one name" with scenarios {
   })
 }
 
+test "a bench waits a moment for its name, if that's about to be free" with scenarios {
+  with_hunt(() => {
+    Lab.quirks["b4"] = Behavior { exit_code: 0, cleanup_takes: 1.5s }
+    join("a").signal(:term)
+    expect run_command("work cam --name a camera-test").stdout == found_b5
+  })
+}
+
 test "a test command that can't start leaves no mark on the hunt" with scenarios {
   with_hunt(() => {
     before = read_file("cam/hunt.json")
@@ -317,6 +325,17 @@ test "a bench whose lock a colleague may not open isn't taken for crashed" with 
     expect run_command(each("work cam --name b camera-test", "retry cam", "report cam"))
       == refusal("\"cam/benches/a\": access is denied")
     expect read_file("cam/hunt.json") == before
+  })
+}
+
+test "a bench whose lock can't be tried is taken for neither alive nor crashed" with scenarios {
+  with_hunt(() => {
+    join("a").signal(:kill)
+    wait(1s)
+    FileControl.flock.answer_next(:done)  // This is the folder's lock.
+    FileControl.flock.answer_next(:failed(:unsupported))
+    report = run_command("report cam")
+    expect report.exit_code == 1 and report.stderr.starts_with("hunt: \"cam/benches/a\": ")
   })
 }
 
@@ -448,6 +467,22 @@ test "the wait at the end is three seconds, and only while another bench is test
 
     wait(2m)
     expect join("c").exit_code() == 0
+  })
+}
+
+test "the wait at the end begins again if the hunt reopens" with scenarios {
+  with_short_hunt(() => {
+    Lab.first_bad = "b1"
+    Lab.quirks["b2"] = Behavior { takes: 1h, exit_code: 1, cleanup_takes: 1h }
+    (a, _) = (join("a"), join("b", "--grace 1m"))
+    wait_for(1m, () => a.stderr().contains("b1: failed"))
+    wait(2.5s)
+
+    ended = read_file("cam/hunt.json") else panic("the hunt has started")
+    write_file("cam/hunt.json", ended.replace("failed", "untestable"))
+    wait(2s)
+    write_file("cam/hunt.json", ended)
+    expect a.wait_for_exit(3s) is none and a.wait_for_exit(1s) == 0
   })
 }
 
