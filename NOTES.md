@@ -8,9 +8,18 @@ SPEC.md is a short brief, so these were decided without the owner.
   failure. A test that exits with 1 when its own bench is broken still looks like a bad build.
 - **How is a contradiction settled?** Each build in it is retested until two results agree. If the
   pass still comes after the failure, no build is named. A fault that shows only now and then can be
-  outvoted, so its test command should repeat the test itself.
+  outvoted, so its test command should repeat the test itself. Once every bench has tried a build,
+  any of them may break the tie, so a faulty one can cast two of the three votes.
+- **What if one side of a contradiction can't be retested?** Its result is set aside, and the hunt
+  goes on as if that build were untestable. So it may name a build, and exit with 0, though an
+  earlier one failed once. Only `report` says so. The alternative is to blame no build.
+- **Should a bench check itself after a run of 125s?** It doesn't, since broken builds come in runs.
+  So one whose camera is unplugged, and whose test exits with 125 for that, marks every build that's
+  left untestable in moments, and ends the hunt for all with a range. `retry` undoes that.
 - **Does a bench that's frozen, and not dead, lose its build?** No, since its test may still be
-  running. If the hunt can't end without that build, it waits, and the report says who has it.
+  running. If the hunt can't end without that build, it waits, and the report says who has it. An idle
+  one that's frozen holds up any retest that's left to it, and the report shows only "waiting". One
+  that's frozen while it holds FOLDER/lock holds up every command.
 - **Are the first and last builds in doubt?** No. The testers know about those, and are believed. So
   a test that always passes blames the last build, whose only evidence is "known from the start".
 
@@ -27,7 +36,8 @@ SPEC.md is a short brief, so these were decided without the owner.
 
 ## Other rules
 - A build counts as untestable after one exit code of 125, or after three attempts that ended in a
-  crash or a timeout. Ctrl-C and abandoned tests leave no mark on it.
+  crash or a timeout. Ctrl-C and abandoned tests leave no mark on it. A second Ctrl-C ends the bench
+  at once, which counts as a crash.
 - A stretch ends at a claimed build, an untestable one, or one that this bench has already tried.
   Ties go to the earlier build.
 - Retests come before new tests. A bench leaves a build that it has tried to any bench in the hunt
@@ -43,7 +53,8 @@ SPEC.md is a short brief, so these were decided without the owner.
 - A test that has ended by itself keeps its result, however long what it left running takes to stop.
   That time doesn't count toward `--timeout`.
 - A test that's paused for using the terminal is stopped, and counts as a crash. One that's paused in
-  any other way is waited for.
+  any other way is waited for, and so is a part of it that's paused in a process group of its own, as
+  under `timeout`.
 - A bench's name can't be used again until that bench and all of its test's processes have gone.
 - A list's blank lines and byte-order marks, and any kind of space around a name, are ignored. A name
   can't be repeated, begin with a dash or have control characters.

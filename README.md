@@ -83,10 +83,11 @@ running, and it stops without a result once it's back in touch.
   The first and last builds are taken as given.
 - A build is named only if it fails and the one before it passes. A range is given only if it runs
   from a pass to a failure with just untestable builds between. Neither is given while a build fails
-  and a later one passes, or while one is disputed.
+  and a later one passes, or while one is disputed. A build that became untestable on a retest counts
+  as neither, so its one result doesn't stand in the way. The report lists that as set aside.
 - If builds stay bad once they go bad, and every result is right, then a build that's named is the
   first bad one, and a range includes it, whatever crashes or can't be tested. With `--confirm`, that
-  holds even if each build has had one wrong result.
+  holds even if each build has had one wrong result. A faulty bench may give it more than one.
 
 **What's saved**
 - Whatever the command, the hunt that it saves has every build's passes and failures, at least as
