@@ -1,27 +1,7 @@
 # Notes
 
 ## Open questions
-SPEC.md is a short brief, so these were decided without the owner.
-
-- **Which exit codes mean that a build is bad?** Only 1. `git bisect` also takes 2 to 127, but those
-  are how a missing tool, a syntax error or a panic usually ends, and a crash mustn't count as a
-  failure. A test that exits with 1 when its own bench is broken still looks like a bad build.
-- **How is a contradiction settled?** Each build in it is retested until two results agree. If the
-  pass still comes after the failure, no build is named. A fault that shows only now and then can be
-  outvoted, so its test command should repeat the test itself. Once every bench has tried a build,
-  any of them may break the tie, so a faulty one can cast two of the three votes.
-- **What if one side of a contradiction can't be retested?** Its result is set aside, and the hunt
-  goes on as if that build were untestable. So it may name a build, and exit with 0, though an
-  earlier one failed once. Only `report` says so. The alternative is to blame no build.
-- **Should a bench check itself after a run of 125s?** It doesn't, since broken builds come in runs.
-  So one whose camera is unplugged, and whose test exits with 125 for that, marks every build that's
-  left untestable in moments, and ends the hunt for all with a range. `retry` undoes that.
-- **Does a bench that's frozen, and not dead, lose its build?** No, since its test may still be
-  running. If the hunt can't end without that build, it waits, and the report says who has it. An idle
-  one that's frozen holds up any retest that's left to it, and the report shows only "waiting". One
-  that's frozen while it holds FOLDER/lock holds up every command.
-- **Are the first and last builds in doubt?** No. The testers know about those, and are believed. So
-  a test that always passes blames the last build, whose only evidence is "known from the start".
+None.
 
 ## Rules that must always hold
 1. Two benches never test the same build at once, and a build with a result is tested again only as
@@ -35,6 +15,17 @@ SPEC.md is a short brief, so these were decided without the owner.
 7. A result that was saved is never lost, whichever bench crashes and whenever it does.
 
 ## Other rules
+- Only exit code 1 means that a build is bad. `git bisect` also takes 2 to 127, but those are how a
+  missing tool, a syntax error or a panic usually ends. A test that exits with 1 when its own bench is
+  broken still looks like a bad build.
+- Each build in a contradiction is retested until two results agree. Once every bench has tried a
+  build, any of them may break its tie, so a faulty one can cast two of the three votes. A fault that
+  shows only now and then can be outvoted, so its test command should repeat the test itself.
+- A frozen bench keeps its build and its locks, since its test may still be running. If the hunt can't
+  end without that build, it waits. An idle one holds up any build that's left to it, and one that has
+  FOLDER/lock holds up every command.
+- The first and last builds are believed. So a test that always passes blames the last build, whose
+  only evidence is "known from the start".
 - A build counts as untestable after one exit code of 125, or after three attempts that ended in a
   crash or a timeout. Ctrl-C and abandoned tests leave no mark on it. A second Ctrl-C ends the bench
   at once, which counts as a crash.
