@@ -618,6 +618,72 @@ test "a broken bench gives up, and the others finish the hunt" with scenarios {
   })
 }
 
+// Starts a hunt whose builds are named by these numbers.
+fn start_numbered(first: Int, last: Int, options: Str = "") {
+  list = List.filled_by(last - first + 1, index => "{first + index}\n").join("")
+  expect run_command("start cam - {options}", input: list).exit_code == 0
+}
+
+const seems_broken =
+  "hunt: this bench seems broken, since it can't pass the build that's known to work\n"
+
+test "a bench whose camera is unplugged finds itself broken, and leaves the hunt open"
+    with scenarios {
+  with_machine(() => {
+    start_numbered(100, 500)
+    Lab.quirks["dead"] = Behavior { takes: 0s, exit_code: 125 }
+    dead = join("dead")
+    expect dead.wait_for_exit(1h) == 1 and dead.stderr().ends_with(seems_broken)
+    expect Lab.started == ["dead 300", "dead 200", "dead 400", "dead 100"]
+    expect saved_hunt().builds[1..].all(build => build.attempts.is_empty())
+  })
+}
+
+test "a broken bench's 125s are removed, but its crash and a sound bench's 125s stay"
+    with scenarios {
+  with_machine(() => {
+    start_numbered(1, 9)
+    Lab.quirks["dead"] = Behavior { exit_code: 125 }
+    Lab.quirks["dead 3"] = Behavior { exit_code: 2 }
+    dead = run_command("work cam --name dead camera-test")
+    expect dead.exit_code == 1 and dead.stdout == "" and dead.stderr.ends_with(seems_broken)
+    expect run_command("report cam") == CommandResult {
+      exit_code: 5,
+      stdout: """
+        Still searching. So far 1 passes and 9 fails, with 7 builds between.
+
+        No bench is at work.
+
+        BUILD  STANDING  ATTEMPTS
+        1      good      known from the start, untestable on dead
+        3      untested  test crashed on dead
+        9      bad       known from the start
+
+        """,
+    }
+
+    Lab.first_bad = "2"
+    for build in ["3", "5", "7"] { Lab.quirks[build] = Behavior { exit_code: 125 } }
+    left = run_command("work cam --name left camera-test")
+    expect left.exit_code == 0
+    expect left.stdout == "The first bad build is 2. The last good one is 1.\n"
+    expect run_command("report cam") == CommandResult {
+      stdout: """
+        The first bad build is 2. The last good one is 1.
+
+        BUILD  STANDING    ATTEMPTS
+        1      good        known from the start, untestable on dead, passed on left
+        2      bad         failed on left
+        3      untestable  test crashed on dead, untestable on left
+        5      untestable  untestable on left
+        7      untestable  untestable on left
+        9      bad         known from the start
+
+        """,
+    }
+  })
+}
+
 test "a bench that fails its own check, or can't run it, leaves without blaming a build"
     with scenarios {
   with_hunt(() => {
