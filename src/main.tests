@@ -6,7 +6,7 @@ import server/scenarios {
   HostProcess, main_host, read_file, remove_file, move_clock, start_command, wait, wait_for,
   CommandResult, check_all_or_nothing, check_concurrent, run_command, write_file,
 }
-import ./evidence { Outcome }
+import ./evidence { Attempt, Outcome }
 
 const builds = "b0\nb1\nb2\nb3\nb4\nb5\nb6\nb7\nb8\n"
 
@@ -25,6 +25,7 @@ shared type FakeLab {
   first_bad: Text = "b5",
   // Exceptions, for a build on any bench ("b2"), on one bench ("a b2"), or for a whole bench ("a").
   quirks: Map<Text, Behavior> = Map(),
+  script: List<Behavior> = [],  // For the first tests in `started`, whatever their builds.
   started: List<Text> = [],
   running: Map<Size, Run> = Map(),  // A test that's ended by SIGKILL stays in here.
   overlaps: List<Text> = [],
@@ -35,7 +36,8 @@ FakeLab is Lab {
     @started.push("{bench} {build}")
     if @running.any((_, other) => other.build == build) { @overlaps.push(build) }
     @running[@started.size] = Run { bench, build }
-    behavior = @quirks.get("{bench} {build}")
+    behavior = @script.get(@started.size - 1)
+      else @quirks.get("{bench} {build}")
       else @quirks.get(build)
       else @quirks.get(bench)
       else Behavior { exit_code: if build < @first_bad { 0 } else { 1 } }
@@ -813,6 +815,71 @@ test "however benches come, go and freeze, they never overlap, lose a result or 
       some(:first_bad(named)) => expect named == culprit
       some(:range(first, last)) => expect first <= culprit <= last
       some(:contradictory) | none => panic("the hunt has an answer")
+    }
+  })
+}
+
+// How one test goes, on a bench whose time limit is two seconds.
+table Turn | outcome: Outcome | exit_code: u8 | takes: Duration {
+  passing  | :passed          | 0             | 0s
+  failing  | :failed          | 1             | 0s
+  skipping | :untestable      | 125           | 0s
+  crashing | :test_crashed    | 139           | 0s
+  hanging  | :timed_out       | 0             | 1h
+}
+
+// A bench joins, and its tests go like this. After the last of them, its camera is unplugged.
+data Shift { member: Member, turns: List<Turn> }
+type Shifts = List<Shift> where it.size <= 4
+type LastBuild = Int where 2 <= it <= 40
+
+// Adds a shift's attempts to `kept`, and returns whether its bench has to leave as broken.
+fn follow_shift(shift: Shift, tested: [Text], edit kept: List<(Text, Attempt)>) -> Bool {
+  var in_a_row = 0, is_broken = false
+  for index, build in tested {
+    expect not is_broken
+    expect (build == "0") == (in_a_row == 3)
+
+    outcome = shift.turns.get(index)?.outcome else Outcome.untestable
+    is_broken = build == "0" and outcome is not :passed
+    if is_broken {
+      three = kept.split_off(kept.size - 3)
+      kept.append(three.filter(((_, attempt)) => attempt.outcome is not :untestable))
+    }
+
+    kept.push((build, Attempt { bench: shift.member.name, outcome }))
+    in_a_row = if outcome is :passed | :failed { 0 } else { in_a_row + 1 }
+  }
+
+  is_broken
+}
+
+test "whenever a bench breaks, it finds out after three attempts, and only their 125s are removed" (
+  last: LastBuild,
+  confirms: Bool,
+  shifts: Shifts,
+) with scenarios {
+  with_machine(() => {
+    start_numbered(0, last, if confirms { "--confirm" } else { "" })
+    var kept = List<(Text, Attempt)>()
+    for shift in shifts {
+      Lab.started.clear()
+      Lab.script =
+        shift.turns.map(turn => Behavior { takes: turn.takes, exit_code: turn.exit_code })
+      Lab.quirks[shift.member.name] = Behavior { takes: 0s, exit_code: 125 }
+      bench = run_command("work cam --name {shift.member.name} --timeout 2s camera-test")
+
+      tested = Lab.started.map(line => copy line.trim_prefix("{shift.member.name} "))
+      if follow_shift(shift, tested, edit kept) {
+        expect bench.exit_code == 1 and bench.stdout == "" and bench.stderr.ends_with(seems_broken)
+      } else {
+        expect bench.exit_code is 0 | 3 | 4
+      }
+
+      for build in saved_hunt().builds {
+        expect build.attempts
+          == kept.filter(((name, _)) => name == build.name).map(((_, attempt)) => attempt)
+      }
     }
   })
 }
