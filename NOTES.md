@@ -1,7 +1,9 @@
 # Notes
 
 ## Open questions
-None.
+- **Does the count toward a bench's check of itself outlast a restart?** No. Each `work` is a new
+  bench, even under an old name, and counts from none. So if a broken bench is stopped before its
+  check has ended, up to three of its 125s stay until `retry`. The alternative is to save the count.
 
 ## Rules that must always hold
 1. Two benches never test the same build at once, and a build with a result is tested again only as
@@ -13,6 +15,10 @@ None.
 5. A pass later than a failure is flagged and retested, and no build is named while it stands.
 6. A test that no longer matters is abandoned, and one that still matters isn't.
 7. A result that was saved is never lost, whichever bench crashes and whenever it does.
+8. A bench that has had three attempts in a row with neither a pass nor a failure takes no other
+   build until it has passed the first one.
+9. A failed check removes only that bench's 125s among those three attempts. It never removes a pass,
+   a failure or another bench's attempt.
 
 ## Other rules
 - Only exit code 1 means that a build is bad. `git bisect` also takes 2 to 127, but those are how a
@@ -37,8 +43,9 @@ None.
   was set aside or outvoted.
 - A result that arrives after the search has moved on is kept. If it contradicts an answer, the hunt
   reopens. So a bench waits up to three seconds at the end for those that are still testing.
-- After three attempts in a row with no result, a bench tests the first build to check itself. It
-  carries on if that passes, and otherwise leaves with an error.
+- An abandoned test neither counts toward a bench's check of itself nor starts the count again.
+- A failed check is recorded, and its 125s are removed, in one step. A check removes nothing if it's
+  abandoned or interrupted, if its bench crashes, or if its command can't be started.
 - A bench looks at the folder every second. It stops its test if it can't read the hunt, or has lost
   its lock.
 - A test that has ended by itself keeps its result, however long what it left running takes to stop.

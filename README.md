@@ -38,15 +38,21 @@ Its output goes in FOLDER/logs, and it has no input and can't use the terminal.
 | 125 | The build can't be tested. |
 | any other code, a signal, or the timeout | Nothing. The build will be tried again. |
 
+After three attempts in a row with neither a pass nor a failure, a bench checks itself on the first
+build. If that passes, it carries on. Otherwise it leaves with an error, and its 125s among those
+three are removed, so that their builds are open again. **A hunt may still end on a broken bench's
+125s** before that bench has checked itself, as when only a few builds were left. Mend the bench, run
+`retry`, and start `work` again.
+
 To stop a test, the bench sends SIGTERM to it and to all that it started, and SIGKILL after `--grace`
 (10s). That happens even if the bench itself is killed, and to whatever a test leaves running. **If
 an interrupted flash could harm a camera,** have the flashing step ignore SIGTERM, and give a grace
 that's long enough for it.
 
 A process can't be stopped if the bench isn't allowed to signal it, as under `sudo`, or if someone
-kills `stet-exec`, which tracks the test. Unless the test gave a result, its build then waits until
-that process has gone, and `fuser FOLDER/benches/NAME` finds it. The bench can't see one that has
-closed the descriptors it inherited, so that build may go to another bench too soon.
+kills `stet-exec`, which tracks the test. Unless the test exited with 0, 1 or 125, its build then
+waits until that process has gone, and `fuser FOLDER/benches/NAME` finds it. The bench can't see one
+that has closed the descriptors it inherited, so that build may go to another bench too soon.
 
 ## The shared folder
 

@@ -6,6 +6,7 @@ import ./folder { Folder, Seat }
 import ./hunt { Hunt, control_build }
 import ./names { BenchName }
 import ./report
+import ./streak { Streak }
 import ./tester { Job, Tester, outcome_of }
 
 // The folder is polled, since inotify doesn't see what other machines write.
@@ -20,10 +21,6 @@ const time_for_signals = 250ms
 
 // How long a bench that's stopping early tries to give up its claim.
 pub const time_to_leave = 10s
-
-// After this many tests with no result, either the bench is broken or it's in a run of builds that
-// hang or crash. It finds out which, since a broken one would set aside build after build.
-const max_lost_in_a_row = 3
 
 type Bench { name: BenchName, folder: Folder, seat: Seat, tester: Tester }
 
@@ -76,24 +73,24 @@ fn Bench.look(self) -> Hunt {
 fn Bench.leave(self) { _ = @change((edit hunt) => hunt.leave(@name)) }
 
 fn Bench.take_turns(self) -> Hunt {
-  var is_waiting = false, polls_since_end = 0, lost_in_a_row = 0
+  var is_waiting = false, polls_since_end = 0, streak = Streak.new()
   loop {
     if tasks.is_canceled() { fail Problem.interrupted }
     now = Clock.now()
     hunt = @change((edit hunt) => {
-      if lost_in_a_row < max_lost_in_a_row {
-        _ = hunt.claim_next(@name, now)
-      } else {
+      if streak.calls_for_check() {
         hunt.claim_control(@name, now)
+      } else {
+        _ = hunt.claim_next(@name, now)
       }
     })
 
     polls_since_end = if hunt.conclusion() is none { 0 } else { polls_since_end + 1 }
     if hunt.claims.get(@name) is some(held) {
       is_waiting = false
-      if @test(hunt, held.build) is some(outcome) {
-        if held.build == control_build and outcome is not :passed { fail Problem.broken }
-        lost_in_a_row = if outcome.is_lost { lost_in_a_row + 1 } else { 0 }
+      if @test(hunt, held.build, streak) is some(outcome) {
+        if is_failed_check(held.build, outcome) { fail Problem.broken }
+        streak.add(held.build, outcome)
       }
 
       continue
@@ -110,10 +107,14 @@ fn Bench.take_turns(self) -> Hunt {
   }
 }
 
+fn is_failed_check(build: Size, outcome: Outcome) -> Bool {
+  build == control_build and outcome is not :passed
+}
+
 // Returns none if the test was abandoned.
-fn Bench.test(self, hunt: Hunt, build: Size) -> Outcome? {
+fn Bench.test(self, hunt: Hunt, build: Size, streak: Streak) -> Outcome? {
   // A bench records a result only if its test ended by itself, with that exit code.
-  claim before Bench.record(_, outcome) {
+  claim before Bench.record(_, _, outcome, _) {
     (if outcome is :passed { last Tester.run returned some(:exited(0)) })
       and (if outcome is :untestable { last Tester.run returned some(:exited(125)) })
       and (if outcome is :failed { last Tester.run returned some(:exited(1)) })
@@ -138,18 +139,22 @@ fn Bench.test(self, hunt: Hunt, build: Size) -> Outcome? {
   pause(time_for_signals)
   outcome = outcome_of(ending)
   say("{job.build}: {outcome.words} ({ending})")
-  @record(outcome)
+  @record(build, outcome, streak)
   outcome
 }
 
-fn Bench.record(self, outcome: Outcome) {
+fn Bench.record(self, build: Size, outcome: Outcome, streak: Streak) {
   claim before Hunt.finish(_, name, recorded) {
     (name == @name and recorded == outcome) or recorded is :bench_crashed
   }
 
   claim if succeeds { Hunt.finish(_, @name, outcome) called }
 
-  updated = @change((edit hunt) => hunt.finish(@name, outcome))
+  updated = @change((edit hunt) => {
+    hunt.finish(@name, outcome)
+    if is_failed_check(build, outcome) { hunt.remove_marks(@name, streak.marked) }
+  })
+
   if report.contradiction(updated) is some(line) { say(line) }
 }
 

@@ -278,6 +278,15 @@ pub fn Hunt.finish(edit self, bench: BenchName, outcome: Outcome) {
   @builds[held.build].attempts.push(Attempt { bench, outcome })
 }
 
+// Takes back the bench's word that these builds are untestable. A build with such a mark isn't
+// handed out again, so none of them has an older one under the same name.
+pub fn Hunt.remove_marks(edit self, bench: BenchName, marked: [Size]) {
+  mark = Attempt { bench, outcome: :untestable }
+  for build in 0..@builds.size {
+    if marked.has(build) { @builds[build].attempts.retain(attempt => attempt != mark) }
+  }
+}
+
 // Gives each untestable build a fresh start, and returns how many there were.
 pub fn Hunt.retry_untestable(edit self) -> Size {
   claim @builds.size == old @builds.size

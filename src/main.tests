@@ -373,6 +373,7 @@ test "a build that crashes three tests is set aside, until it's retried" with sc
 test "whatever fails, a retry is made whole or not at all" with scenarios {
   with_hunt(() => {
     Lab.quirks["a"] = Behavior { exit_code: 125 }
+    Lab.quirks["a b0"] = Behavior { exit_code: 0 }
     expect join("a").wait_for_exit(5m) == 3
     check_all_or_nothing("retry cam", reads: ["report cam"])
   })

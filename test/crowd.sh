@@ -31,6 +31,7 @@ for bench in $survivors; do wait "$bench"; done
 [ "$(cat n*.out | sort -u)" = 'The first bad build is 614. The last good one is 613.' ]
 [ ! -e overlaps ] || { echo "tested twice at once: $(cat overlaps)"; exit 1; }
 
-# There was no contradiction, so no build has two results.
+# There was no contradiction, so no build has two results, unless benches checked themselves on it.
 "$PROGRAM" report cam > report
-if grep -E '(passed|failed|untestable) on .*(passed|failed|untestable) on' report; then exit 1; fi
+grep -v '^1 ' report > others
+if grep -E '(passed|failed|untestable) on .*(passed|failed|untestable) on' others; then exit 1; fi
