@@ -687,6 +687,91 @@ test "a broken bench's 125s are removed, but its crash and a sound bench's 125s 
   })
 }
 
+// Starts a bench that marks b4, b2 and b6, and returns as it begins a check that takes a minute.
+fn join_unplugged() -> HostProcess {
+  Lab.quirks["dead"] = Behavior { takes: 1s, exit_code: 125 }
+  Lab.quirks["dead b0"] = Behavior { takes: 1m, exit_code: 125 }
+  bench = join("dead")
+  wait_for(1m, () => Lab.started.has("dead b0"))
+  bench
+}
+
+fn marked_builds() -> List<Text> {
+  saved_hunt().builds
+    .filter(build => build.attempts.any(attempt => attempt.outcome is :untestable))
+    .map(build => copy build.name[..])
+}
+
+test "a check that's interrupted, or whose bench crashes, removes nothing" with scenarios {
+  with_hunt(() => {
+    join_unplugged().signal(each(unix.SignalKind.int, unix.SignalKind.kill))
+    wait(1s)
+    _ = join(each("dead", "other"))  // This records the crash.
+    expect marked_builds() == ["b2", "b4", "b6"]
+  })
+}
+
+test "a check that's abandoned as the hunt ends removes nothing, and retry is the cure"
+    with scenarios {
+  with_hunt(() => {
+    for bench in [join_unplugged(), join("a")] { expect bench.wait_for_exit(5m) == 3 }
+    expect marked_builds() == ["b2", "b4", "b6"]
+    expect run_command("retry cam").exit_code == 0
+    expect run_command("work cam --name a camera-test").stdout == found_b5
+  })
+}
+
+test "a check that's abandoned while the hunt goes on is made again" with scenarios {
+  with_hunt(() => {
+    dead = join_unplugged()
+    FileControl.flock.answer_next(:failed(:unsupported))
+    wait(5s)
+    expect Lab.started[3..] == ["dead b0", "dead b0"] and marked_builds() == ["b2", "b4", "b6"]
+    expect dead.wait_for_exit(5m) == 1 and marked_builds() == ["b0"]
+  })
+}
+
+test "a failed check leaves a 125 that another bench gave the same build after a retry"
+    with scenarios {
+  with_hunt(() => {
+    dead = join_unplugged()
+    expect run_command("retry cam").exit_code == 0
+    Lab.quirks["a"] = Behavior { takes: 1h, exit_code: 0 }
+    Lab.quirks["a b4"] = Behavior { exit_code: 125 }
+    _ = join("a")
+    expect dead.wait_for_exit(5m) == 1 and report_has("b4     untestable  untestable on a\n")
+  })
+}
+
+test "two unplugged benches leave, while a third goes on to name the build" with scenarios {
+  with_hunt(() => {
+    for name in ["n0", "n1"] { Lab.quirks[name] = Behavior { takes: 1s, exit_code: 125 } }
+    results = simulate(
+      only: [],
+      () => tasks.map_index(3, n => run_command("work cam --name n{n} camera-test")),
+    )
+    expect results.map(result => result.exit_code) == [1, 1, 0] and results[2].stdout == found_b5
+    expect marked_builds() == ["b0"] and Lab.overlaps == []
+  })
+}
+
+test "whatever fails, a failed check and the removal of its 125s are saved together"
+    with scenarios {
+  with_hunt(() => {
+    Lab.quirks["dead"] = Behavior { takes: 0s, exit_code: 125 }
+    _ = simulate(() => run_command("work cam --name dead camera-test"))
+
+    // A fault may turn any of the four tests into a crash.
+    saved = saved_hunt()
+    attempts = saved.builds[1..].flat_map(build => build.attempts)
+    if saved.builds[0].attempts.any(attempt => attempt.outcome is not :bench_crashed) {
+      expect attempts.all(attempt => attempt.outcome is :test_crashed)
+    } else if Lab.started.has("dead b0") {
+      expect attempts.size == 3
+    }
+  })
+}
+
 test "a bench that fails its own check, or can't run it, leaves without blaming a build"
     with scenarios {
   with_hunt(() => {
