@@ -805,6 +805,22 @@ test "with --confirm, one wrong result doesn't blame the wrong build" with scena
   })
 }
 
+test "work's answer comes with the failure that was set aside for it" with scenarios {
+  with_machine(() => {
+    start_numbered(1, 5, "--confirm")
+    Lab.first_bad = "5"
+    Lab.script = [Behavior { exit_code: 1 }, Behavior { exit_code: 0 }, Behavior { exit_code: 125 }]
+    bench = run_command("work cam --name one camera-test")
+    expect bench.exit_code == 0
+    expect bench.stdout == """
+      The first bad build is 5. The last good one is 4.
+
+      Set aside: 3 failed on one, but that wasn't confirmed.
+
+      """
+  })
+}
+
 test "a bench from a hunt that was replaced can't pass for its namesake in the new one"
     with scenarios {
   with_hunt(() => {
