@@ -985,3 +985,30 @@ test "whenever a bench breaks, it finds out after three attempts, and only their
     }
   })
 }
+
+type Outcomes = List<Outcome> where it.size <= 5
+
+test "whatever the results, work gives its answer with just the doubts that report does" (
+  outcomes: [Outcomes; 6],
+  confirms: Bool,
+  culprit: Culprit,
+) with scenarios {
+  saved_builds = List.filled_by(outcomes.size, build => {
+    attempts = outcomes[build].map(outcome => "\{\"bench\":\"b\",\"outcome\":\"{outcome.name}\"}")
+    "\{\"name\":\"b{build}\",\"attempts\":[{attempts.join(",")}]}"
+  })
+
+  with_hunt(() => {
+    write_file("cam/hunt.json", "\{\"builds\":[{saved_builds.join(",")}],\"confirms\":{confirms}}")
+    Lab.first_bad = "b{culprit}"
+    bench = run_command("work cam --name a camera-test")
+    report = run_command("report cam")
+
+    lines = report.stdout.lines().map(line => "{line}\n")
+    doubts =
+      lines.filter(line => line.starts_with("Contradiction:") or line.starts_with("Set aside:"))
+    expect bench.exit_code == report.exit_code
+    expect bench.stdout
+      == if doubts.is_empty() { lines[0] } else { lines[0] + "\n" + doubts.join("") }
+  })
+}
