@@ -19,6 +19,7 @@
    build until it has passed the first one.
 9. A failed check removes only that bench's 125s among those three attempts. It never removes a pass,
    a failure or another bench's attempt.
+10. `work` never gives an answer without the doubts that `report` would give for the same results.
 
 ## Other rules
 - Only exit code 1 means that a build is bad. `git bisect` also takes 2 to 127, but those are how a

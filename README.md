@@ -18,7 +18,7 @@ that the builds went bad at 317:
 | Command | What it does |
 |-|-|
 | `start FOLDER BUILDS` | Begins a hunt. BUILDS is a file, or `-`, with a name on each line, oldest first. The first has to be known to work, and the last to fail. With `--confirm`, the builds on each side of the answer are tested twice. |
-| `work FOLDER -- PROGRAM ARGUMENT...` | Joins as a bench until the hunt is over. `--name` defaults to the host's name. `--timeout 20m` limits each test. |
+| `work FOLDER -- PROGRAM ARGUMENT...` | Joins as a bench until the hunt is over, and then prints the answer, with any "Contradiction:" and "Set aside:" lines that `report` would give. `--name` defaults to the host's name. `--timeout 20m` limits each test. |
 | `report FOLDER` | Gives the answer so far, any contradiction, what each bench is doing, and every result. |
 | `retry FOLDER` | Reopens the untestable builds, for when you've mended whatever was in their way. |
 

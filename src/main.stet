@@ -114,7 +114,7 @@ fn work(options: Work) -> u8 {
       fail e
     }
 
-    Console.print(report.headline(hunt))
+    Console.print(report.answer(hunt).trim_suffix("\n"))
     exit_code(hunt.conclusion())
   })
 

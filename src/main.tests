@@ -452,7 +452,12 @@ test "a bench waits at the end for a result that reopens the hunt" with scenario
 
     for bench in [a, b] {
       expect bench.wait_for_exit(5m) == 0
-      expect bench.stdout() == "The first bad build is b3. The last good one is b2.\n"
+      expect bench.stdout() == """
+        The first bad build is b3. The last good one is b2.
+
+        Set aside: b1 failed on a, but that wasn't confirmed.
+
+        """
     }
 
     expect Lab.started.has("a b2") and report_has("Set aside: b1 failed on a")
@@ -809,7 +814,8 @@ test "work's answer comes with the failure that was set aside for it" with scena
   with_machine(() => {
     start_numbered(1, 5, "--confirm")
     Lab.first_bad = "5"
-    Lab.script = [Behavior { exit_code: 1 }, Behavior { exit_code: 0 }, Behavior { exit_code: 125 }]
+    Lab.script = [Behavior { exit_code: 1 }]  // This is the first test of 3.
+    Lab.quirks["3"] = Behavior { exit_code: 125 }
     bench = run_command("work cam --name one camera-test")
     expect bench.exit_code == 0
     expect bench.stdout == """

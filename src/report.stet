@@ -6,13 +6,16 @@ import ./hunt { Hunt, control_build }
 import ./names { BenchName }
 import ./search
 
-pub fn full(hunt: Hunt) -> Text {
-  [headline(hunt) + "\n", doubts(hunt), benches(hunt), results(hunt)]
-    .filter(section => not section.is_empty())
-    .join("\n")
+pub fn full(hunt: Hunt) -> Text { join_sections([answer(hunt), benches(hunt), results(hunt)]) }
+
+// The headline is private, so that no command can give it without the doubts.
+pub fn answer(hunt: Hunt) -> Text { join_sections([headline(hunt) + "\n", doubts(hunt)]) }
+
+fn join_sections(sections: [Text]) -> Text {
+  sections.filter(section => not section.is_empty()).join("\n")
 }
 
-pub fn headline(hunt: Hunt) -> Text {
+fn headline(hunt: Hunt) -> Text {
   bounds = search.bounds(hunt.standings())
   good = hunt.builds[bounds.good].name
   bad = hunt.builds[bounds.bad].name
