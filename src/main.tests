@@ -827,6 +827,20 @@ test "work's answer comes with the failure that was set aside for it" with scena
   })
 }
 
+test "the report shows which frozen bench is holding up a retest" with scenarios {
+  with_machine(() => {
+    start_numbered(1, 3, "--confirm")
+    Lab.first_bad = "2"
+    (left, right) = (join("left"), join("right"))
+    right.signal(:stop)
+    wait(1m)
+    expect report_has("left   waiting\nright  waiting, with 2 left to it\n")
+
+    right.signal(:cont)
+    expect left.wait_for_exit(1m) == 0 and Lab.started == ["left 2", "right 2"]
+  })
+}
+
 test "a bench from a hunt that was replaced can't pass for its namesake in the new one"
     with scenarios {
   with_hunt(() => {
