@@ -103,3 +103,62 @@ test "a contradiction that stands blames no build" {
       + "The earliest failure is b1, and the last pass before it is b0."
   expect doubts(hunt) == "Contradiction: b1 failed, but the later b2 passed.\n"
 }
+
+type Member = a | b | c
+type Move = take_build(Member) | test_build(Member, Outcome) | leave(Member)
+
+fn after_moves(moves: [Move], confirms: Bool) -> Hunt {
+  var hunt = Hunt.new(["b0", "b1", "b2", "b3", "b4"], confirms)
+  for member in Member.all { hunt.join(member.name) }
+  for move in moves {
+    match move {
+      :take_build(member) => hunt.take_build(member.name)
+      :test_build(member, outcome) => {
+        hunt.take_build(member.name)
+        hunt.finish(member.name, outcome)
+      }
+      :leave(member) => hunt.leave(member.name)
+    }
+  }
+
+  hunt
+}
+
+fn Hunt.take_build(edit self, bench: BenchName) {
+  if not @benches.has(bench) { @join(bench) }
+  if not @claims.has(bench) { _ = @claim_next(bench, Moment.epoch()) }
+}
+
+fn expected_idle_row(hunt: Hunt, bench: BenchName) -> Text {
+  for position, build in hunt.builds {
+    tried_by = build.attempts.map(attempt => attempt.bench)
+    if hunt.needs()[position] is :test | :retest
+        and hunt.claims.all((_, held) => held.build != position)
+        and not tried_by.has(bench)
+        and tried_by.any(other => hunt.benches.has(other)) {
+      return "{bench}      waiting, with {build.name} left to it"
+    }
+  }
+
+  "{bench}      waiting"
+}
+
+test "after any moves, an idle bench's row names the earliest build that's left to it" (
+  moves: List<Move>,
+  confirms: Bool,
+) {
+  for done in 0..=moves.size {
+    hunt = after_moves(moves[..done], confirms)
+    rows = full(hunt).lines().map(line => copy line)
+    for bench in hunt.benches.filter(name => not hunt.claims.has(name)) {
+      expect rows.has(expected_idle_row(hunt, bench))
+
+      // If a bench has to wait though nobody is testing, the report says which it's waiting for.
+      var next = copy hunt
+      is_held_up = hunt.conclusion() is none and next.claim_next(bench, Moment.epoch()) is none
+      if is_held_up and hunt.claims.is_empty() {
+        expect rows.any(row => row.ends_with("left to it") and not row.starts_with(bench))
+      }
+    }
+  }
+}
