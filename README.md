@@ -26,6 +26,10 @@ that the builds went bad at 317:
 contradiction survived its retests. `report` exits with 5 while the search goes on. 1 is an error,
 and 2 is a wrong command line.
 
+If a hunt stands still, look in the report for an idle bench that's `waiting, with 2 left to it`. That
+names the earliest build that needs a test or a retest, that nobody holds, and that another bench in
+the hunt has tried but this one hasn't.
+
 ## The test command
 
 It gets the build's name as its last argument and in `$HUNT_BUILD`, and the bench's in `$HUNT_BENCH`.

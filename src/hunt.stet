@@ -248,6 +248,16 @@ fn Hunt.first_to_repeat(self, bench: BenchName, wanted: Need) -> Size? {
   none
 }
 
+// The earliest build that another bench is leaving to this one.
+pub fn Hunt.first_left_to(self, bench: BenchName) -> Size? {
+  for build, need in @needs() {
+    if need is :nothing or @is_claimed(build) or @has_tried(bench, build) { continue }
+    if @builds[build].attempts.any(attempt => @benches.has(attempt.bench)) { return build }
+  }
+
+  none
+}
+
 fn Hunt.is_claimed(self, build: Size) -> Bool {
   claim result == any _, held in @claims { held.build == build }
 

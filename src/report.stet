@@ -76,6 +76,8 @@ fn benches(hunt: Hunt) -> Text {
     rows.push(
       if hunt.claims.get(bench) is some(held) {
         [bench, activity(hunt, bench, held.build), time.Timestamp.of(held.since).format_fixed(0)]
+      } else if hunt.first_left_to(bench) is some(build) {
+        [bench, "waiting, with {hunt.builds[build].name} left to it"]
       } else {
         [bench, "waiting"]
       }

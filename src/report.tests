@@ -47,9 +47,9 @@ test "a hunt in progress shows its contradiction, and what each bench is doing" 
 
     Contradiction: b1 failed, but the later b2 passed.
 
-    BENCH  DOING         SINCE
-    a      retesting b1  1970-01-01T00:00:00Z
-    b      waiting
+    BENCH  DOING                        SINCE
+    a      retesting b1                 1970-01-01T00:00:00Z
+    b      waiting, with b2 left to it
 
     BUILD  STANDING  ATTEMPTS
     b0     good      known from the start
