@@ -84,6 +84,11 @@ running, and it stops without a result once it's back in touch.
 - The hunt wants a test's result just while that build needs a test or a retest, and a bench's check
   of itself just until the hunt is over. A first test stops being wanted just when an earlier build
   fails, or a later one passes with no failure before it.
+- A bench asks for the first build, in place of any other, just when it has had three attempts in a
+  row with neither a pass nor a failure since it joined. Once it has failed that check, it asks for
+  no more.
+- The build that's found to be left to a bench is the earliest such one, as described above. If the
+  hunt isn't over and a bench has to wait though nobody is testing, a build is left to another.
 
 **What the results mean**
 - A bench records a pass, a failure or an untestable build only if its test ended with 0, 1 or 125
@@ -103,6 +108,9 @@ running, and it stops without a result once it's back in touch.
 - Whatever the command, the hunt that it saves has every build's passes and failures, at least as
   many as in the one that it had just read. `retry` removes only the attempts that gave neither, and
   only from untestable builds.
+- A bench removes 125s just when it records a failed check, and in the same change. It removes only
+  125s under its own name, and only from the builds that it remembers marking. That it remembers just
+  those among its last three attempts is only tested.
 
 ## What's only tested
 
@@ -110,9 +118,10 @@ The proofs are about the decisions, and stop at the operating system and at the 
 
 - **On a simulated machine:** that the locks make benches take turns and reveal a crash; that the
   saved file reads back, and survives kills, power cuts and disk errors; that a bench notices when its
-  test isn't wanted, and stops it with its full grace; the time limit, a bench's check of itself and
-  its wait at the end; that a hunt comes to an end; and the report and the exit codes. One test runs
-  three benches through generated kills, signals, freezes and retries.
+  test isn't wanted, and stops it with its full grace; the time limit and the wait at the end; that a
+  hunt comes to an end; the report and the exit codes; and that `work` gives the report's doubts. One
+  test runs three benches through generated kills, signals, freezes and retries. Another compares
+  benches that break at any point with a model of their checks, and of the attempts that are kept.
 - **With real processes, by the scripts in test/:** that a build waits until its test has gone,
   whichever of the bench, the test and its tracker is killed; that what a test leaves running is
   stopped, and doesn't cost it its result; that a test which uses the terminal is stopped; twelve

@@ -72,9 +72,36 @@ fn Bench.look(self) -> Hunt {
 
 fn Bench.leave(self) { _ = @change((edit hunt) => hunt.leave(@name)) }
 
+// How many of these tests came after the last pass or failure, apart from the abandoned ones.
+spec fn attempts_in_a_row(tests: [Outcome?]) -> Int {
+  if tests.is_empty() { return 0 }
+  earlier = attempts_in_a_row(tests[..tests.size - 1])
+  match tests[tests.size - 1] {
+    some(:passed | :failed) => 0
+    some(_) => earlier + 1
+    none => earlier
+  }
+}
+
+spec fn tests_so_far() -> [Outcome?] { Bench.test.calls.map(call => call.result else none) }
+
 fn Bench.take_turns(self) -> Hunt {
+  // After three attempts in a row with neither a pass nor a failure, it only asks for the first
+  // build.
+  claim before Hunt.claim_next(_, _, _) { attempts_in_a_row(tests_so_far()) < 3 }
+  claim before Hunt.claim_control(_, _, _) { attempts_in_a_row(tests_so_far()) >= 3 }
+
+  // It asks for nothing more once a check has failed.
+  claim before Bench.change(_, _) {
+    every Bench.test(_, _, build, _) returned outcome {
+      build != 0 or outcome is none | some(:passed)
+    }
+  }
+
   var is_waiting = false, polls_since_end = 0, streak = Streak.new()
   loop {
+    invariant streak.size == attempts_in_a_row(tests_so_far())
+
     if tasks.is_canceled() { fail Problem.interrupted }
     now = Clock.now()
     hunt = @change((edit hunt) => {
@@ -127,6 +154,16 @@ fn Bench.test(self, hunt: Hunt, build: Size, streak: Streak) -> Outcome? {
   }
 
   claim before Tester.run(_, job, _, _) { job.build == hunt.builds[build].name }
+  claim before Bench.record(_, tested, _, earlier) { tested == build and earlier == streak }
+
+  // It returns what it recorded.
+  claim if succeeds {
+    if result is some(outcome) {
+      Bench.record(_, _, outcome, _) returned _
+    } else {
+      Bench.record never called
+    }
+  }
 
   job = Job { bench: @name, build: hunt.builds[build].name, log: @folder.log_file(@name, build) }
   say("{@name} is {report.activity(hunt, @name, build)}, with its output in {job.log.display()}")
@@ -149,6 +186,14 @@ fn Bench.record(self, build: Size, outcome: Outcome, streak: Streak) {
   }
 
   claim if succeeds { Hunt.finish(_, @name, outcome) called }
+
+  // The streak's 125s are removed just if this was a failed check, in the change that records it.
+  claim before Hunt.remove_marks(_, name, marked) {
+    name == @name and marked == streak.marked and build == 0 and outcome is not :passed
+  }
+
+  claim if succeeds and build == 0 and outcome is not :passed { Hunt.remove_marks called }
+  claim Bench.change.calls.size <= 1
 
   updated = @change((edit hunt) => {
     hunt.finish(@name, outcome)

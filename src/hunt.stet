@@ -199,6 +199,11 @@ fn Hunt.choose(self, bench: BenchName) -> Size? {
     build < @builds.size and not @is_claimed(build) and @needs()[build] is not :nothing
   }
 
+  // A build isn't handed out while it has a 125.
+  claim if result is some(build) {
+    every attempt in @builds[build].attempts { attempt.outcome is not :untestable }
+  }
+
   // Only a retest comes before the middle of the largest stretch.
   claim if stretch.largest(@free_builds(bench)) is some(largest) {
     result is some(build) and (build == largest.middle() or @needs()[build] is :retest)
@@ -248,8 +253,21 @@ fn Hunt.first_to_repeat(self, bench: BenchName, wanted: Need) -> Size? {
   none
 }
 
+spec fn is_left_to(hunt: Hunt, bench: BenchName, build: Size) -> Bool {
+  attempts = hunt.builds[build].attempts
+  hunt.needs()[build] is :test | :retest
+    and (every _, held in hunt.claims { held.build != build })
+    and (every attempt in attempts { attempt.bench != bench })
+    and any attempt in attempts { hunt.benches.has(attempt.bench) }
+}
+
 // The earliest build that another bench is leaving to this one.
 pub fn Hunt.first_left_to(self, bench: BenchName) -> Size? {
+  claim if result is some(build) { build < @builds.size and is_left_to(self, bench, build) }
+  claim every build in 0..@builds.size {
+    if is_left_to(self, bench, build) { result is some(first) and first <= build }
+  }
+
   for build, need in @needs() {
     if need is :nothing or @is_claimed(build) or @has_tried(bench, build) { continue }
     if @builds[build].attempts.any(attempt => @benches.has(attempt.bench)) { return build }
@@ -291,6 +309,20 @@ pub fn Hunt.finish(edit self, bench: BenchName, outcome: Outcome) {
 // Takes back the bench's word that these builds are untestable. A build with such a mark isn't
 // handed out again, so none of them has an older one under the same name.
 pub fn Hunt.remove_marks(edit self, bench: BenchName, marked: [Size]) {
+  claim @builds.size == old @builds.size
+  claim identical(@claims, old @claims) and @benches == old @benches
+
+  // Those builds keep every other attempt, and no other build changes.
+  claim every build in 0..@builds.size {
+    before = (old @builds)[build].attempts
+    @builds[build].attempts
+      == if marked.has(build) {
+        before.filter(attempt => attempt.bench != bench or attempt.outcome is not :untestable)
+      } else {
+        before
+      }
+  }
+
   mark = Attempt { bench, outcome: :untestable }
   for build in 0..@builds.size {
     if marked.has(build) { @builds[build].attempts.retain(attempt => attempt != mark) }
@@ -374,6 +406,17 @@ pub proof fn some_bench_can_always_go_on(hunt: Hunt) {
   require hunt.conclusion() is none and hunt.claims.is_empty() and not hunt.benches.is_empty()
 
   claim any bench in hunt.benches { hunt.choose(bench) is not none }
+}
+
+// If a bench has to wait though nobody is testing, then a build is left to some other bench, and
+// that one can go on.
+pub proof fn a_standstill_points_to_a_bench(hunt: Hunt, idle: BenchName) {
+  require hunt.conclusion() is none and hunt.claims.is_empty()
+  require hunt.benches.has(idle) and hunt.choose(idle) is none
+
+  claim any bench in hunt.benches {
+    hunt.first_left_to(bench) is not none and hunt.choose(bench) is not none
+  }
 }
 
 // The testers are never left with a range while a build in it could still be tried.
