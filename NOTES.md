@@ -1,13 +1,11 @@
 # Notes
 
 ## Open questions
-- **Does the count toward a bench's check of itself outlast a restart?** No. Each `work` is a new
-  bench, even under an old name, and counts from none. So if a broken bench is stopped before its
-  check has ended, up to three of its 125s stay until `retry`. The alternative is to save the count.
+None.
 
 ## Rules that must always hold
-1. Two benches never test the same build at once, and a build with a result is tested again only as
-   a deliberate confirmation.
+1. Two benches never test the same build at once, unless one of them is being vetted on it. A build
+   with a result that counts is tested again only as a deliberate confirmation, which vetting is.
 2. A bench claims the middle of the largest stretch that nobody is testing.
 3. A crashed bench, or a test that crashed or was stopped, never counts as a failing build.
 4. No build is blamed by guesswork. It's named only if it fails and the one just before it passes,
@@ -18,8 +16,13 @@
 8. A bench that has had three attempts in a row with neither a pass nor a failure takes no other
    build until it has passed the first one.
 9. A failed check removes only that bench's 125s among those three attempts. It never removes a pass,
-   a failure or another bench's attempt.
+   a failure, a struck attempt or another bench's attempt.
 10. `work` never gives an answer without the doubts that `report` would give for the same results.
+11. A run that has to be vetted gets no other build until it has itself passed the first and failed
+    the last.
+12. However a strike is timed, no attempt by a struck run counts toward any later answer.
+13. A strike loses no saved attempt, changes no other bench's, and never hands on a build whose test
+    is still running.
 
 ## Other rules
 - Only exit code 1 means that a build is bad. `git bisect` also takes 2 to 127, but those are how a
@@ -39,14 +42,25 @@
 - A stretch ends at a claimed build, an untestable one, or one that this bench has already tried.
   Ties go to the earlier build.
 - Retests come before new tests. A bench leaves a build that it has tried to any bench in the hunt
-  that hasn't, even a busy one.
+  that hasn't, even one that's busy or being vetted, but not one that's struck.
 - A result whose retest finds the build untestable is set aside. The report lists every result that
   was set aside or outvoted.
 - A result that arrives after the search has moved on is kept. If it contradicts an answer, the hunt
   reopens. So a bench waits up to three seconds at the end for those that are still testing.
+- Each run of `work` counts toward its check of itself from none, even under an old name. So if a
+  broken bench is stopped before its check has ended, up to three of its 125s stay until `retry`.
 - An abandoned test neither counts toward a bench's check of itself nor starts the count again.
 - A failed check is recorded, and its 125s are removed, in one step. A check removes nothing if it's
   abandoned or interrupted, if its bench crashes, or if its command can't be started.
+- Nobody is vetted while the hunt is over. A vetting test that's abandoned is made again if the hunt
+  goes on, but a run that has passed the first build doesn't repeat that. One that ends by itself
+  just as the hunt ends is recorded, and can still send its bench away with an error.
+- A struck attempt counts for nothing: not toward a standing, a confirmation, a contradiction, a "Set
+  aside:" line, three lost attempts, or who has tried a build. Nothing removes it or takes the strike
+  back.
+- A struck run always leaves as struck, even if the hunt is over or its last test was a failed check.
+- `strike` counts a crash that it's the first to notice. A name that no bench could have is a wrong
+  command line, as it is for `--name`.
 - A bench looks at the folder every second. It stops its test if it can't read the hunt, or has lost
   its lock.
 - A test that has ended by itself keeps its result, however long what it left running takes to stop.
