@@ -3,7 +3,7 @@ import io
 import tasks
 import ./evidence { Outcome }
 import ./folder { Folder, Seat }
-import ./hunt { Hunt, control_build }
+import ./hunt { End, Hunt, control_build }
 import ./names { BenchName }
 import ./report
 import ./streak { Streak }
@@ -24,7 +24,7 @@ pub const time_to_leave = 10s
 
 type Bench { name: BenchName, folder: Folder, seat: Seat, tester: Tester }
 
-pub type Problem = lost_seat | interrupted | broken
+pub type Problem = lost_seat | interrupted | broken | blind
 
 pub Problem is Shown {
   fn text(self) -> LogLine {
@@ -32,6 +32,8 @@ pub Problem is Shown {
       :lost_seat =>
         "this bench is no longer in the hunt. Its lock was lost, or the hunt was replaced"
       :broken => "this bench seems broken, since it can't pass the build that's known to work"
+      :blind =>
+        "this bench can't see the fault, since it doesn't fail the build that's known to be bad"
       :interrupted => "interrupted"
     }
   }
@@ -41,8 +43,8 @@ pub Problem is Shown {
 // test, leaves the hunt and fails.
 pub fn work(name: BenchName, folder: Folder, tester: Tester) -> Hunt {
   bench = Bench { name, folder, seat: folder.take_seat(name), tester }
-  _ = folder.change((edit hunt) => hunt.join(name))
-  ended = bench.take_turns() catch e {
+  joined = folder.change((edit hunt) => hunt.join(name))
+  ended = bench.take_turns(must_be_vetted: joined.vets) catch e {
     // This needs a limit of its own, since stopping the test may use up the time for cleanups.
     tasks.uncanceled(time_to_leave, () => bench.leave()) catch _ {}  // `e` is the one to report.
     fail e
@@ -85,7 +87,7 @@ spec fn attempts_in_a_row(tests: [Outcome?]) -> Int {
 
 spec fn tests_so_far() -> [Outcome?] { Bench.test.calls.map(call => call.result else none) }
 
-fn Bench.take_turns(self) -> Hunt {
+fn Bench.take_turns(self, must_be_vetted: Bool) -> Hunt {
   // After three attempts in a row with neither a pass nor a failure, it only asks for the first
   // build.
   claim before Hunt.claim_next(_, _, _) { attempts_in_a_row(tests_so_far()) < 3 }
@@ -99,13 +101,16 @@ fn Bench.take_turns(self) -> Hunt {
   }
 
   var is_waiting = false, polls_since_end = 0, streak = Streak.new()
+  var vet_on: End? = if must_be_vetted { :first } else { none }
   loop {
     invariant streak.size == attempts_in_a_row(tests_so_far())
 
     if tasks.is_canceled() { fail Problem.interrupted }
     now = Clock.now()
     hunt = @change((edit hunt) => {
-      if streak.calls_for_check() {
+      if vet_on is some(end) {
+        hunt.claim_for_vetting(@name, end, now)
+      } else if streak.calls_for_check() {
         hunt.claim_control(@name, now)
       } else {
         _ = hunt.claim_next(@name, now)
@@ -117,6 +122,8 @@ fn Bench.take_turns(self) -> Hunt {
       is_waiting = false
       if @test(hunt, held.build, streak) is some(outcome) {
         if is_failed_check(held.build, outcome) { fail Problem.broken }
+        if vet_on is some(:last) and outcome is not :failed { fail Problem.blind }
+        vet_on = if vet_on is some(:first) { :last } else { none }
         streak.add(held.build, outcome)
       }
 

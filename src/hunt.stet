@@ -8,33 +8,52 @@ import ./stretch
 // The first build is known to work, so a bench in doubt tests it to check itself.
 pub const control_build = 0
 
+// A bench is vetted on the two builds whose results are known.
+pub type End = first | last
+
 pub data Build { name: BuildName, attempts: List<Attempt> = [] }
 
 // The time is only for people to read. Nothing depends on the benches' clocks.
-pub data Claim { build: Size, since: Moment }
+pub data Claim { build: Size, since: Moment, is_vetting: Bool = false }
+
+pub Claim is Json { omits_defaults = true }
 
 pub type Hunt {
   pub readonly builds: List<Build>,            // oldest first
   pub readonly confirms: Bool = false,         // whether the answer has to be retested
+  pub readonly vets: Bool = false,             // whether every run of a bench has to be vetted
   pub readonly benches: List<BenchName> = [],  // those that have joined and not left
   pub readonly claims: Map<BenchName, Claim> = Map(),
 }
   claim @builds.size >= 2
   claim every _, held in @claims { held.build < @builds.size }
 
-  // Two benches never hold the same build.
+  // A bench is vetted only on the first build or the last.
+  claim every _, held in @claims {
+    not held.is_vetting or held.build == 0 or held.build == @builds.size - 1
+  }
+
+  // Two benches never hold the same build, unless one is being vetted on it.
   // allow(slow-guard): there is only one claim for each bench.
   claim every one, first in @claims {
-    every other, second in @claims { one == other or first.build != second.build }
+    every other, second in @claims {
+      one == other or first.build != second.build or first.is_vetting or second.is_vetting
+    }
   }
 
   claim every method { keeps_results(old self, self) }
 
-pub Hunt is Json { is_saved = true }
+// Defaults are left out, so that benches with an older program can share a hunt that doesn't use
+// the newer fields.
+pub Hunt is Json {
+  is_saved = true
+  omits_defaults = true
+}
 
 // The hunt is still for the same builds, and each has all the passes and failures that it had.
 pub spec fn keeps_results(was: Hunt, now: Hunt) -> Bool {
   now.confirms == was.confirms
+    and now.vets == was.vets
     and now.builds.size == was.builds.size
     and every build in 0..was.builds.size {
       now.builds[build].name == was.builds[build].name
@@ -57,15 +76,16 @@ spec fn spares_other_benches(was: Hunt, now: Hunt, bench: BenchName) -> Bool {
   }
 }
 
-pub fn Hunt.new(builds: [BuildName], confirms: Bool = false) -> Hunt {
+pub fn Hunt.new(builds: [BuildName], confirms: Bool = false, vets: Bool = false) -> Hunt {
   require builds.size >= 2
-  claim result.confirms == confirms and result.benches.is_empty() and result.claims.is_empty()
+  claim result.confirms == confirms and result.vets == vets
+  claim result.benches.is_empty() and result.claims.is_empty()
   claim result.builds.size == builds.size
   claim every build in 0..builds.size {
     result.builds[build].name == builds[build] and result.builds[build].attempts.is_empty()
   }
 
-  Hunt { builds: builds.map(name => Build { name }), confirms }
+  Hunt { builds: builds.map(name => Build { name }), confirms, vets }
 }
 
 pub fn Hunt.standings(self) -> Standings {
@@ -117,10 +137,10 @@ pub fn Hunt.remove_crashed(edit self, bench: BenchName) {
 pub fn Hunt.is_waiting_for(self, bench: BenchName) -> Bool {
   claim if result { @claims.has(bench) and @conclusion() is none }
 
-  // A bench's check of itself matters for as long as the hunt goes on.
+  // A bench's check of itself, or its vetting, matters for as long as the hunt goes on.
   claim if @claims.get(bench) is some(held) {
     result
-      == if held.build == 0 {
+      == if held.build == 0 or held.is_vetting {
         @conclusion() is none
       } else {
         @needs()[held.build] is :test | :retest
@@ -128,7 +148,7 @@ pub fn Hunt.is_waiting_for(self, bench: BenchName) -> Bool {
   }
 
   held = @claims.get(bench) else return false
-  if held.build == control_build {
+  if held.build == control_build or held.is_vetting {
     @conclusion() is none
   } else {
     @needs()[held.build] is not :nothing
@@ -174,12 +194,21 @@ pub fn Hunt.claim_control(edit self, bench: BenchName, now: Moment) {
 
   claim @builds == old @builds and @benches == old @benches
   claim spares_other_claims(old self, self, bench)
-  claim if @conclusion() is none and (every _, held in old @claims { held.build != 0 }) {
+  claim if @conclusion() is none
+      and (every _, held in old @claims { held.build != 0 or held.is_vetting }) {
     @claims.get(bench) == Claim { build: 0, since: now }
   }
 
   if @conclusion() is none and not @is_claimed(control_build) {
     @claims[bench] = Claim { build: control_build, since: now }
+  }
+}
+
+// Does nothing if the hunt is over. It doesn't matter who else holds that build.
+pub fn Hunt.claim_for_vetting(edit self, bench: BenchName, end: End, now: Moment) {
+  if @conclusion() is none {
+    build = if end is :first { control_build } else { @builds.size - 1 }
+    @claims[bench] = Claim { build, since: now, is_vetting: true }
   }
 }
 
@@ -276,10 +305,11 @@ pub fn Hunt.first_left_to(self, bench: BenchName) -> Size? {
   none
 }
 
+// A bench that's being vetted keeps nobody else from its build.
 fn Hunt.is_claimed(self, build: Size) -> Bool {
-  claim result == any _, held in @claims { held.build == build }
+  claim result == any _, held in @claims { held.build == build and not held.is_vetting }
 
-  @claims.any((_, held) => held.build == build)
+  @claims.any((_, held) => held.build == build and not held.is_vetting)
 }
 
 fn Hunt.has_tried(self, bench: BenchName, build: Size) -> Bool {

@@ -125,3 +125,16 @@ test "benches take turns to check themselves, and can't change the first build's
   hunt.finish("a", :failed)
   expect hunt.standings()[0] == :good and hunt.next("b") == 2
 }
+
+test "any number of benches are vetted on one build, even while another checks itself" {
+  var hunt = hunt_to(4, ["a", "b", "c", "d", "e"])
+  hunt.claim_for_vetting("a", :first, Moment.epoch())
+  hunt.claim_control("b", Moment.epoch())
+  hunt.claim_for_vetting("c", :first, Moment.epoch())
+  hunt.claim_control("d", Moment.epoch())
+  expect hunt.claims.keys() == ["a", "b", "c"]
+
+  for bench in ["d", "e"] { hunt.claim_for_vetting(bench, :last, Moment.epoch()) }
+  expect hunt.claims.values().map(held => held.build) == [0, 0, 0, 4, 4]
+  expect hunt.benches.all(bench => hunt.is_waiting_for(bench))
+}

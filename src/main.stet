@@ -54,6 +54,7 @@ type Command =
 
 data Start {
   confirm: Bool,  // test the last good build and the first bad one twice before naming them
+  vet: Bool,      // have each bench pass the first build and fail the last before it gets another
 }
 
 data Work {
@@ -89,7 +90,7 @@ fn start(folder: Folder, list: Path?, options: Start) -> u8 {
   var input = io.reader_or_stdin(list)
   text = input.read_all().into_text() else return io.report(trouble, "hunt: the list isn't UTF-8")
   builds = build_list.parse(text)
-  folder.create(Hunt.new(builds, options.confirm))
+  folder.create(Hunt.new(builds, options.confirm, options.vet))
   Console.print(
     "Hunting through {builds.size} builds. {builds[0]} works, and {builds[builds.size - 1]} doesn't."
   )

@@ -148,6 +148,8 @@ test "a damaged hunt is refused" with scenarios {
     "\{{two},\"benches\":[\"../x\"]}",
     "\{{two},\"claims\":\{\"x\":{held.replace(":1", ":2")}}}",
     "\{{two},\"claims\":\{\"x\":{held},\"y\":{held}}}",
+    `{"builds":[{"name":"a"},{"name":"b"},{"name":"c"}],"claims":{"x":`
+      + `{"build":1,"since":"2027-01-01T00:00:00Z","is_vetting":true}}}`,
   )
   with_machine(() => {
     _ = run_command("start cam builds")
@@ -1030,5 +1032,154 @@ test "whatever the results, work gives its answer with just the doubts that repo
     expect bench.exit_code == report.exit_code
     expect bench.stdout
       == if doubts.is_empty() { lines[0] } else { lines[0] + "\n" + doubts.join("") }
+  })
+}
+
+fn with_vetted_hunt(scene: fn()) {
+  with_machine(() => {
+    expect run_command("start cam builds --vet").exit_code == 0
+    scene()
+  })
+}
+
+const cannot_see =
+  "hunt: this bench can't see the fault, since it doesn't fail the build that's known to be bad\n"
+
+test "with --vet, a bench that always passes is sent away, and its pass is set aside"
+    with scenarios {
+  with_machine(() => {
+    expect run_command("start cam - --vet", input: "1\n2\n3\n4\n5\n6\n7\n8\n9\n")
+      == CommandResult { stdout: "Hunting through 9 builds. 1 works, and 9 doesn't.\n" }
+    Lab.first_bad = "6"
+    Lab.quirks["blind"] = Behavior { exit_code: 0 }
+    expect run_command("work cam --name blind camera-test") == CommandResult {
+      exit_code: 1,
+      stderr: """
+        blind is vetting itself on 1, with its output in cam/logs/0-blind.log
+        1: passed (exit code 0)
+        blind is vetting itself on 9, with its output in cam/logs/8-blind.log
+        9: passed (exit code 0)
+        {cannot_see}
+        """,
+    }
+
+    left = run_command("work cam --name left camera-test")
+    expect left.exit_code == 0
+    expect left.stdout == """
+      The first bad build is 6. The last good one is 5.
+
+      Set aside: 9 passed on blind, but that wasn't confirmed.
+
+      """
+  })
+}
+
+test "a bench gets no other build unless it passes the first and fails the last" with scenarios {
+  with_vetted_hunt(() => {
+    (first, last) = (each(Turn.all), each(Turn.all))
+    Lab.script =
+      [first, last].map(turn => Behavior { takes: turn.takes, exit_code: turn.exit_code })
+    bench = run_command("work cam --name a --timeout 20s camera-test")
+    expect report_has("known from the start, {first.outcome.words} on a\n")
+    if first is not :passing {
+      expect bench.exit_code == 1 and bench.stderr.ends_with(seems_broken)
+      expect Lab.started == ["a b0"]
+    } else if last is not :failing {
+      expect bench.exit_code == 1 and bench.stderr.ends_with(cannot_see)
+      expect Lab.started == ["a b0", "a b8"]
+      expect report_has("b8     bad       known from the start, {last.outcome.words} on a\n")
+    } else {
+      expect bench.exit_code == 0 and bench.stdout == found_b5
+      expect Lab.started == ["a b0", "a b8", "a b4", "a b6", "a b5"]
+    }
+  })
+}
+
+test "benches are vetted at the same time, and the bad ones don't spoil the hunt" with scenarios {
+  with_vetted_hunt(() => {
+    Lab.quirks["n0"] = Behavior { takes: 0s, exit_code: 1 }
+    Lab.quirks["n1"] = Behavior { takes: 0s, exit_code: 0 }
+    results = simulate(
+      only: [],
+      () => tasks.map_index(4, n => run_command("work cam --name n{n} camera-test")),
+    )
+    expect results.map(result => result.exit_code) == [1, 1, 0, 0]
+    for result in results[2..] {
+      expect result.stdout == found_b5 + """
+
+        Set aside: b0 failed on n0, but that wasn't confirmed.
+        Set aside: b8 passed on n1, but that wasn't confirmed.
+
+        """
+    }
+
+    expect Set.of(Lab.overlaps) == Set.of(["b0", "b8"])
+  })
+}
+
+test "a bench that comes back is vetted from the beginning" with scenarios {
+  with_vetted_hunt(() => {
+    first = join("a")
+    wait(each(15s, 25s))
+    first.signal(each(unix.SignalKind.term, unix.SignalKind.kill))
+    wait(1s)
+    Lab.started.clear()
+    expect join("a").wait_for_exit(5m) == 0 and Lab.started[..2] == ["a b0", "a b8"]
+  })
+}
+
+test "vetting is abandoned when the hunt ends, and nobody is vetted after that" with scenarios {
+  with_vetted_hunt(() => {
+    build = each("b0", "b8")
+    Lab.quirks["slow {build}"] = Behavior { takes: 1h, exit_code: 125 }
+    slow = join("slow")
+    wait(15s)
+    expect report_has("slow   vetting itself on {build}  2")
+
+    expect join("a").wait_for_exit(5m) == 0
+    expect slow.wait_for_exit(1s) == 0 and slow.stdout() == found_b5
+    expect slow.stderr().ends_with("Abandoning {build}, which no longer matters.\n")
+    expect run_command("work cam --name late camera-test") == CommandResult { stdout: found_b5 }
+  })
+}
+
+test "a vetting test that's abandoned while the hunt goes on is made again" with scenarios {
+  with_vetted_hunt(() => {
+    (delay, abandoned) = each((2s, "a b0"), (12s, "a b8"))
+    bench = join("a")
+    wait(delay)
+    FileControl.flock.answer_next(:failed(:unsupported))
+    expect bench.wait_for_exit(5m) == 0 and Lab.started[..3] == ["a b0", abandoned, "a b8"]
+  })
+}
+
+test "with --confirm too, a retest is left to a bench that's still being vetted" with scenarios {
+  with_machine(() => {
+    start_numbered(1, 3, "--vet --confirm")
+    Lab.first_bad = "2"
+    Lab.quirks["slow 3"] = Behavior { takes: 10m, exit_code: 1 }
+    (quick, _) = (join("quick"), join("slow"))
+    wait(5m)
+    expect report_has("quick  waiting\nslow   vetting itself on 3")
+    expect quick.wait_for_exit(10m) == 0
+      and report_has("2      bad       failed on quick, failed on slow\n")
+  })
+}
+
+// The program wrote this before it had vetting or strikes.
+const older_hunt = `{"builds":[{"name":"b0","attempts":[]},`
+  + `{"name":"b1","attempts":[{"bench":"a","outcome":"failed"}]},{"name":"b2","attempts":[]},`
+  + `{"name":"b3","attempts":[]}],"confirms":true,"benches":["a","b"],"claims":{`
+  + `"a":{"build":1,"since":"2027-01-01T00:00:00Z"},"b":{"build":0,"since":"2027-01-01T00:00:00Z"}}}`
+
+test "an older hunt opens, vets nobody, and gains no field that an older program would refuse"
+    with scenarios {
+  with_hunt(() => {
+    write_file("cam/hunt.json", older_hunt)
+    Lab.first_bad = "b1"
+    bench = join("c")
+    saved = read_file("cam/hunt.json") else panic("the hunt has started")
+    expect saved.contains(`"c":{"build":1,`) and not saved.contains("vet")
+    expect bench.wait_for_exit(1m) == 0 and Lab.started == ["c b1"]
   })
 }

@@ -91,6 +91,7 @@ fn benches(hunt: Hunt) -> Text {
 pub fn activity(hunt: Hunt, bench: BenchName, build: Size) -> Text {
   name = hunt.builds[build].name
   if not hunt.is_waiting_for(bench) { return "abandoning {name}" }
+  if hunt.claims.get(bench) is some(held) and held.is_vetting { return "vetting itself on {name}" }
   if build == control_build { return "checking itself on {name}" }
   if hunt.needs()[build] is :retest { "retesting {name}" } else { "testing {name}" }
 }
