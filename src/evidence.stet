@@ -1,4 +1,5 @@
 // What the attempts to test one build say about it.
+import json { Json }
 import ./names { BenchName }
 
 // How an attempt ended. A lost one says nothing about the build.
@@ -11,7 +12,10 @@ pub table Outcome | is_lost: Bool | words: Str {
   bench_crashed   | true          | "bench crashed"
 }
 
-pub data Attempt { bench: BenchName, outcome: Outcome }
+// A struck attempt is kept for the report, and counts for nothing.
+pub data Attempt { bench: BenchName, outcome: Outcome, is_struck: Bool = false }
+
+pub Attempt is Json { omits_defaults = true }
 
 // `passed` and `failed` rest on one result, and `good` and `bad` are confirmed. A `split` build has
 // passed as often as it has failed.

@@ -13,6 +13,9 @@ pub type End = first | last
 
 pub data Build { name: BuildName, attempts: List<Attempt> = [] }
 
+// Every decision goes by these attempts alone.
+pub fn Build.counted(self) -> List<Attempt> { @attempts.filter(attempt => not attempt.is_struck) }
+
 // The time is only for people to read. Nothing depends on the benches' clocks.
 pub data Claim { build: Size, since: Moment, is_vetting: Bool = false }
 
@@ -24,6 +27,7 @@ pub type Hunt {
   pub readonly vets: Bool = false,             // whether every run of a bench has to be vetted
   pub readonly benches: List<BenchName> = [],  // those that have joined and not left
   pub readonly claims: Map<BenchName, Claim> = Map(),
+  pub readonly struck_names: List<BenchName> = [],  // every later run under these is vetted
 }
   claim @builds.size >= 2
   claim every _, held in @claims { held.build < @builds.size }
@@ -90,9 +94,11 @@ pub fn Hunt.new(builds: [BuildName], confirms: Bool = false, vets: Bool = false)
 
 pub fn Hunt.standings(self) -> Standings {
   claim result.size == @builds.size
-  claim every build in 1..@builds.size - 1 { result[build] == standing_of(@builds[build].attempts) }
+  claim every build in 1..@builds.size - 1 {
+    result[build] == standing_of(@builds[build].counted())
+  }
 
-  var standings = @builds.map(build => standing_of(build.attempts))
+  var standings = @builds.map(build => standing_of(build.counted()))
   standings[0] = :good
   standings[standings.size - 1] = :bad
   standings
@@ -121,17 +127,19 @@ pub fn Hunt.remove_crashed(edit self, bench: BenchName) {
   // No build starts to fail or to pass because a bench crashed.
   claim @builds.size == old @builds.size
   claim every build in 0..@builds.size {
-    (if standing_of(@builds[build].attempts).is_failing {
-      standing_of((old @builds)[build].attempts).is_failing
+    (if standing_of(@builds[build].counted()).is_failing {
+      standing_of((old @builds)[build].counted()).is_failing
     })
-      and (if standing_of(@builds[build].attempts).is_passing {
-        standing_of((old @builds)[build].attempts).is_passing
+      and (if standing_of(@builds[build].counted()).is_passing {
+        standing_of((old @builds)[build].counted()).is_passing
       })
   }
 
   @finish(bench, :bench_crashed)
   @leave(bench)
 }
+
+pub fn Hunt.must_vet(self, bench: BenchName) -> Bool { @vets or @struck_names.has(bench) }
 
 // Whether the bench has a claim, and the hunt still needs its result.
 pub fn Hunt.is_waiting_for(self, bench: BenchName) -> Bool {
@@ -214,7 +222,7 @@ pub fn Hunt.claim_for_vetting(edit self, bench: BenchName, end: End, now: Moment
 
 // Nobody holds the build, and if this bench has tried it, so has every other.
 spec fn is_open_to(hunt: Hunt, bench: BenchName, build: Size) -> Bool {
-  attempts = hunt.builds[build].attempts
+  attempts = hunt.builds[build].counted()
   (every _, held in hunt.claims { held.build != build })
     and if (any attempt in attempts { attempt.bench == bench }) {
       every other in hunt.benches {
@@ -230,7 +238,7 @@ fn Hunt.choose(self, bench: BenchName) -> Size? {
 
   // A build isn't handed out while it has a 125.
   claim if result is some(build) {
-    every attempt in @builds[build].attempts { attempt.outcome is not :untestable }
+    every attempt in @builds[build].counted() { attempt.outcome is not :untestable }
   }
 
   // Only a retest comes before the middle of the largest stretch.
@@ -283,7 +291,7 @@ fn Hunt.first_to_repeat(self, bench: BenchName, wanted: Need) -> Size? {
 }
 
 spec fn is_left_to(hunt: Hunt, bench: BenchName, build: Size) -> Bool {
-  attempts = hunt.builds[build].attempts
+  attempts = hunt.builds[build].counted()
   hunt.needs()[build] is :test | :retest
     and (every _, held in hunt.claims { held.build != build })
     and (every attempt in attempts { attempt.bench != bench })
@@ -299,7 +307,7 @@ pub fn Hunt.first_left_to(self, bench: BenchName) -> Size? {
 
   for build, need in @needs() {
     if need is :nothing or @is_claimed(build) or @has_tried(bench, build) { continue }
-    if @builds[build].attempts.any(attempt => @benches.has(attempt.bench)) { return build }
+    if @builds[build].counted().any(attempt => @benches.has(attempt.bench)) { return build }
   }
 
   none
@@ -314,9 +322,9 @@ fn Hunt.is_claimed(self, build: Size) -> Bool {
 
 fn Hunt.has_tried(self, bench: BenchName, build: Size) -> Bool {
   require build < @builds.size
-  claim result == any attempt in @builds[build].attempts { attempt.bench == bench }
+  claim result == any attempt in @builds[build].counted() { attempt.bench == bench }
 
-  @builds[build].attempts.any(attempt => attempt.bench == bench)
+  @builds[build].counted().any(attempt => attempt.bench == bench)
 }
 
 // Records how the bench's test ended, and gives up its claim. The result is kept even if the search
@@ -337,7 +345,7 @@ pub fn Hunt.finish(edit self, bench: BenchName, outcome: Outcome) {
 }
 
 // Takes back the bench's word that these builds are untestable. A build with such a mark isn't
-// handed out again, so none of them has an older one under the same name.
+// handed out again, so none of them has an older one under the same name, unless that's struck.
 pub fn Hunt.remove_marks(edit self, bench: BenchName, marked: [Size]) {
   claim @builds.size == old @builds.size
   claim identical(@claims, old @claims) and @benches == old @benches
@@ -347,7 +355,11 @@ pub fn Hunt.remove_marks(edit self, bench: BenchName, marked: [Size]) {
     before = (old @builds)[build].attempts
     @builds[build].attempts
       == if marked.has(build) {
-        before.filter(attempt => attempt.bench != bench or attempt.outcome is not :untestable)
+        before.filter(
+          attempt => attempt.is_struck
+            or attempt.bench != bench
+            or attempt.outcome is not :untestable
+        )
       } else {
         before
       }
@@ -365,12 +377,13 @@ pub fn Hunt.retry_untestable(edit self) -> Size {
   claim identical(@claims, old @claims) and @benches == old @benches
   claim result == (old self).standings().count(standing => standing is :untestable)
 
-  // An untestable build keeps just its passes and failures, and no other build changes.
+  // An untestable build keeps just its passes, failures and struck attempts, and no other build
+  // changes.
   claim every build in 0..@builds.size {
     before = (old @builds)[build].attempts
     @builds[build].attempts
       == if (old self).standings()[build] is :untestable {
-        before.filter(attempt => attempt.outcome is :passed | :failed)
+        before.filter(attempt => attempt.is_struck or attempt.outcome is :passed | :failed)
       } else {
         before
       }
@@ -380,7 +393,9 @@ pub fn Hunt.retry_untestable(edit self) -> Size {
   standings = @standings()
   for build, standing in standings {
     if standing is :untestable {
-      @builds[build].attempts.retain(attempt => attempt.outcome is :passed | :failed)
+      @builds[build].attempts.retain(
+        attempt => attempt.is_struck or attempt.outcome is :passed | :failed
+      )
       reopened += 1
     }
   }
@@ -388,12 +403,37 @@ pub fn Hunt.retry_untestable(edit self) -> Size {
   reopened
 }
 
-// Suppose that every build from `culprit` on is bad, and that no bench reports a wrong result. Then
+pub data UnknownBench { name: BenchName }
+
+pub UnknownBench is Shown {
+  fn text(self) -> LogLine { "no bench named {@name}" }
+}
+
+// Strikes every attempt under this name, and returns how many weren't struck already.
+pub fn Hunt.strike(edit self, bench: BenchName) -> Size {
+  has_attempt = @builds.any(build => build.attempts.any(attempt => attempt.bench == bench))
+  if not has_attempt and not @benches.has(bench) { fail UnknownBench { name: bench } }
+
+  var newly_struck: Size = 0
+  for edit build in @builds {
+    for edit attempt in build.attempts {
+      if attempt.bench == bench and not attempt.is_struck {
+        attempt.is_struck = true
+        newly_struck += 1
+      }
+    }
+  }
+
+  @struck_names.push_unique(bench)
+  newly_struck
+}
+
+// Suppose that every build from `culprit` on is bad, and that every wrong result is struck. Then
 // whatever crashes or can't be tested, the hunt never blames another build.
 pub proof fn never_blames_the_wrong_build(hunt: Hunt, culprit: Size) {
   require 0 < culprit < hunt.builds.size
   require every build in 0..hunt.builds.size {
-    every attempt in hunt.builds[build].attempts {
+    every attempt in hunt.builds[build].counted() {
       (if attempt.outcome is :passed { build < culprit })
         and (if attempt.outcome is :failed { build >= culprit })
     }
@@ -404,11 +444,11 @@ pub proof fn never_blames_the_wrong_build(hunt: Hunt, culprit: Size) {
   claim hunt.conclusion() is not some(:contradictory)
 }
 
-// With --confirm the same holds even if every build has had one wrong result.
+// With --confirm the same holds even if every build has one wrong result that counts.
 pub proof fn confirming_outlasts_a_wrong_result(hunt: Hunt, culprit: Size) {
   require hunt.confirms and 0 < culprit < hunt.builds.size
   require every build in 0..hunt.builds.size {
-    attempts = hunt.builds[build].attempts
+    attempts = hunt.builds[build].counted()
     if build < culprit { failures_in(attempts) <= 1 } else { passes_in(attempts) <= 1 }
   }
 
@@ -452,6 +492,6 @@ pub proof fn a_standstill_points_to_a_bench(hunt: Hunt, idle: BenchName) {
 // The testers are never left with a range while a build in it could still be tried.
 pub proof fn gives_a_range_only_after_trying(hunt: Hunt) {
   claim if hunt.conclusion() is some(:range(first, last)) {
-    every build in first..last { is_given_up(hunt.builds[build].attempts) }
+    every build in first..last { is_given_up(hunt.builds[build].counted()) }
   }
 }

@@ -138,3 +138,30 @@ test "any number of benches are vetted on one build, even while another checks i
   expect hunt.claims.values().map(held => held.build) == [0, 0, 0, 4, 4]
   expect hunt.benches.all(bench => hunt.is_waiting_for(bench))
 }
+
+test "a struck attempt of any kind counts for nothing, and its bench hasn't tried the build" {
+  var hunt = hunt_to(2, ["a", "b"], confirms: true)
+  expect hunt.next("a") == 1
+  hunt.finish("a", each(Outcome.all))
+  hunt.leave("a")
+  expect hunt.strike("a") == 1
+  hunt.join("a")
+  expect hunt.standings()[1] == :untested and hunt.first_left_to("b") is none
+  expect hunt.next("a") == 1
+  hunt.finish("a", :failed)
+  expect hunt.standings()[1] == :failed
+}
+
+test "a struck crash isn't one of a build's three, and a retry leaves it" {
+  var hunt = hunt_to(2, [])
+  for bench in ["a", "b", "c", "d"] {
+    if bench == "d" { expect hunt.strike("b") == 1 and hunt.conclusion() is none }
+    hunt.join(bench)
+    expect hunt.next(bench) == 1
+    hunt.remove_crashed(bench)
+  }
+
+  expect hunt.retry_untestable() == 1
+  expect hunt.builds[1].attempts
+    == [Attempt { bench: "b", outcome: :bench_crashed, is_struck: true }]
+}

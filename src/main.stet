@@ -51,6 +51,8 @@ type Command =
   | report(folder: cli.File)
   // let the benches try the untestable builds again
   | retry(folder: cli.File)
+  // stop counting a bad bench's attempts, and send it away
+  | strike(folder: cli.File, bench: BenchName)
 
 data Start {
   confirm: Bool,  // test the last good build and the first bad one twice before naming them
@@ -140,11 +142,19 @@ fn retry(folder: Folder) -> u8 {
   0
 }
 
+fn strike(folder: Folder, name: BenchName) -> u8 {
+  var struck = 0
+  _ = folder.change((edit hunt) => struck = hunt.strike(name))
+  Console.print("Struck {struck.with_noun("attempt", "attempts")} by {name}.")
+  0
+}
+
 fn run(command: Command) -> u8 {
   match command {
     :start(folder, builds, options) => start(Folder { top: folder.path() }, builds.path(), options)
     :work(options) => work(options)
     :retry(folder) => retry(Folder { top: folder.path() })
+    :strike(folder, name) => strike(Folder { top: folder.path() }, name)
     :report(folder) => print_report(Folder { top: folder.path() })
   }
 }

@@ -174,7 +174,8 @@ test "whichever files are missing, a command says that there's no hunt just if t
       if each(true, false) { remove_file("cam/{file}") }
     }
 
-    result = run_command(each("report cam", "retry cam", "work cam --name a camera-test"))
+    result =
+      run_command(each("report cam", "retry cam", "strike cam a", "work cam --name a camera-test"))
     expect (result == refusal("there's no hunt in cam")) == (read_file("cam/hunt.json") is none)
   })
 }
@@ -1179,7 +1180,112 @@ test "an older hunt opens, vets nobody, and gains no field that an older program
     Lab.first_bad = "b1"
     bench = join("c")
     saved = read_file("cam/hunt.json") else panic("the hunt has started")
-    expect saved.contains(`"c":{"build":1,`) and not saved.contains("vet")
+    expect saved.contains(`"c":{"build":1,`)
+      and not saved.contains("vet")
+      and not saved.contains("struck")
     expect bench.wait_for_exit(1m) == 0 and Lab.started == ["c b1"]
+  })
+}
+
+fn struck(what: Str) -> CommandResult { CommandResult { stdout: "Struck {what}.\n" } }
+
+test "a strike reopens the hunt, and the mended bench is vetted when it comes back" with scenarios {
+  with_machine(() => {
+    start_numbered(1, 9)
+    Lab.first_bad = "1"
+    expect run_command("work cam --name dead camera-test").stdout
+      == "The first bad build is 2. The last good one is 1.\n"
+    expect run_command("strike cam dead") == struck("3 attempts by dead")
+    expect run_command("report cam").exit_code == 5
+
+    Lab.first_bad = "6"
+    mended = run_command("work cam --name dead camera-test")
+    expect mended.exit_code == 0
+    expect mended.stdout == "The first bad build is 6. The last good one is 5.\n"
+    expect run_command("report cam") == CommandResult {
+      stdout: """
+        The first bad build is 6. The last good one is 5.
+
+        BUILD  STANDING  ATTEMPTS
+        1      good      known from the start, passed on dead
+        2      untested  failed on dead (struck)
+        3      untested  failed on dead (struck)
+        5      good      failed on dead (struck), passed on dead
+        6      bad       failed on dead
+        7      bad       failed on dead
+        9      bad       known from the start, failed on dead
+
+        """,
+    }
+
+    expect run_command("strike cam dead") == struck("5 attempts by dead")
+    expect run_command("strike cam dead") == struck("0 attempts by dead")
+  })
+}
+
+test "every later run under a struck name is vetted, and no other is" with scenarios {
+  with_hunt(() => {
+    expect join("a").wait_for_exit(5m) == 0
+    expect run_command("strike cam a").exit_code == 0
+    Lab.started.clear()
+    for name in ["a", "a", "b"] {
+      bench = join(name)
+      wait(25s)
+      bench.signal(:term)
+      expect bench.wait_for_exit(1m) == 143
+    }
+
+    expect Lab.started == ["a b0", "a b8", "a b4", "a b0", "a b8", "a b4", "b b4", "b b6", "b b5"]
+  })
+}
+
+test "a strike of a name that the hunt doesn't know changes nothing" with scenarios {
+  with_hunt(() => {
+    join("a").signal(:kill)
+    before = read_file("cam/hunt.json")
+    name = each("dead", "lab-3.example", "7_b")
+    expect run_command("strike cam {name}") == refusal("no bench named {name}")
+    expect run_command("strike cam ../a").exit_code == 2
+    expect read_file("cam/hunt.json") == before
+  })
+}
+
+test "an older hunt allows a strike, which takes in a crash that nobody had noticed"
+    with scenarios {
+  with_hunt(() => {
+    write_file("cam/hunt.json", older_hunt)
+    expect run_command("strike cam b") == struck("1 attempt by b")
+    expect run_command("strike cam a") == struck("2 attempts by a")
+    expect report_has("b1     untested  failed on a (struck), bench crashed on a (struck)\n")
+  })
+}
+
+test "a failed check leaves the struck 125s of an earlier run" with scenarios {
+  with_hunt(() => {
+    join_unplugged().signal(:term)
+    wait(1s)
+    expect run_command("strike cam dead") == struck("3 attempts by dead")
+
+    Lab.started.clear()
+    Lab.script = [Behavior { exit_code: 0 }, Behavior { exit_code: 1 }]
+    expect run_command("work cam --name dead camera-test").stderr.ends_with(seems_broken)
+    expect Lab.started[2..] == ["dead b4", "dead b2", "dead b6", "dead b0"]
+    for build in ["b2", "b4", "b6"] {
+      expect report_has("{build}     untested  untestable on dead (struck)\n")
+    }
+  })
+}
+
+test "whatever fails, a strike is made whole or not at all" with scenarios {
+  with_hunt(() => {
+    expect join("a").wait_for_exit(5m) == 0
+    check_all_or_nothing("strike cam a", reads: ["report cam"])
+  })
+}
+
+test "two strikes at once take turns" with scenarios {
+  with_hunt(() => {
+    for bench in [join("a"), join("b")] { expect bench.wait_for_exit(5m) == 0 }
+    check_concurrent("strike cam a", each("strike cam a", "strike cam b"), reads: ["report cam"])
   })
 }

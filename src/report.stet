@@ -1,7 +1,7 @@
 // Puts a hunt into words.
 import time
 import unicode
-import ./evidence { Outcome, Standing }
+import ./evidence { Attempt, Outcome, Standing }
 import ./hunt { Hunt, control_build }
 import ./names { BenchName }
 import ./search
@@ -48,7 +48,7 @@ fn doubts(hunt: Hunt) -> Text {
   var text = if contradiction(hunt) is some(line) { line + "\n" } else { "" }
   for position, standing in hunt.standings() {
     build = hunt.builds[position]
-    for attempt in build.attempts {
+    for attempt in build.counted() {
       if is_set_aside(attempt.outcome, standing) {
         text.add(
           "Set aside: {build.name} {attempt.outcome.words} on {attempt.bench}, but that wasn't confirmed.\n"
@@ -100,7 +100,7 @@ fn results(hunt: Hunt) -> Text {
   var rows: List<List<Text>> = [["BUILD", "STANDING", "ATTEMPTS"]]
   for position, standing in hunt.standings() {
     build = hunt.builds[position]
-    var notes = build.attempts.map(attempt => "{attempt.outcome.words} on {attempt.bench}")
+    var notes = build.attempts.map(attempt_note)
     if position == 0 or position == hunt.builds.size - 1 { notes.insert(0, "known from the start") }
     if not notes.is_empty() {
       rows.push([build.name, describe(standing), notes.join(", ")])
@@ -108,6 +108,11 @@ fn results(hunt: Hunt) -> Text {
   }
 
   unicode.format_table(rows, [])
+}
+
+fn attempt_note(attempt: Attempt) -> Text {
+  note = "{attempt.outcome.words} on {attempt.bench}"
+  if attempt.is_struck { "{note} (struck)" } else { note }
 }
 
 table describe(standing: Standing) -> Str {

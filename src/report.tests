@@ -162,3 +162,14 @@ test "after any moves, an idle bench's row names the earliest build that's left 
     }
   }
 }
+
+test "a struck result is no contradiction, and isn't set aside" {
+  var hunt = contradicted()
+  if each(true, false) {
+    for bench in ["c", "d"] { hunt.turn(bench, :passed) }
+  }
+
+  expect doubts(hunt) != ""
+  expect hunt.strike("b") == 1
+  expect doubts(hunt) == "" and results(hunt).contains("  failed on b (struck)")
+}
