@@ -24,7 +24,7 @@ pub const time_to_leave = 10s
 
 type Bench { name: BenchName, folder: Folder, seat: Seat, tester: Tester }
 
-pub type Problem = lost_seat | interrupted | broken | blind
+pub type Problem = lost_seat | interrupted | broken | blind | struck
 
 pub Problem is Shown {
   fn text(self) -> LogLine {
@@ -34,6 +34,7 @@ pub Problem is Shown {
       :broken => "this bench seems broken, since it can't pass the build that's known to work"
       :blind =>
         "this bench can't see the fault, since it doesn't fail the build that's known to be bad"
+      :struck => "this bench was struck from the hunt"
       :interrupted => "interrupted"
     }
   }
@@ -44,14 +45,11 @@ pub Problem is Shown {
 pub fn work(name: BenchName, folder: Folder, tester: Tester) -> Hunt {
   bench = Bench { name, folder, seat: folder.take_seat(name), tester }
   joined = folder.change((edit hunt) => hunt.join(name))
-  ended = bench.take_turns(must_be_vetted: joined.must_vet(name)) catch e {
+  bench.take_turns(must_be_vetted: joined.must_vet(name)) catch e {
     // This needs a limit of its own, since stopping the test may use up the time for cleanups.
     tasks.uncanceled(time_to_leave, () => bench.leave()) catch _ {}  // `e` is the one to report.
     fail e
   }
-
-  bench.leave()
-  ended
 }
 
 // A bench whose lock can't be seen is taken for crashed, even by itself, and then mustn't go on.
@@ -59,7 +57,12 @@ fn Bench.check_seat(self, hunt: Hunt) {
   if not hunt.benches.has(@name) or not @folder.has_seat(@seat) { fail Problem.lost_seat }
 }
 
-fn Bench.change(self, apply: fn(edit Hunt)) -> Hunt {
+// This isn't part of every change, since a struck bench still has to give up its claim and leave.
+fn Bench.check_not_struck(self, hunt: Hunt) {
+  if hunt.is_struck(@name) { fail Problem.struck }
+}
+
+fn Bench.change<E>(self, apply: fn(edit Hunt) fails E) -> Hunt {
   @folder.change((edit hunt) => {
     @check_seat(hunt)
     apply(edit hunt)
@@ -69,6 +72,7 @@ fn Bench.change(self, apply: fn(edit Hunt)) -> Hunt {
 fn Bench.look(self) -> Hunt {
   hunt = @folder.look()
   @check_seat(hunt)
+  @check_not_struck(hunt)
   hunt
 }
 
@@ -108,6 +112,7 @@ fn Bench.take_turns(self, must_be_vetted: Bool) -> Hunt {
     if tasks.is_canceled() { fail Problem.interrupted }
     now = Clock.now()
     hunt = @change((edit hunt) => {
+      @check_not_struck(hunt)
       if vet_on is some(end) {
         hunt.claim_for_vetting(@name, end, now)
       } else if streak.calls_for_check() {
@@ -115,9 +120,16 @@ fn Bench.take_turns(self, must_be_vetted: Bool) -> Hunt {
       } else {
         _ = hunt.claim_next(@name, now)
       }
+
+      // It leaves in the change that gives it the answer, so that no strike can come between them.
+      polls_since_end = if hunt.conclusion() is none { 0 } else { polls_since_end + 1 }
+      if polls_since_end > 0
+          and (hunt.claims.is_empty() or polls_since_end > polls_for_late_results) {
+        hunt.leave(@name)
+      }
     })
 
-    polls_since_end = if hunt.conclusion() is none { 0 } else { polls_since_end + 1 }
+    if not hunt.benches.has(@name) { return hunt }
     if hunt.claims.get(@name) is some(held) {
       is_waiting = false
       if @test(hunt, held.build, streak) is some(outcome) {
@@ -130,9 +142,7 @@ fn Bench.take_turns(self, must_be_vetted: Bool) -> Hunt {
       continue
     }
 
-    if polls_since_end > 0 {
-      if hunt.claims.is_empty() or polls_since_end > polls_for_late_results { return hunt }
-    } else if not is_waiting {
+    if polls_since_end == 0 and not is_waiting {
       say("Waiting for the other benches.")
       is_waiting = true
     }
@@ -207,6 +217,7 @@ fn Bench.record(self, build: Size, outcome: Outcome, streak: Streak) {
     if is_failed_check(build, outcome) { hunt.remove_marks(@name, streak.marked) }
   })
 
+  @check_not_struck(updated)
   if report.contradiction(updated) is some(line) { say(line) }
 }
 

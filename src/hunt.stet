@@ -28,6 +28,7 @@ pub type Hunt {
   pub readonly benches: List<BenchName> = [],  // those that have joined and not left
   pub readonly claims: Map<BenchName, Claim> = Map(),
   pub readonly struck_names: List<BenchName> = [],  // every later run under these is vetted
+  pub readonly struck_runs: List<BenchName> = [],   // the benches that were struck and haven't left
 }
   claim @builds.size >= 2
   claim every _, held in @claims { held.build < @builds.size }
@@ -141,6 +142,8 @@ pub fn Hunt.remove_crashed(edit self, bench: BenchName) {
 
 pub fn Hunt.must_vet(self, bench: BenchName) -> Bool { @vets or @struck_names.has(bench) }
 
+pub fn Hunt.is_struck(self, bench: BenchName) -> Bool { @struck_runs.has(bench) }
+
 // Whether the bench has a claim, and the hunt still needs its result.
 pub fn Hunt.is_waiting_for(self, bench: BenchName) -> Bool {
   claim if result { @claims.has(bench) and @conclusion() is none }
@@ -178,6 +181,7 @@ pub fn Hunt.leave(edit self, bench: BenchName) {
 
   @release(bench)
   @benches.retain(name => name != bench)
+  @struck_runs.retain(name => name != bench)
 }
 
 // Returns the build that the bench is to test, or none if it has nothing useful to do for now.
@@ -220,13 +224,13 @@ pub fn Hunt.claim_for_vetting(edit self, bench: BenchName, end: End, now: Moment
   }
 }
 
-// Nobody holds the build, and if this bench has tried it, so has every other.
+// Nobody holds the build, and if this bench has tried it, so has every other that isn't struck.
 spec fn is_open_to(hunt: Hunt, bench: BenchName, build: Size) -> Bool {
   attempts = hunt.builds[build].counted()
   (every _, held in hunt.claims { held.build != build })
     and if (any attempt in attempts { attempt.bench == bench }) {
       every other in hunt.benches {
-        any attempt in attempts { attempt.bench == other }
+        hunt.struck_runs.has(other) or any attempt in attempts { attempt.bench == other }
       }
     }
 }
@@ -278,11 +282,12 @@ fn Hunt.free_builds(self, bench: BenchName) -> List<Bool> {
 }
 
 // A bench that's faulty would only agree with itself, so it leaves a build that it has tried to any
-// bench that hasn't.
+// bench that hasn't, unless that one is struck.
 fn Hunt.first_to_repeat(self, bench: BenchName, wanted: Need) -> Size? {
   for build, need in @needs() {
     if need != wanted or @is_claimed(build) { continue }
-    if not @has_tried(bench, build) or @benches.all(other => @has_tried(other, build)) {
+    if not @has_tried(bench, build)
+        or @benches.all(other => @is_struck(other) or @has_tried(other, build)) {
       return build
     }
   }
@@ -328,20 +333,22 @@ fn Hunt.has_tried(self, bench: BenchName, build: Size) -> Bool {
 }
 
 // Records how the bench's test ended, and gives up its claim. The result is kept even if the search
-// has moved on, since it may contradict another.
+// has moved on, since it may contradict another. If the bench is struck, so is the attempt.
 pub fn Hunt.finish(edit self, bench: BenchName, outcome: Outcome) {
   claim not @claims.has(bench) and spares_other_claims(old self, self, bench)
   claim @builds.size == old @builds.size and @benches == old @benches
   claim every build in 0..@builds.size {
     if (old @claims).get(bench) is some(held) and held.build == build {
-      @builds[build].attempts == (old @builds)[build].attempts + [Attempt { bench, outcome }]
+      @builds[build].attempts
+        == (old @builds)[build].attempts
+          + [Attempt { bench, outcome, is_struck: (old @struck_runs).has(bench) }]
     } else {
       @builds[build] == (old @builds)[build]
     }
   }
 
   held = @claims.swap_remove(bench) else return
-  @builds[held.build].attempts.push(Attempt { bench, outcome })
+  @builds[held.build].attempts.push(Attempt { bench, outcome, is_struck: @is_struck(bench) })
 }
 
 // Takes back the bench's word that these builds are untestable. A build with such a mark isn't
@@ -409,7 +416,8 @@ pub UnknownBench is Shown {
   fn text(self) -> LogLine { "no bench named {@name}" }
 }
 
-// Strikes every attempt under this name, and returns how many weren't struck already.
+// Strikes every attempt under this name, and returns how many weren't struck already. A bench
+// that's at work keeps its claim, since its test may still be running.
 pub fn Hunt.strike(edit self, bench: BenchName) -> Size {
   has_attempt = @builds.any(build => build.attempts.any(attempt => attempt.bench == bench))
   if not has_attempt and not @benches.has(bench) { fail UnknownBench { name: bench } }
@@ -425,6 +433,7 @@ pub fn Hunt.strike(edit self, bench: BenchName) -> Size {
   }
 
   @struck_names.push_unique(bench)
+  if @benches.has(bench) { @struck_runs.push_unique(bench) }
   newly_struck
 }
 
@@ -473,9 +482,10 @@ pub proof fn abandons_just_the_tests_that_are_answered(hunt: Hunt, bench: BenchN
 
 // The benches never all wait for each other, as they would if each left a build to the others.
 pub proof fn some_bench_can_always_go_on(hunt: Hunt) {
-  require hunt.conclusion() is none and hunt.claims.is_empty() and not hunt.benches.is_empty()
+  require hunt.conclusion() is none and hunt.claims.is_empty()
+  require any bench in hunt.benches { not hunt.is_struck(bench) }
 
-  claim any bench in hunt.benches { hunt.choose(bench) is not none }
+  claim any bench in hunt.benches { not hunt.is_struck(bench) and hunt.choose(bench) is not none }
 }
 
 // If a bench has to wait though nobody is testing, then a build is left to some other bench, and
@@ -485,7 +495,9 @@ pub proof fn a_standstill_points_to_a_bench(hunt: Hunt, idle: BenchName) {
   require hunt.benches.has(idle) and hunt.choose(idle) is none
 
   claim any bench in hunt.benches {
-    hunt.first_left_to(bench) is not none and hunt.choose(bench) is not none
+    not hunt.is_struck(bench)
+      and hunt.first_left_to(bench) is not none
+      and hunt.choose(bench) is not none
   }
 }
 

@@ -1,5 +1,6 @@
 // These tests run the real main on a simulated machine.
 import json
+import sim
 import sockets
 import tasks
 import server/scenarios {
@@ -1287,5 +1288,110 @@ test "two strikes at once take turns" with scenarios {
   with_hunt(() => {
     for bench in [join("a"), join("b")] { expect bench.wait_for_exit(5m) == 0 }
     check_concurrent("strike cam a", each("strike cam a", "strike cam b"), reads: ["report cam"])
+  })
+}
+
+const was_struck = "hunt: this bench was struck from the hunt\n"
+
+test "a struck bench stops its test with the usual grace, and keeps its build until then"
+    with scenarios {
+  with_hunt(() => {
+    Lab.quirks["dead b4"] = Behavior { takes: 1h, exit_code: 1, cleanup_takes: 1h }
+    (dead, a) = (join("dead", "--grace 2m"), join("a"))
+    expect run_command("strike cam dead") == struck("0 attempts by dead")
+    expect dead.wait_for_exit(119s) is none and report_has("dead   struck\na      waiting\n")
+    expect not Lab.started.has("a b4")
+
+    expect dead.wait_for_exit(3s) == 1
+      and dead.stdout() == ""
+      and dead.stderr().ends_with(was_struck)
+    expect a.wait_for_exit(1m) == 0 and a.stdout() == found_b5 and not report_has("dead")
+  })
+}
+
+test "a bench that was struck before its first attempt is vetted when it comes back"
+    with scenarios {
+  with_hunt(() => {
+    dead = join("dead")
+    expect run_command("strike cam dead") == struck("0 attempts by dead")
+    expect dead.wait_for_exit(2s) == 1
+    expect run_command("strike cam dead") == refusal("no bench named dead")
+    expect join("dead").wait_for_exit(5m) == 0
+    expect Lab.started[..4] == ["dead b4", "dead b0", "dead b8", "dead b4"]
+  })
+}
+
+test "whatever a struck run still records is struck, even as it's vetted" with scenarios {
+  with_machine(() => {
+    (options, build) = each(("", "b4"), ("--vet", "b0"))
+    expect run_command("start cam builds {options}").exit_code == 0
+    turn = each(Turn.all)
+    Lab.quirks["dead"] = Behavior { takes: turn.takes + 500ms, exit_code: turn.exit_code }
+    dead = join("dead", "--timeout 700ms")
+    expect run_command("strike cam dead") == struck("0 attempts by dead")
+    expect dead.wait_for_exit(5s) == 1 and dead.stderr().ends_with(was_struck)
+    expect Lab.started == ["dead {build}"] and report_has("{turn.outcome.words} on dead (struck)\n")
+  })
+}
+
+test "a struck run's crash is struck, whether a colleague or a namesake finds it" with scenarios {
+  with_hunt(() => {
+    dead = join("dead")
+    expect run_command("strike cam dead") == struck("0 attempts by dead")
+    dead.signal(:kill)
+    next = each("a", "dead")
+    expect join(next).wait_for_exit(5m) == 0
+    expect report_has("b4     good      bench crashed on dead (struck), passed on {next}\n")
+  })
+}
+
+test "a struck bench that's frozen keeps its build" with scenarios {
+  with_hunt(() => {
+    Lab.quirks["dead"] = Behavior { takes: 1h, exit_code: 1 }
+    dead = join("dead")
+    dead.signal(:stop)
+    expect run_command("strike cam dead").exit_code == 0
+    a = join("a")
+    expect a.wait_for_exit(5m) is none and report_has("dead   struck\n")
+
+    dead.signal(:cont)
+    expect dead.wait_for_exit(2s) == 1 and a.wait_for_exit(1m) == 0 and Lab.overlaps == []
+  })
+}
+
+test "no retest is left to a struck bench, which leaves as struck even once the hunt is over"
+    with scenarios {
+  with_machine(() => {
+    start_numbered(1, 3, "--confirm")
+    Lab.first_bad = "2"
+    (left, right) = (join("left"), join("right"))
+    right.signal(:stop)
+    wait(1m)
+    expect run_command("strike cam right") == struck("0 attempts by right")
+    expect left.wait_for_exit(1m) == 0 and Lab.started == ["left 2", "left 2"]
+    expect report_has("right  struck\n")
+
+    right.signal(:cont)
+    expect right.wait_for_exit(2s) == 1 and right.stdout() == ""
+    expect right.stderr().ends_with(was_struck)
+  })
+}
+
+test "a bench that's struck just as it finishes gives an answer just if it had left"
+    with scenarios {
+  with_machine(() => {
+    start_numbered(1, 3)
+    Lab.quirks["dead"] = Behavior { takes: 0s, exit_code: 1 }
+    dead = join("dead")
+    simulate(only: [], () => {
+      wait(20ms * Sim.below(20))
+      expect run_command("strike cam dead").exit_code == 0
+      expect dead.wait_for_exit(1m) is not none
+    })
+
+    was_at_work = scenarios.count_writes_containing("struck_runs") > 0
+    expect dead.exit_code() == if was_at_work { 1 } else { 0 }
+    expect dead.stdout().is_empty() == was_at_work
+    expect run_command("report cam").exit_code == 5
   })
 }

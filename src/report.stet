@@ -74,7 +74,9 @@ fn benches(hunt: Hunt) -> Text {
   var rows: List<List<Text>> = [["BENCH", "DOING", "SINCE"]]
   for bench in hunt.benches {
     rows.push(
-      if hunt.claims.get(bench) is some(held) {
+      if hunt.is_struck(bench) {
+        [bench, "struck"]
+      } else if hunt.claims.get(bench) is some(held) {
         [bench, activity(hunt, bench, held.build), time.Timestamp.of(held.since).format_fixed(0)]
       } else if hunt.first_left_to(bench) is some(build) {
         [bench, "waiting, with {hunt.builds[build].name} left to it"]
