@@ -1395,3 +1395,95 @@ test "a bench that's struck just as it finishes gives an answer just if it had l
     expect run_command("report cam").exit_code == 5
   })
 }
+
+type Mishap = join | kill | freeze | retry | strike
+type Mishaps = List<(Member, Mishap, Seconds)> where it.size <= 8
+
+// Every attempt that's saved, with its build.
+fn saved_attempts() -> List<(Text, Attempt)> {
+  saved_hunt().builds
+    .flat_map(build => build.attempts.map(attempt => (copy build.name[..], attempt)))
+}
+
+// Bench a gives any results between the first build and the last, so vetting doesn't catch it.
+test "however benches come, go and are struck, the answer is right once the bad one is struck" (
+  culprit: Culprit,
+  vets: Bool,
+  wrong: [Turn; 7],
+  events: Mishaps,
+) with scenarios {
+  with_machine(() => {
+    expect run_command("start cam builds {if vets { "--vet" } else { "" }}").exit_code == 0
+    for build in 0..=8 {
+      truth = Behavior {
+        takes: 2s,
+        exit_code: if build < culprit { 0 } else { 1 },
+        cleanup_takes: 3s,
+      }
+
+      Lab.quirks["b{build}"] = truth
+      if 1 <= build <= 7 {
+        Lab.quirks["a b{build}"] = Behavior { ..truth, exit_code: wrong[build - 1].exit_code }
+      }
+    }
+
+    var benches = Member.all.map(member => join(member.name))
+    var is_struck = [false; 3], struck_attempts = saved_attempts()
+    for (member, mishap, seconds) in events {
+      edit bench = benches[Int(member)]
+      match mishap {
+        :join => if bench.exit_code() is not none {
+          bench = join(member.name)
+          is_struck[Int(member)] = false
+        }
+        :kill => {
+          bench.signal(:kill)
+          Lab.running.retain((_, test_run) => test_run.bench != member.name)
+        }
+        :freeze => bench.signal(:stop)
+        :retry => expect run_command("retry cam").exit_code == 0
+        :strike => if run_command("strike cam {member.name}").exit_code == 0 {
+          is_struck[Int(member)] = true
+        }
+      }
+
+      wait(1s * seconds)
+      if mishap is :freeze { bench.signal(:cont) }
+
+      // Nothing counts under a struck name until it comes back, and no struck attempt is lost.
+      latest = saved_attempts()
+      for other in Member.all.filter(other => is_struck[Int(other)]) {
+        expect latest.all(((_, attempt)) => attempt.bench != other.name or attempt.is_struck)
+      }
+
+      expect struck_attempts.all(kept => latest.has(kept))
+      struck_attempts = latest.filter(((_, attempt)) => attempt.is_struck)
+    }
+
+    _ = run_command("strike cam a")  // It's unknown if it left with no attempt.
+    for bench in benches { expect bench.wait_for_exit(10m) is not none }
+    expect run_command("retry cam").exit_code == 0
+    expect run_command("work cam --name last camera-test").stdout
+      == "The first bad build is b{culprit}. The last good one is b{culprit - 1}.\n"
+    expect Lab.overlaps.all(build => build is "b0" | "b8") and Lab.running.is_empty()
+  })
+}
+
+test "whatever fails while a bench is struck, none of its attempts counts afterward"
+    with scenarios {
+  with_hunt(() => {
+    Lab.quirks["dead"] = Behavior { takes: 1s, exit_code: 1 }
+    dead = join("dead")
+    wait(2s)
+    strike = simulate(() => {
+      result = run_command("strike cam dead")
+      _ = dead.wait_for_exit(1m)
+      result
+    })
+
+    if strike.exit_code != 0 { expect run_command("strike cam dead").exit_code == 0 }
+    expect run_command("work cam --name a camera-test").stdout == found_b5
+    expect saved_attempts().all(((_, attempt)) => attempt.is_struck == (attempt.bench == "dead"))
+    expect report_has("failed on dead (struck), passed on a\n")
+  })
+}

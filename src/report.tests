@@ -1,3 +1,5 @@
+import json
+
 // Plays these turns among the builds b0 to b4. In each, a bench takes the next build and reports.
 fn after(turns: [(BenchName, Outcome)]) -> Hunt {
   var hunt = Hunt.new(["b0", "b1", "b2", "b3", "b4"])
@@ -105,7 +107,7 @@ test "a contradiction that stands blames no build" {
 }
 
 type Member = a | b | c
-type Move = take_build(Member) | test_build(Member, Outcome) | leave(Member)
+type Move = take_build(Member) | test_build(Member, Outcome) | leave(Member) | strike(Member)
 
 fn after_moves(moves: [Move], confirms: Bool) -> Hunt {
   var hunt = Hunt.new(["b0", "b1", "b2", "b3", "b4"], confirms)
@@ -118,6 +120,7 @@ fn after_moves(moves: [Move], confirms: Bool) -> Hunt {
         hunt.finish(member.name, outcome)
       }
       :leave(member) => hunt.leave(member.name)
+      :strike(member) => _ = hunt.strike(member.name) catch _ { 0 }  // It may be unknown.
     }
   }
 
@@ -126,12 +129,13 @@ fn after_moves(moves: [Move], confirms: Bool) -> Hunt {
 
 fn Hunt.take_build(edit self, bench: BenchName) {
   if not @benches.has(bench) { @join(bench) }
-  if not @claims.has(bench) { _ = @claim_next(bench, Moment.epoch()) }
+  if not @claims.has(bench) and not @is_struck(bench) { _ = @claim_next(bench, Moment.epoch()) }
 }
 
 fn expected_idle_row(hunt: Hunt, bench: BenchName) -> Text {
+  if hunt.struck_runs.has(bench) { return "{bench}      struck" }
   for position, build in hunt.builds {
-    tried_by = build.attempts.map(attempt => attempt.bench)
+    tried_by = build.attempts.filter(attempt => not attempt.is_struck).map(attempt => attempt.bench)
     if hunt.needs()[position] is :test | :retest
         and hunt.claims.all((_, held) => held.build != position)
         and not tried_by.has(bench)
@@ -156,7 +160,7 @@ test "after any moves, an idle bench's row names the earliest build that's left 
       // If a bench has to wait though nobody is testing, the report says which it's waiting for.
       var next = copy hunt
       is_held_up = hunt.conclusion() is none and next.claim_next(bench, Moment.epoch()) is none
-      if is_held_up and hunt.claims.is_empty() {
+      if is_held_up and hunt.claims.is_empty() and not hunt.is_struck(bench) {
         expect rows.any(row => row.ends_with("left to it") and not row.starts_with(bench))
       }
     }
@@ -172,4 +176,34 @@ test "a struck result is no contradiction, and isn't set aside" {
   expect doubts(hunt) != ""
   expect hunt.strike("b") == 1
   expect doubts(hunt) == "" and results(hunt).contains("  failed on b (struck)")
+}
+
+// The hunt as it would be if no struck attempt had been made, and every struck bench had gone.
+fn without_struck(hunt: Hunt) -> Hunt {
+  builds = hunt.builds.map(build => {
+    attempts = build.attempts.filter(attempt => not attempt.is_struck)
+    "\{\"name\":\"{build.name}\",\"attempts\":{json.encode(attempts)}}"
+  })
+
+  members = hunt.benches.filter(bench => not hunt.struck_runs.has(bench))
+  json.decode_saved<Hunt>(
+    "\{\"builds\":[{builds.join(",")}],\"confirms\":{hunt.confirms},"
+      + "\"benches\":{json.encode(members)},\"claims\":{json.encode(hunt.claims)}}"
+  )
+}
+
+test "after any moves, the answer and each bench's next build are as if nothing struck had happened" (
+  moves: List<Move>,
+  confirms: Bool,
+) {
+  for done in 0..=moves.size {
+    var hunt = after_moves(moves[..done], confirms)
+    var plain = without_struck(hunt)
+    expect answer(hunt) == answer(plain)
+    for bench in plain.benches.filter(name => not plain.claims.has(name)) {
+      expect hunt.claim_next(bench, Moment.epoch()) == plain.claim_next(bench, Moment.epoch())
+    }
+
+    expect hunt.retry_untestable() == plain.retry_untestable()
+  }
 }
