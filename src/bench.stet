@@ -44,8 +44,8 @@ pub Problem is Shown {
 // test, leaves the hunt and fails.
 pub fn work(name: BenchName, folder: Folder, tester: Tester) -> Hunt {
   bench = Bench { name, folder, seat: folder.take_seat(name), tester }
-  joined = folder.change((edit hunt) => hunt.join(name))
-  bench.take_turns(must_be_vetted: joined.must_vet(name)) catch e {
+  must_be_vetted = folder.change((edit hunt) => hunt.join(name)).must_vet(name)
+  bench.take_turns(must_be_vetted) catch e {
     // This needs a limit of its own, since stopping the test may use up the time for cleanups.
     tasks.uncanceled(time_to_leave, () => bench.leave()) catch _ {}  // `e` is the one to report.
     fail e
