@@ -3,7 +3,7 @@ import io
 import tasks
 import ./evidence { Outcome }
 import ./folder { Folder, Seat }
-import ./hunt { End, Hunt, control_build }
+import ./hunt { Hunt, control_build }
 import ./names { BenchName }
 import ./report
 import ./streak { Streak }
@@ -43,6 +43,10 @@ pub Problem is Shown {
 // Works until the hunt is over, and returns it as it then stood. If it's canceled, it stops its
 // test, leaves the hunt and fails.
 pub fn work(name: BenchName, folder: Folder, tester: Tester) -> Hunt {
+  claim before Bench.take_turns(_, vets) {
+    last Folder.change returned joined and vets == (joined.vets or joined.struck_names.has(name))
+  }
+
   bench = Bench { name, folder, seat: folder.take_seat(name), tester }
   must_be_vetted = folder.change((edit hunt) => hunt.join(name)).must_vet(name)
   bench.take_turns(must_be_vetted) catch e {
@@ -91,30 +95,56 @@ spec fn attempts_in_a_row(tests: [Outcome?]) -> Int {
 
 spec fn tests_so_far() -> [Outcome?] { Bench.test.calls.map(call => call.result else none) }
 
+spec fn has_passed_first() -> Bool { Bench.test(_, _, 0, _) returned some(:passed) }
+
+spec fn has_failed_last() -> Bool {
+  any Bench.test(_, hunt, build, _) returned outcome {
+    build == hunt.builds.size - 1 and outcome is some(:failed)
+  }
+}
+
 fn Bench.take_turns(self, must_be_vetted: Bool) -> Hunt {
+  // A run that has to be vetted asks for no other build until it has passed the first and then
+  // failed the last. No other run is vetted.
+  claim before Hunt.claim_next(_, _, _) {
+    not must_be_vetted or (has_passed_first() and has_failed_last())
+  }
+
+  claim before Hunt.claim_for_vetting(_, _, end, _) {
+    must_be_vetted and (end is :last) == has_passed_first()
+  }
+
+  // It takes no build once it has been struck.
+  claim before Bench.test(_, hunt, _, _) { not hunt.struck_runs.has(@name) }
+
   // After three attempts in a row with neither a pass nor a failure, it only asks for the first
   // build.
   claim before Hunt.claim_next(_, _, _) { attempts_in_a_row(tests_so_far()) < 3 }
   claim before Hunt.claim_control(_, _, _) { attempts_in_a_row(tests_so_far()) >= 3 }
 
-  // It asks for nothing more once a check has failed.
+  // It asks for nothing more once a check or its vetting has failed.
   claim before Bench.change(_, _) {
-    every Bench.test(_, _, build, _) returned outcome {
-      build != 0 or outcome is none | some(:passed)
+    every Bench.test(_, hunt, build, _) returned outcome {
+      (build != 0 or outcome is none | some(:passed))
+        and (build != hunt.builds.size - 1 or outcome is none | some(:failed))
     }
   }
 
   var is_waiting = false, polls_since_end = 0, streak = Streak.new()
-  var vet_on: End? = if must_be_vetted { :first } else { none }
+  var must_pass_first = must_be_vetted, must_fail_last = must_be_vetted
   loop {
     invariant streak.size == attempts_in_a_row(tests_so_far())
+    invariant must_pass_first == (must_be_vetted and not has_passed_first())
+    invariant must_fail_last == (must_be_vetted and not has_failed_last())
 
     if tasks.is_canceled() { fail Problem.interrupted }
     now = Clock.now()
     hunt = @change((edit hunt) => {
       @check_not_struck(hunt)
-      if vet_on is some(end) {
-        hunt.claim_for_vetting(@name, end, now)
+      if must_pass_first {
+        hunt.claim_for_vetting(@name, :first, now)
+      } else if must_fail_last {
+        hunt.claim_for_vetting(@name, :last, now)
       } else if streak.calls_for_check() {
         hunt.claim_control(@name, now)
       } else {
@@ -134,8 +164,12 @@ fn Bench.take_turns(self, must_be_vetted: Bool) -> Hunt {
       is_waiting = false
       if @test(hunt, held.build, streak) is some(outcome) {
         if is_failed_check(held.build, outcome) { fail Problem.broken }
-        if vet_on is some(:last) and outcome is not :failed { fail Problem.blind }
-        vet_on = if vet_on is some(:first) { :last } else { none }
+        if held.build == control_build { must_pass_first = false }
+        if held.build == hunt.builds.size - 1 {
+          if outcome is not :failed { fail Problem.blind }
+          must_fail_last = false
+        }
+
         streak.add(held.build, outcome)
       }
 

@@ -7,7 +7,7 @@
 import file_details
 import io
 import json
-import ./hunt { Hunt }
+import ./hunt { Hunt, keeps_results }
 import ./names { BenchName }
 
 pub data Folder { top: Path }
@@ -113,8 +113,11 @@ pub fn Folder.has_seat(self, seat: Seat) -> Bool {
 // A bench is judged by its lock and not by a heartbeat, so a slow one is never taken for dead.
 fn Folder.without_crashed(self, take hunt: Hunt) -> Hunt {
   claim before Hunt.remove_crashed(_, bench) { last Folder.is_seated(_, bench) returned false }
+  claim if succeeds { keeps_results(old hunt, result) }
 
   for bench in copy hunt.benches {
+    invariant keeps_results(old hunt, hunt)
+
     if not @is_seated(bench) { hunt.remove_crashed(bench) }
   }
 

@@ -14,7 +14,13 @@ pub type End = first | last
 pub data Build { name: BuildName, attempts: List<Attempt> = [] }
 
 // Every decision goes by these attempts alone.
-pub fn Build.counted(self) -> List<Attempt> { @attempts.filter(attempt => not attempt.is_struck) }
+pub fn Build.counted(self) -> List<Attempt> {
+  claim every attempt: Attempt {
+    result.has(attempt) == (@attempts.has(attempt) and not attempt.is_struck)
+  }
+
+  @attempts.filter(attempt => not attempt.is_struck)
+}
 
 // The time is only for people to read. Nothing depends on the benches' clocks.
 pub data Claim { build: Size, since: Moment, is_vetting: Bool = false }
@@ -46,7 +52,20 @@ pub type Hunt {
     }
   }
 
+  // Nothing counts under the name of a struck run.
+  // allow(slow-guard): a struck run leaves within seconds, so there's usually none.
+  claim every name in @struck_runs {
+    every build in @builds {
+      every attempt in build.attempts { attempt.bench != name or attempt.is_struck }
+    }
+  }
+
   claim every method { keeps_results(old self, self) }
+
+  // A run stays struck for as long as it has a result to record.
+  claim every method {
+    every name in old @struck_runs { @struck_runs.has(name) or not @claims.has(name) }
+  }
 
 // Defaults are left out, so that benches with an older program can share a hunt that doesn't use
 // the newer fields.
@@ -55,16 +74,27 @@ pub Hunt is Json {
   omits_defaults = true
 }
 
-// The hunt is still for the same builds, and each has all the passes and failures that it had.
+// The hunt is still for the same builds, and each has all the passes and failures that it had. No
+// strike is taken back, and no struck attempt is lost.
 pub spec fn keeps_results(was: Hunt, now: Hunt) -> Bool {
   now.confirms == was.confirms
     and now.vets == was.vets
+    and (every name in was.struck_names { now.struck_names.has(name) })
     and now.builds.size == was.builds.size
     and every build in 0..was.builds.size {
       now.builds[build].name == was.builds[build].name
         and passes_in(now.builds[build].attempts) >= passes_in(was.builds[build].attempts)
         and failures_in(now.builds[build].attempts) >= failures_in(was.builds[build].attempts)
+        and keeps_struck(was.builds[build].attempts, now.builds[build].attempts)
     }
+}
+
+spec fn keeps_struck(was: [Attempt], now: [Attempt]) -> Bool {
+  every struck: Attempt {
+    if struck.is_struck {
+      now.count(attempt => attempt == struck) >= was.count(attempt => attempt == struck)
+    }
+  }
 }
 
 // Every other bench keeps its claim, and gains none. Without this, a build could be taken from a
@@ -77,7 +107,9 @@ spec fn spares_other_claims(was: Hunt, now: Hunt, bench: BenchName) -> Bool {
 
 spec fn spares_other_benches(was: Hunt, now: Hunt, bench: BenchName) -> Bool {
   every other: BenchName {
-    other == bench or now.benches.has(other) == was.benches.has(other)
+    other == bench
+      or (now.benches.has(other) == was.benches.has(other)
+        and now.struck_runs.has(other) == was.struck_runs.has(other))
   }
 }
 
@@ -111,7 +143,7 @@ pub fn Hunt.conclusion(self) -> Conclusion? { search.conclusion(@standings(), @c
 
 // A bench that's already here under this name is an earlier run, which never left.
 pub fn Hunt.join(edit self, bench: BenchName) {
-  claim @benches.has(bench) and not @claims.has(bench)
+  claim @benches.has(bench) and not @claims.has(bench) and not @struck_runs.has(bench)
   claim spares_other_claims(old self, self, bench) and spares_other_benches(old self, self, bench)
   claim if not (old @claims).has(bench) { @builds == old @builds }
 
@@ -218,6 +250,16 @@ pub fn Hunt.claim_control(edit self, bench: BenchName, now: Moment) {
 
 // Does nothing if the hunt is over. It doesn't matter who else holds that build.
 pub fn Hunt.claim_for_vetting(edit self, bench: BenchName, end: End, now: Moment) {
+  claim @builds == old @builds and @benches == old @benches
+  claim spares_other_claims(old self, self, bench)
+  claim if @conclusion() is none {
+    @claims.get(bench) is some(held)
+      and held.is_vetting
+      and held.build == if end is :first { 0 } else { @builds.size - 1 }
+  } else {
+    identical(@claims, old @claims)
+  }
+
   if @conclusion() is none {
     build = if end is :first { control_build } else { @builds.size - 1 }
     @claims[bench] = Claim { build, since: now, is_vetting: true }
@@ -416,22 +458,48 @@ pub UnknownBench is Shown {
   fn text(self) -> LogLine { "no bench named {@name}" }
 }
 
+// Every attempt stays in its place, and just this bench's are marked.
+spec fn strikes_just(bench: BenchName, was: Build, now: Build) -> Bool {
+  now.name == was.name
+    and now.attempts.size == was.attempts.size
+    and every at in 0..was.attempts.size {
+      attempt = was.attempts[at]
+      now.attempts[at]
+        == Attempt { ..attempt, is_struck: attempt.is_struck or attempt.bench == bench }
+    }
+}
+
+fn Build.strike(edit self, bench: BenchName) {
+  claim strikes_just(bench, old self, self)
+
+  for edit attempt in @attempts {
+    if attempt.bench == bench { attempt.is_struck = true }
+  }
+}
+
 // Strikes every attempt under this name, and returns how many weren't struck already. A bench
 // that's at work keeps its claim, since its test may still be running.
 pub fn Hunt.strike(edit self, bench: BenchName) -> Size {
+  claim fails
+    == (not (old @benches).has(bench) and every build in old @builds {
+      every attempt in build.attempts { attempt.bench != bench }
+    })
+
+  claim if fails { identical(self, old self) }
+  claim identical(@claims, old @claims) and @benches == old @benches
+  claim spares_other_benches(old self, self, bench)
+  claim if succeeds {
+    @struck_names.has(bench) and if @benches.has(bench) { @struck_runs.has(bench) }
+  }
+
+  claim @builds.size == old @builds.size
+  claim every build in 0..@builds.size { strikes_just(bench, (old @builds)[build], @builds[build]) }
+
   has_attempt = @builds.any(build => build.attempts.any(attempt => attempt.bench == bench))
   if not has_attempt and not @benches.has(bench) { fail UnknownBench { name: bench } }
 
-  var newly_struck: Size = 0
-  for edit build in @builds {
-    for edit attempt in build.attempts {
-      if attempt.bench == bench and not attempt.is_struck {
-        attempt.is_struck = true
-        newly_struck += 1
-      }
-    }
-  }
-
+  newly_struck = @builds.sum(build => build.counted().count(attempt => attempt.bench == bench))
+  for edit build in @builds { build.strike(bench) }
   @struck_names.push_unique(bench)
   if @benches.has(bench) { @struck_runs.push_unique(bench) }
   newly_struck
