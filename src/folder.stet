@@ -116,8 +116,6 @@ fn Folder.without_crashed(self, take hunt: Hunt) -> Hunt {
   claim if succeeds { keeps_results(old hunt, result) }
 
   for bench in copy hunt.benches {
-    invariant keeps_results(old hunt, hunt)
-
     if not @is_seated(bench) { hunt.remove_crashed(bench) }
   }
 
