@@ -17,10 +17,11 @@ that the builds went bad at 317:
 
 | Command | What it does |
 |-|-|
-| `start FOLDER BUILDS` | Begins a hunt. BUILDS is a file, or `-`, with a name on each line, oldest first. The first has to be known to work, and the last to fail. With `--confirm`, the builds on each side of the answer are tested twice. |
+| `start FOLDER BUILDS` | Begins a hunt. BUILDS is a file, or `-`, with a name on each line, oldest first. The first has to be known to work, and the last to fail. With `--confirm`, the builds on each side of the answer are tested twice. With `--vet`, every bench is vetted as it joins. |
 | `work FOLDER -- PROGRAM ARGUMENT...` | Joins as a bench until the hunt is over, and then prints the answer, with any "Contradiction:" and "Set aside:" lines that `report` would give. `--name` defaults to the host's name. `--timeout 20m` limits each test. |
 | `report FOLDER` | Gives the answer so far, any contradiction, what each bench is doing, and every result. |
 | `retry FOLDER` | Reopens the untestable builds, for when you've mended whatever was in their way. |
+| `strike FOLDER BENCH` | Stops counting every attempt so far under that name, and sends the bench away if it's at work. |
 
 `work` and `report` exit with 0 if the first bad build was named, 3 if only a range was, and 4 if a
 contradiction survived its retests. `report` exits with 5 while the search goes on. 1 is an error,
@@ -58,6 +59,26 @@ kills `stet-exec`, which tracks the test. Unless the test exited with 0, 1 or 12
 waits until that process has gone, and `fuser FOLDER/benches/NAME` finds it. The bench can't see one
 that has closed the descriptors it inherited, so that build may go to another bench too soon.
 
+## Bad benches
+
+A bench that fails every build, or passes every one, makes a hunt name the wrong build with no
+warning. **`start --vet` keeps those out.** Each run of `work` then has to pass the first build and
+fail the last before it gets any other, or it leaves with an error. That costs two tests a run, and
+any number of benches may be vetted on one build at once. Nobody is vetted while the hunt is over.
+Vetting doesn't catch a bench that's right about those two builds, or one that goes bad later.
+
+**`strike` is the cure,** in any hunt, running or over. The bench's attempts stay in the report, as
+`failed on dead (struck)`, but count for nothing, and the hunt reopens if it has to. Start `work`
+again if the benches had finished. A strike can't be taken back.
+
+A struck bench that's at work stops its test with the usual grace, and leaves with an error. Until it
+has gone, its row says `struck`, it keeps its build, and whatever it records is struck too. Once it's
+mended it may come back under the same name. Every later run under that name is vetted, and its new
+attempts count.
+
+A program from before `--vet` and `strike` can't read a hunt that has used either, and says that
+hunt.json is damaged. So update every bench first.
+
 ## The shared folder
 
 Every bench has to be able to write the folder and its files, so benches that run as different users
@@ -72,25 +93,30 @@ running, and it stops without a result once it's back in touch.
 ## What's proved
 
 **Who tests what**
-- The shared state never has two benches holding one build. When a bench joins, leaves, crashes, or
-  takes, gives up or finishes a build, every other bench keeps the build that it had.
+- The shared state never has two benches holding one build, unless one is being vetted on the first
+  or the last. When a bench joins, leaves, crashes, or takes, gives up or finishes a build, every
+  other bench keeps the build that it had.
 - A bench is taken for crashed only if its lock was found free or missing, or its name has been taken
   up again. An error in opening the lock doesn't count.
 - A build is handed out only if its result could narrow the search, or as a retest, or for a bench to
-  check itself on the first build. A retest is for an unconfirmed build that's in a contradiction, or
-  with `--confirm` beside the answer, and each such build is marked for one.
+  check itself or be vetted. A retest is for an unconfirmed build that's in a contradiction, or with
+  `--confirm` beside the answer, and each such build is marked for one.
 - Unless a retest comes first, a bench gets the middle of the longest stretch that's free for it. If
-  the hunt isn't over and nobody is testing, there's a build for at least one of its benches.
+  the hunt isn't over and nobody is testing, there's a build for at least one of its benches, unless
+  they're all struck.
 - The hunt wants a test's result just while that build needs a test or a retest, and a bench's check
-  of itself just until the hunt is over. A first test stops being wanted just when an earlier build
-  fails, or a later one passes with no failure before it.
-- A bench asks for the first build, in place of any other, just when it has had three attempts in a
-  row with neither a pass nor a failure since it joined. Once it has failed that check, it asks for
-  no more.
+  of itself or its vetting just until the hunt is over. A first test stops being wanted just when an
+  earlier build fails, or a later one passes with no failure before it.
+- Apart from vetting, a bench asks for the first build, in place of any other, just when it has had
+  three attempts in a row with neither a pass nor a failure since it joined. Once it has failed that
+  check, it asks for no more.
+- A run has to be vetted just if the hunt has `--vet`, or its name had been struck when it joined. It
+  then asks for no other build until it has itself passed the first and then failed the last, and for
+  none once either has ended another way. It gets the one it asks for unless the hunt is over.
 - The build that's found to be left to a bench is the earliest such one, as described above. If the
   hunt isn't over and a bench has to wait though nobody is testing, a build is left to another.
 
-**What the results mean**
+**What the results mean,** where struck attempts are always left out
 - A bench records a pass, a failure or an untestable build only if its test ended with 0, 1 or 125
   and the bench hadn't stopped it. Removing a crashed bench never makes a build pass or fail.
 - A build passes or fails by most of its results, and is confirmed only if at least two of them
@@ -104,10 +130,19 @@ running, and it stops without a result once it's back in touch.
   first bad one, and a range includes it, whatever crashes or can't be tested. With `--confirm`, that
   holds even if each build has had one wrong result. A faulty bench may give it more than one.
 
+**Strikes**
+- A strike marks every attempt under that name, leaves each in its place, and changes no other. Every
+  bench keeps its build. It's refused, with no change, just if the name has no attempt and isn't in
+  the hunt.
+- A run that's in the hunt is struck with its attempts, and stays so for as long as it holds a build.
+  No attempt under its name counts in that time, including any that it or its crash adds. It's given
+  no new test, and no bench leaves a build to it. That it stops the test it has, and prints no answer,
+  is only tested.
+
 **What's saved**
 - Whatever the command, the hunt that it saves has every build's passes and failures, at least as
-  many as in the one that it had just read. `retry` removes only the attempts that gave neither, and
-  only from untestable builds.
+  many as in the one that it had just read, and all its struck attempts and struck names. `retry`
+  removes only attempts that gave neither, and only from untestable builds.
 - A bench removes 125s just when it records a failed check, and in the same change. It removes only
   125s under its own name, and only from the builds that it remembers marking. That it remembers just
   those among its last three attempts is only tested.
@@ -121,12 +156,16 @@ The proofs are about the decisions, and stop at the operating system and at the 
   test isn't wanted, and stops it with its full grace; the time limit and the wait at the end; that a
   hunt comes to an end; the report and the exit codes; and that `work` gives the report's doubts. One
   test runs three benches through generated kills, signals, freezes and retries. Another compares
-  benches that break at any point with a model of their checks, and of the attempts that are kept.
+  benches that break at any point with a model of their checks, and of the attempts that are kept. A
+  third strikes benches at generated moments, one of which gives wrong results.
+- **On generated hunts:** that the answer, its doubts and each bench's next build are the same as in a
+  copy with no trace of what was struck. The number that `strike` prints is tested on examples.
 - **With real processes, by the scripts in test/:** that a build waits until its test has gone,
   whichever of the bench, the test and its tracker is killed; that what a test leaves running is
-  stopped, and doesn't cost it its result; that a test which uses the terminal is stopped; twelve
-  benches at once; and the modes of the folder's files under `umask 002` and `077`.
+  stopped, and doesn't cost it its result; that a test which uses the terminal is stopped; that a
+  struck bench keeps its build until its test has gone; twelve benches at once; and the modes of the
+  folder's files under `umask 002` and `077`.
 - **Checked as it runs:** the shared state, each time that it's read, for bad names, for a claim on no
-  build and for two claims on one.
+  build, for two claims on one apart from vetting, and for an attempt that counts for a struck run.
 - **Not tried:** a network file system, `sudo` in a test, and benches that really run as different
   users. For those users, only the files' modes are checked.
