@@ -112,7 +112,7 @@ running, and it stops without a result once it's back in touch.
   check, it asks for no more.
 - A run has to be vetted just if the hunt has `--vet`, or its name had been struck when it joined. It
   then asks for no other build until it has itself passed the first and then failed the last, and for
-  none once either has ended another way. It gets the one it asks for unless the hunt is over.
+  none once either has ended another way. It's given those two unless the hunt is over.
 - The build that's found to be left to a bench is the earliest such one, as described above. If the
   hunt isn't over and a bench has to wait though nobody is testing, a build is left to another.
 
