@@ -6,7 +6,8 @@ None.
 ## Rules that must always hold
 1. Two benches never test the same build at once, unless one of them is being vetted on it. A build
    with a result that counts is tested again only as a deliberate confirmation, which vetting is.
-2. A bench claims the middle of the largest stretch that nobody is testing.
+2. A bench claims the middle of the largest stretch that nobody is testing, unless it's following
+   its run's suspicion.
 3. A crashed bench, or a test that crashed or was stopped, never counts as a failing build.
 4. No build is blamed by guesswork. It's named only if it fails and the one just before it passes,
    and otherwise the report gives the whole range that's left.
@@ -23,6 +24,9 @@ None.
 12. However a strike is timed, no attempt by a struck run counts toward any later answer.
 13. A strike loses no saved attempt, changes no other bench's, and never hands on a build whose test
     is still running.
+14. A wrong suspicion costs only time. If every result is right, the hunt gives the same answer with
+    it as without.
+15. A run spends at most two tests on its suspicion.
 
 ## Other rules
 - Only exit code 1 means that a build is bad. `git bisect` also takes 2 to 127, but those are how a
@@ -61,6 +65,14 @@ None.
 - A struck run always leaves as struck, even if the hunt is over or its last test was a failed check.
 - `strike` counts a crash that it's the first to notice. A name that no bench could have is a wrong
   command line, as it is for `--name`.
+- Vetting, a bench's check of itself and retests come before either test of a suspicion, and don't
+  use it up.
+- A suspect that's already known to fail, as the last build is, isn't tested again. The bench begins
+  with the build just before it.
+- A bench passes over its suspect, or the build before it, if that has a result, is untestable, can't
+  narrow the search, is held by another bench or is left to one. Once it has taken a new test in its
+  place, the suspicion is over. So it is if either test is abandoned.
+- No build's name has space around it, so a suspect that has is a wrong command line.
 - A bench looks at the folder every second. It stops its test if it can't read the hunt, or has lost
   its lock.
 - A test that has ended by itself keeps its result, however long what it left running takes to stop.
