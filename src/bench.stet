@@ -106,7 +106,7 @@ spec fn has_failed_last() -> Bool {
 fn Bench.take_turns(self, must_be_vetted: Bool) -> Hunt {
   // A run that has to be vetted asks for no other build until it has passed the first and then
   // failed the last. No other run is vetted.
-  claim before Hunt.claim_next(_, _, _) {
+  claim before Hunt.claim_next(_, _, _, _) {
     not must_be_vetted or (has_passed_first() and has_failed_last())
   }
 
@@ -119,7 +119,7 @@ fn Bench.take_turns(self, must_be_vetted: Bool) -> Hunt {
 
   // After three attempts in a row with neither a pass nor a failure, it only asks for the first
   // build.
-  claim before Hunt.claim_next(_, _, _) { attempts_in_a_row(tests_so_far()) < 3 }
+  claim before Hunt.claim_next(_, _, _, _) { attempts_in_a_row(tests_so_far()) < 3 }
   claim before Hunt.claim_control(_, _, _) { attempts_in_a_row(tests_so_far()) >= 3 }
 
   // It asks for nothing more once a check or its vetting has failed.

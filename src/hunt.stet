@@ -217,15 +217,16 @@ pub fn Hunt.leave(edit self, bench: BenchName) {
 }
 
 // Returns the build that the bench is to test, or none if it has nothing useful to do for now.
-pub fn Hunt.claim_next(edit self, bench: BenchName, now: Moment) -> Size? {
-  claim result == (old self).choose(bench)
+// `suspect` is a build that it would rather test than the middle of a stretch.
+pub fn Hunt.claim_next(edit self, bench: BenchName, now: Moment, suspect: Size? = none) -> Size? {
+  claim result == (old self).choose(bench, suspect)
   claim @builds == old @builds and @benches == old @benches
   claim if result is some(build) { @claims.get(bench) == Claim { build, since: now } }
   claim if result is not none { @is_waiting_for(bench) }
   claim if result is none { identical(@claims, old @claims) }
   claim spares_other_claims(old self, self, bench)
 
-  build = try @choose(bench)
+  build = try @choose(bench, suspect)
   @claims[bench] = Claim { build, since: now }
   build
 }
@@ -277,7 +278,7 @@ spec fn is_open_to(hunt: Hunt, bench: BenchName, build: Size) -> Bool {
     }
 }
 
-fn Hunt.choose(self, bench: BenchName) -> Size? {
+fn Hunt.choose(self, bench: BenchName, suspect: Size? = none) -> Size? {
   claim if result is some(build) {
     build < @builds.size and not @is_claimed(build) and @needs()[build] is not :nothing
   }
@@ -287,8 +288,13 @@ fn Hunt.choose(self, bench: BenchName) -> Size? {
     every attempt in @builds[build].counted() { attempt.outcome is not :untestable }
   }
 
-  // Only a retest comes before the middle of the largest stretch.
-  claim if stretch.largest(@free_builds(bench)) is some(largest) {
+  // A suspect is taken if it could narrow the search and is open to this bench. Otherwise it's the
+  // middle of the largest stretch. Only a retest comes before either.
+  claim if suspect is some(wanted)
+      and @needs()[wanted] is :test
+      and is_open_to(self, bench, wanted) {
+    result is some(build) and (build == wanted or @needs()[build] is :retest)
+  } else if stretch.largest(@free_builds(bench)) is some(largest) {
     result is some(build) and (build == largest.middle() or @needs()[build] is :retest)
   }
 
@@ -301,6 +307,10 @@ fn Hunt.choose(self, bench: BenchName) -> Size? {
   }
 
   if @first_to_repeat(bench, :retest) is some(build) { return build }
+  if suspect is some(build) and @needs()[build] is :test and @may_take(bench, build) {
+    return build
+  }
+
   if stretch.largest(@free_builds(bench)) is some(largest) { return largest.middle() }
 
   // All that's left is what this bench has already lost an attempt on.
@@ -323,18 +333,20 @@ fn Hunt.free_builds(self, bench: BenchName) -> List<Bool> {
   )
 }
 
-// A bench that's faulty would only agree with itself, so it leaves a build that it has tried to any
-// bench that hasn't, unless that one is struck.
 fn Hunt.first_to_repeat(self, bench: BenchName, wanted: Need) -> Size? {
   for build, need in @needs() {
-    if need != wanted or @is_claimed(build) { continue }
-    if not @has_tried(bench, build)
-        or @benches.all(other => @is_struck(other) or @has_tried(other, build)) {
-      return build
-    }
+    if need == wanted and @may_take(bench, build) { return build }
   }
 
   none
+}
+
+// A bench that's faulty would only agree with itself, so it leaves a build that it has tried to any
+// bench that hasn't, unless that one is struck.
+fn Hunt.may_take(self, bench: BenchName, build: Size) -> Bool {
+  if @is_claimed(build) { return false }
+  not @has_tried(bench, build)
+    or @benches.all(other => @is_struck(other) or @has_tried(other, build))
 }
 
 spec fn is_left_to(hunt: Hunt, bench: BenchName, build: Size) -> Bool {

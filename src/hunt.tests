@@ -7,7 +7,9 @@ fn hunt_to(last: Int, benches: [BenchName], confirms: Bool = false) -> Hunt {
   hunt
 }
 
-fn Hunt.next(edit self, bench: BenchName) -> Size? { @claim_next(bench, Moment.epoch()) }
+fn Hunt.next(edit self, bench: BenchName, suspect: Size? = none) -> Size? {
+  @claim_next(bench, Moment.epoch(), suspect)
+}
 
 test "each bench splits the largest stretch that the others have left" {
   var hunt = hunt_to(100, ["a", "b", "c", "d"])
@@ -164,4 +166,33 @@ test "a struck crash isn't one of a build's three, and a retry leaves it" {
   expect hunt.retry_untestable() == 1
   expect hunt.builds[1].attempts
     == [Attempt { bench: "b", outcome: :bench_crashed, is_struck: true }]
+}
+
+test "a bench gets its suspect, unless another holds it or it can't narrow the search" {
+  var hunt = hunt_to(100, ["a", "b"])
+  expect hunt.next("a", suspect: 20) == 20
+  expect hunt.next("b", suspect: 20) == 60
+  hunt.finish("a", :passed)
+  hunt.finish("b", :failed)
+  expect hunt.next("a", suspect: 30) == 30
+  hunt.finish("a", :untestable)
+  expect hunt.next("b", suspect: each(0, 10, 20, 30, 60, 70, 100)) == 45
+}
+
+test "a retest comes before a suspect" {
+  var hunt = hunt_to(100, ["a", "b"])
+  expect hunt.next("a") == 50 and hunt.next("b") == 25
+  hunt.finish("b", :failed)
+  hunt.finish("a", :passed)
+  expect hunt.next("a", suspect: 7) == 25
+}
+
+test "a bench goes back to a suspect that it lost only when no other can try" {
+  var hunt = hunt_to(100, ["a", "b"])
+  expect hunt.next("a", suspect: 20) == 20
+  hunt.join("a")  // This records its crash.
+  expect hunt.next("a", suspect: 20) == 60
+  hunt.release("a")
+  hunt.leave("b")
+  expect hunt.next("a", suspect: 20) == 20
 }
