@@ -4,9 +4,10 @@ import tasks
 import ./evidence { Outcome }
 import ./folder { Folder, Seat }
 import ./hunt { Hunt, control_build }
-import ./names { BenchName }
+import ./names { BenchName, BuildName }
 import ./report
 import ./streak { Streak }
+import ./suspicion { Suspicion }
 import ./tester { Job, Tester, outcome_of }
 
 // The folder is polled, since inotify doesn't see what other machines write.
@@ -42,14 +43,25 @@ pub Problem is Shown {
 
 // Works until the hunt is over, and returns it as it then stood. If it's canceled, it stops its
 // test, leaves the hunt and fails.
-pub fn work(name: BenchName, folder: Folder, tester: Tester) -> Hunt {
-  claim before Bench.take_turns(_, vets) {
+pub fn work(name: BenchName, folder: Folder, tester: Tester, suspect: BuildName?) -> Hunt {
+  claim before Bench.take_turns(_, vets, _) {
     last Folder.change returned joined and vets == (joined.vets or joined.struck_names.has(name))
   }
 
+  // A seat leaves a file behind, so an unknown suspect is refused before one is taken.
+  if suspect is some(build) { _ = folder.look().position_of(build) }
+
   bench = Bench { name, folder, seat: folder.take_seat(name), tester }
-  must_be_vetted = folder.change((edit hunt) => hunt.join(name)).must_vet(name)
-  bench.take_turns(must_be_vetted) catch e {
+  var suspicion = Suspicion.over
+  must_be_vetted = folder
+    .change((edit hunt) => {
+      // The hunt may have been replaced since that look.
+      if suspect is some(build) { suspicion = :untried(hunt.position_of(build)) }
+      hunt.join(name)
+    })
+    .must_vet(name)
+
+  bench.take_turns(must_be_vetted, suspicion) catch e {
     // This needs a limit of its own, since stopping the test may use up the time for cleanups.
     tasks.uncanceled(time_to_leave, () => bench.leave()) catch _ {}  // `e` is the one to report.
     fail e
@@ -103,7 +115,7 @@ spec fn has_failed_last() -> Bool {
   }
 }
 
-fn Bench.take_turns(self, must_be_vetted: Bool) -> Hunt {
+fn Bench.take_turns(self, must_be_vetted: Bool, first_suspicion: Suspicion) -> Hunt {
   // A run that has to be vetted asks for no other build until it has passed the first and then
   // failed the last. No other run is vetted.
   claim before Hunt.claim_next(_, _, _, _) {
@@ -130,7 +142,7 @@ fn Bench.take_turns(self, must_be_vetted: Bool) -> Hunt {
     }
   }
 
-  var is_waiting = false, polls_since_end = 0, streak = Streak.new()
+  var is_waiting = false, polls_since_end = 0, streak = Streak.new(), suspicion = first_suspicion
   var must_pass_first = must_be_vetted, must_fail_last = must_be_vetted
   loop {
     invariant streak.size == attempts_in_a_row(tests_so_far())
@@ -148,7 +160,7 @@ fn Bench.take_turns(self, must_be_vetted: Bool) -> Hunt {
       } else if streak.calls_for_check() {
         hunt.claim_control(@name, now)
       } else {
-        _ = hunt.claim_next(@name, now)
+        _ = hunt.claim_next(@name, now, suspicion.next_build(hunt))
       }
 
       // It leaves in the change that gives it the answer, so that no strike can come between them.
@@ -162,7 +174,9 @@ fn Bench.take_turns(self, must_be_vetted: Bool) -> Hunt {
     if not hunt.benches.has(@name) { return hunt }
     if hunt.claims.get(@name) is some(held) {
       is_waiting = false
-      if @test(hunt, held.build, streak) is some(outcome) {
+      recorded = @test(hunt, held.build, streak)
+      suspicion = suspicion.after_test(hunt, held.build, recorded)
+      if recorded is some(outcome) {
         if is_failed_check(held.build, outcome) { fail Problem.broken }
         if held.build == control_build { must_pass_first = false }
         if held.build == hunt.builds.size - 1 {

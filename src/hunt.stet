@@ -1,5 +1,6 @@
 // The state that the benches share, and every change that can be made to it.
 import json { Json }
+import system
 import ./evidence { Attempt, Outcome, failures_in, is_given_up, passes_in, standing_of }
 import ./names { BenchName, BuildName }
 import ./search { Conclusion, Need, Standings }
@@ -123,6 +124,19 @@ pub fn Hunt.new(builds: [BuildName], confirms: Bool = false, vets: Bool = false)
   }
 
   Hunt { builds: builds.map(name => Build { name }), confirms, vets }
+}
+
+pub data UnknownBuild { name: BuildName }
+
+pub UnknownBuild is Shown {
+  fn text(self) -> LogLine { "no build named {system.unquoted_line(@name)}" }
+}
+
+pub fn Hunt.position_of(self, name: BuildName) -> Size {
+  claim fails == every build in @builds { build.name != name }
+  claim if succeeds { result < @builds.size and @builds[result].name == name }
+
+  @builds.find_where(build => build.name == name) else fail UnknownBuild { name }
 }
 
 pub fn Hunt.standings(self) -> Standings {

@@ -5,12 +5,13 @@ import exec
 import io
 import sockets
 import tasks
+import unicode
 import unix
 import ./bench
 import ./build_list
 import ./folder { Folder }
 import ./hunt { Hunt, keeps_results }
-import ./names { BenchName }
+import ./names { BenchName, BuildName }
 import ./report
 import ./search { Conclusion }
 import ./tester { Tester }
@@ -66,6 +67,7 @@ data Work {
   name: BenchName?,    // what to call this bench, if not the host's name
   timeout: Timeout?,   // stop a test that takes longer, which then counts as neither good nor bad
   grace: Grace = 10s,  // how long a test that's being stopped has to clean up
+  suspect: Suspect?,   // test this build first, and if it fails, the one just before it
   folder: cli.File,
   program: cli.Setting,
   arguments: List<Text>,
@@ -74,12 +76,16 @@ data Work {
 type Timeout = Duration where it > 0s
 type Grace = Duration where it >= 0s
 
+// A list's names are trimmed as they're read, so no build has one with space around it.
+type Suspect = BuildName where unicode.trim(it) == it, "can't begin or end with a space"
+
 Command is cli.Cli
 Start is cli.Cli
 
 Work is cli.Cli {
   name as "--name NAME", timeout as "--timeout TIME"
-  grace as "--grace TIME", folder as "FOLDER", program as "PROGRAM", arguments as "ARGUMENT"
+  grace as "--grace TIME", suspect as "--suspect BUILD"
+  folder as "FOLDER", program as "PROGRAM", arguments as "ARGUMENT"
 }
 
 const trouble: u8 = 1
@@ -119,7 +125,7 @@ fn work(options: Work) -> u8 {
 
   time_to_stop = options.grace + bench.time_to_leave * 2
   (code, received) = sockets.until_signal([:int, :term, :hup], time_to_stop, () => {
-    hunt = bench.work(name, folder, tester) catch e {
+    hunt = bench.work(name, folder, tester, options.suspect) catch e {
       if tasks.is_canceled() { return io.report(trouble, "hunt: interrupted") }
       fail e
     }

@@ -1487,3 +1487,77 @@ test "whatever fails while a bench is struck, none of its attempts counts afterw
     expect report_has("failed on dead (struck), passed on a\n")
   })
 }
+
+test "a right suspicion names the build in two ordinary tests" with scenarios {
+  with_machine(() => {
+    start_numbered(1, 9)
+    Lab.first_bad = "7"
+    left = join("left", "--suspect 7")
+    expect report_has("left   testing 7  2")
+    expect left.wait_for_exit(1m) == 0
+    expect left.stdout() == "The first bad build is 7. The last good one is 6.\n"
+    expect left.stderr() == """
+      left is testing 7, with its output in cam/logs/6-left.log
+      7: failed (exit code 1)
+      left is testing 6, with its output in cam/logs/5-left.log
+      6: passed (exit code 0)
+
+      """
+    expect run_command("report cam") == CommandResult {
+      stdout: """
+        The first bad build is 7. The last good one is 6.
+
+        BUILD  STANDING  ATTEMPTS
+        1      good      known from the start
+        6      good      passed on left
+        7      bad       failed on left
+        9      bad       known from the start
+
+        """,
+    }
+  })
+}
+
+test "after a wrong suspicion, a bench splits stretches as usual" with scenarios {
+  with_machine(() => {
+    (suspect, culprit, tested) = each(
+      (8, 3, "8 7 4 2 3"),
+      (3, 6, "3 6 4 5"),
+      (1, 6, "5 7 6"),    // The first build is known to work,
+      (9, 6, "8 4 6 5"),  // and the last to fail.
+    )
+    start_numbered(1, 9)
+    Lab.first_bad = "{culprit}"
+    left = run_command("work cam --name left --suspect {suspect} -- camera-test")
+    expect left.exit_code == 0
+    expect left.stdout == "The first bad build is {culprit}. The last good one is {culprit - 1}.\n"
+    expect Lab.started == tested.words().map(build => "left {build}")
+  })
+}
+
+test "a suspect that isn't in the list changes nothing, even if the hunt is over" with scenarios {
+  with_machine(() => {
+    start_numbered(1, 9)
+    earlier = join("a")
+    if each(true, false) { expect earlier.wait_for_exit(5m) == 0 } else { earlier.signal(:kill) }
+    before = read_file("cam/hunt.json")
+    name = each("12", "07", "/srv/fw/cam 7.bin", "nächtlich-3")
+    expect run_command("work cam --name left --suspect '{name}' -- camera-test")
+      == refusal("no build named {name}")
+    expect read_file("cam/hunt.json") == before and read_file("cam/benches/left") is none
+  })
+}
+
+test "a suspect whose name no build could have is a wrong command line" with scenarios {
+  with_hunt(() => {
+    name = each("", "-b4", "b\u{1b}4", " ", " b4", "b4\u{a0}")
+    refused = run_command("work cam --name a '--suspect={name}' -- camera-test")
+    expect refused.exit_code == 2 and refused.stderr.contains("--suspect")
+  })
+}
+
+test "the help gives --suspect" with scenarios {
+  with_machine(() => {
+    expect run_command("work --help").stdout.contains("--suspect BUILD")
+  })
+}
