@@ -876,6 +876,23 @@ type Seconds = Int where 0 <= it <= 6
 type Events = List<(Member, Action, Seconds)> where it.size <= 10
 type Culprit = Int where 1 <= it <= 8
 
+// Sets how b1 to b7 behave. Any result that they give is right.
+fn set_builds(culprit: Culprit, kinds: [Kind; 7]) {
+  Lab.first_bad = "b{culprit}"
+  for index, kind in kinds {
+    truth: u8 = if index + 1 < culprit { 0 } else { 1 }
+    Lab.quirks["b{index + 1}"] = Behavior {
+      takes: if kind is :slow { 9s } else { 2s },
+      exit_code: match kind {
+        :quick | :slow => truth
+        :broken => 125
+        :crashing => 139
+      },
+      cleanup_takes: 3s,
+    }
+  }
+}
+
 // Every pass and failure that's saved, in the order of the builds.
 fn saved_results() -> List<(Text, Outcome)> {
   saved_hunt().builds[1..].flat_map(build => {
@@ -891,20 +908,7 @@ test "however benches come, go and freeze, they never overlap, lose a result or 
   events: Events,
 ) with scenarios {
   with_hunt(() => {
-    Lab.first_bad = "b{culprit}"
-    for index, kind in kinds {
-      truth: u8 = if index + 1 < culprit { 0 } else { 1 }
-      Lab.quirks["b{index + 1}"] = Behavior {
-        takes: if kind is :slow { 9s } else { 2s },
-        exit_code: match kind {
-          :quick | :slow => truth
-          :broken => 125
-          :crashing => 139
-        },
-        cleanup_takes: 3s,
-      }
-    }
-
+    set_builds(culprit, kinds)
     var benches = Member.all.map(member => join(member.name)), results = saved_results()
     for (member, action, seconds) in events {
       edit bench = benches[Int(member)]
@@ -1559,5 +1563,143 @@ test "a suspect whose name no build could have is a wrong command line" with sce
 test "the help gives --suspect" with scenarios {
   with_machine(() => {
     expect run_command("work --help").stdout.contains("--suspect BUILD")
+  })
+}
+
+test "the build before the suspect is next only after a failure, and there's no third test"
+    with scenarios {
+  with_machine(() => {
+    start_numbered(100, 500)
+    (first, second) = (each(Turn.all), each(Turn.all))
+    Lab.script =
+      [first, second].map(turn => Behavior { takes: turn.takes, exit_code: turn.exit_code })
+    bench = join("a", "--suspect 317 --timeout 20s")
+    wait_for(1m, () => Lab.started.size >= 3 or bench.exit_code() is not none)
+    expect Lab.started[0] == "a 317"
+    expect Lab.started[1] == match first {
+      :passing => "a 408"
+      :failing => "a 316"
+      :skipping | :crashing | :hanging => "a 208"
+    }
+
+    expect Lab.started[2..].all(line => line is not "a 315" | "a 316" | "a 317")
+  })
+}
+
+test "a suspicion is over once either of its tests is abandoned" with scenarios {
+  with_hunt(() => {
+    (delay, tested) = each((2s, "b7 b4 b6 b5"), (12s, "b7 b6 b3 b5 b4"))
+    bench = join("a", "--suspect b7")
+    wait(delay)
+    FileControl.flock.answer_next(:failed(:unsupported))
+    expect bench.wait_for_exit(5m) == 0 and Lab.started == tested.words().map(build => "a {build}")
+  })
+}
+
+test "neither another bench nor a later run takes up a suspicion" with scenarios {
+  with_hunt(() => {
+    first = join("a", "--suspect b7")
+    (delay, middle) = each((2s, "b4"), (12s, "b3"))
+    wait(delay)
+    first.signal(:term)
+    expect first.wait_for_exit(1m) == 143
+    name = each("a", "b")
+    _ = join(name)
+    expect Lab.started.last() == "{name} {middle}"
+  })
+}
+
+test "a suspect that has already failed isn't tested again, but the build before it is"
+    with scenarios {
+  with_hunt(() => {
+    Lab.first_bad = "b1"
+    first = join("a")
+    wait(12s)
+    first.signal(:term)
+    expect join("b", "--suspect b4").wait_for_exit(5m) == 0
+    expect Lab.started == ["a b4", "a b2", "b b3", "b b1"]
+  })
+}
+
+test "a bench whose suspect is held by another splits stretches, and doesn't come back to it"
+    with scenarios {
+  with_hunt(() => {
+    (a, b) = (join("a", "--suspect b7"), join("b", "--suspect b7"))
+    a.signal(:term)
+    expect b.wait_for_exit(5m) == 0 and Lab.started == ["a b7", "b b3", "b b5", "b b4"]
+  })
+}
+
+test "benches that start at once with the same suspect don't test any build twice" with scenarios {
+  with_hunt(() => {
+    results = simulate(
+      only: [],
+      () => tasks.map_index(3, n => run_command("work cam --name n{n} --suspect b7 camera-test")),
+    )
+    expect results.all(result => result.exit_code == 0 and result.stdout == found_b5)
+
+    tested = Lab.started.map(line => copy line.last_bytes(2))
+    expect tested.has("b7") and Set.of(tested).size == tested.size
+  })
+}
+
+test "vetting comes before a suspicion, and confirming after it" with scenarios {
+  with_machine(() => {
+    expect run_command("start cam builds --vet --confirm").exit_code == 0
+    (suspect, tested) = each(("b5", "b0 b8 b5 b4 b4 b5"), ("b8", "b0 b8 b7 b3 b5 b4 b4 b5"))
+    expect join("a", "--suspect {suspect}").wait_for_exit(5m) == 0
+    expect Lab.started == tested.words().map(build => "a {build}")
+  })
+}
+
+test "a suspicion outlasts the retests that come first, in an older hunt too" with scenarios {
+  with_hunt(() => {
+    more = `{"name":"b3"},{"name":"b4"},{"name":"b5"},{"name":"b6"}`
+    write_file("cam/hunt.json", older_hunt.replace(`{"name":"b3","attempts":[]}`, more))
+    expect join("c", "--suspect b5").wait_for_exit(5m) == 0
+    expect Lab.started == ["c b1", "c b1", "c b5", "c b4", "c b4", "c b5"]
+  })
+}
+
+test "a suspect is refused if the hunt is replaced while its bench waits for its name"
+    with scenarios {
+  with_hunt(() => {
+    Lab.quirks["b4"] = Behavior { exit_code: 0, cleanup_takes: 1.5s }
+    join("a").signal(:term)
+    bench = join("a", "--suspect b7")
+    remove_file("cam/hunt.json")
+    start_numbered(1, 3)
+    before = read_file("cam/hunt.json")
+    expect bench.wait_for_exit(1m) == 1 and bench.stderr() == "hunt: no build named b7\n"
+    expect read_file("cam/hunt.json") == before
+  })
+}
+
+type Position = Int where 0 <= it <= 8
+
+test "whatever the benches suspect, right results give the same answer as with no suspicion" (
+  culprit: Culprit,
+  kinds: [Kind; 7],
+  suspects: [Position?; 3],
+  confirms: Bool,
+) with scenarios {
+  with_machine(() => {
+    set_builds(culprit, kinds)
+    for top in ["cam", "plain"] {
+      expect run_command("start {top} builds {if confirms { "--confirm" } else { "" }}").exit_code
+        == 0
+    }
+
+    plain = run_command("work plain --name a camera-test")
+    var benches = List<HostProcess>()
+    for number, suspect in suspects {
+      if suspect is some(build) { benches.push(join("n{number}", "--suspect b{build}")) }
+    }
+
+    for bench in benches {
+      expect bench.wait_for_exit(10m) == plain.exit_code and bench.stdout() == plain.stdout
+    }
+
+    expect Lab.overlaps == []
   })
 }

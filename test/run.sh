@@ -53,3 +53,9 @@ expect_text helper stopped
 seq 100000 | "$PROGRAM" start large - > out
 expect_exit 0 "$PROGRAM" work large -- test 77777 -gt
 expect_text out 'The first bad build is 77777.'
+
+# A right suspicion takes two tests, however long the list.
+seq 100000 | "$PROGRAM" start suspected - > out
+expect_exit 0 "$PROGRAM" work --suspect 77777 suspected --name a -- test 77777 -gt
+expect_text out 'The first bad build is 77777.'
+[ "$(cd suspected/logs && echo *)" = '77775-a.log 77776-a.log' ]
