@@ -48,6 +48,17 @@ pub fn work(name: BenchName, folder: Folder, tester: Tester, suspect: BuildName?
     last Folder.change returned joined and vets == (joined.vets or joined.struck_names.has(name))
   }
 
+  // A run suspects just the build that it was told to.
+  claim before Bench.take_turns(_, _, first) {
+    if suspect is some(build) {
+      last Folder.change returned joined
+        and first is :untried(at)
+        and joined.builds[at].name == build
+    } else {
+      first is :over
+    }
+  }
+
   // A seat leaves a file behind, so an unknown suspect is refused before one is taken.
   if suspect is some(build) { _ = folder.look().position_of(build) }
 
@@ -115,7 +126,28 @@ spec fn has_failed_last() -> Bool {
   }
 }
 
+// A test is new if it could narrow the search when it began, even if it was then abandoned.
+spec fn is_new(hunt: Hunt, build: Size) -> Bool { hunt.needs().get(build) is some(:test) }
+
+spec fn has_made_new_test() -> Bool {
+  any Bench.test(_, hunt, build, _) returned _ { is_new(hunt, build) }
+}
+
+spec fn has_under_two_new_tests() -> Bool {
+  after Bench.test(_, hunt, build, _) returned _ {
+    not (is_new(hunt, build) and has_made_new_test())
+  }
+}
+
+spec fn has_failed_new_test(suspect: Size) -> Bool {
+  any Bench.test(_, hunt, build, _) returned outcome {
+    build == suspect and is_new(hunt, build) and outcome is some(:failed)
+  }
+}
+
 fn Bench.take_turns(self, must_be_vetted: Bool, first_suspicion: Suspicion) -> Hunt {
+  require first_suspicion is not :failed(_)
+
   // A run that has to be vetted asks for no other build until it has passed the first and then
   // failed the last. No other run is vetted.
   claim before Hunt.claim_next(_, _, _, _) {
@@ -142,12 +174,32 @@ fn Bench.take_turns(self, must_be_vetted: Bool, first_suspicion: Suspicion) -> H
     }
   }
 
+  // Its suspicion has no say after its second new test.
+  claim before Hunt.claim_next(_, _, _, wanted) { wanted is none or has_under_two_new_tests() }
+
+  // It first asks for the suspect, and for the build before that just if the suspect has failed.
+  claim before Hunt.claim_next(hunt, _, _, wanted) {
+    match first_suspicion {
+      :untried(suspect) if not has_made_new_test() => wanted is some(build)
+        and build == if hunt.standings()[suspect].is_failing { suspect - 1 } else { suspect }
+      :untried(suspect) if has_under_two_new_tests() and has_failed_new_test(suspect) =>
+        wanted is some(build) and build == suspect - 1
+      else => wanted is none
+    }
+  }
+
   var is_waiting = false, polls_since_end = 0, streak = Streak.new(), suspicion = first_suspicion
   var must_pass_first = must_be_vetted, must_fail_last = must_be_vetted
   loop {
     invariant streak.size == attempts_in_a_row(tests_so_far())
     invariant must_pass_first == (must_be_vetted and not has_passed_first())
     invariant must_fail_last == (must_be_vetted and not has_failed_last())
+    invariant suspicion == match first_suspicion {
+      :untried(_) if not has_made_new_test() => first_suspicion
+      :untried(suspect) if has_under_two_new_tests() and has_failed_new_test(suspect) =>
+        Suspicion.failed(suspect)
+      else => Suspicion.over
+    }
 
     if tasks.is_canceled() { fail Problem.interrupted }
     now = Clock.now()

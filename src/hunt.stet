@@ -293,6 +293,7 @@ spec fn is_open_to(hunt: Hunt, bench: BenchName, build: Size) -> Bool {
 }
 
 fn Hunt.choose(self, bench: BenchName, suspect: Size? = none) -> Size? {
+  require if suspect is some(build) { build < @builds.size }
   claim if result is some(build) {
     build < @builds.size and not @is_claimed(build) and @needs()[build] is not :nothing
   }
@@ -358,6 +359,9 @@ fn Hunt.first_to_repeat(self, bench: BenchName, wanted: Need) -> Size? {
 // A bench that's faulty would only agree with itself, so it leaves a build that it has tried to any
 // bench that hasn't, unless that one is struck.
 fn Hunt.may_take(self, bench: BenchName, build: Size) -> Bool {
+  require build < @builds.size
+  claim if 0 < build < @builds.size - 1 { result == is_open_to(self, bench, build) }
+
   if @is_claimed(build) { return false }
   not @has_tried(bench, build)
     or @benches.all(other => @is_struck(other) or @has_tried(other, build))
@@ -558,6 +562,45 @@ pub proof fn confirming_outlasts_a_wrong_result(hunt: Hunt, culprit: Size) {
   claim if hunt.conclusion() is some(:first_bad(named)) { named == culprit }
   claim if hunt.conclusion() is some(:range(first, last)) { first <= culprit <= last }
   claim hunt.conclusion() is not some(:contradictory)
+}
+
+// The builds are bad from `culprit` on, every result is right, and only builds that can't be tested
+// are given up.
+spec fn is_true_to(hunt: Hunt, culprit: Size, is_testable: [Bool]) -> Bool {
+  hunt.builds.size == is_testable.size and every build in 1..is_testable.size - 1 {
+    attempts = hunt.builds[build].counted()
+    (if passes_in(attempts) > 0 { is_testable[build] and build < culprit })
+      and (if failures_in(attempts) > 0 { is_testable[build] and build >= culprit })
+      and (if is_given_up(attempts) { not is_testable[build] })
+  }
+}
+
+proof fn ends_at_the_nearest_testable_builds(hunt: Hunt, culprit: Size, is_testable: [Bool]) {
+  require 0 < culprit < is_testable.size
+  require is_true_to(hunt, culprit, is_testable) and hunt.conclusion() is not none
+
+  spec good = search.bounds(hunt.standings()).good
+  spec bad = search.bounds(hunt.standings()).bad
+  claim good < culprit <= bad and search.contradiction(hunt.standings()) is none
+  claim (good == 0 or is_testable[good]) and (bad == is_testable.size - 1 or is_testable[bad])
+  claim every build in good + 1..bad { not is_testable[build] }
+}
+
+// The answer doesn't depend on which builds were tested, so no suspicion can change it.
+pub proof fn any_order_gives_the_same_answer(
+  one: Hunt,
+  other: Hunt,
+  culprit: Size,
+  is_testable: [Bool],
+) {
+  require 0 < culprit < is_testable.size
+  require is_true_to(one, culprit, is_testable) and is_true_to(other, culprit, is_testable)
+  require one.conclusion() is not none and other.conclusion() is not none
+
+  claim one.conclusion() == other.conclusion()
+
+  ends_at_the_nearest_testable_builds(one, culprit, is_testable)
+  ends_at_the_nearest_testable_builds(other, culprit, is_testable)
 }
 
 // A first test goes on just as long as no other result tells what its own would be. One does if an
