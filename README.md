@@ -18,7 +18,7 @@ that the builds went bad at 317:
 | Command | What it does |
 |-|-|
 | `start FOLDER BUILDS` | Begins a hunt. BUILDS is a file, or `-`, with a name on each line, oldest first. The first has to be known to work, and the last to fail. With `--confirm`, the builds on each side of the answer are tested twice. With `--vet`, every bench is vetted as it joins. |
-| `work FOLDER -- PROGRAM ARGUMENT...` | Joins as a bench until the hunt is over, and then prints the answer, with any "Contradiction:" and "Set aside:" lines that `report` would give. `--name` defaults to the host's name. `--timeout 20m` limits each test. |
+| `work FOLDER -- PROGRAM ARGUMENT...` | Joins as a bench until the hunt is over, and then prints the answer, with any "Contradiction:" and "Set aside:" lines that `report` would give. `--name` defaults to the host's name. `--timeout 20m` limits each test. `--suspect BUILD` tries that build first. |
 | `report FOLDER` | Gives the answer so far, any contradiction, what each bench is doing, and every result. |
 | `retry FOLDER` | Reopens the untestable builds, for when you've mended whatever was in their way. |
 | `strike FOLDER BENCH` | Stops counting every attempt so far under that name, and sends the bench away if it's at work. |
@@ -30,6 +30,21 @@ and 2 is a wrong command line.
 If a hunt stands still, look in the report for an idle bench that's `waiting, with 2 left to it`. That
 names the earliest build that needs a test or a retest, that nobody holds, and that another bench in
 the hunt has tried but this one hasn't.
+
+## A suspected build
+
+If the change log points at one build, name it:
+
+    hunt work cam --suspect 317 -- sh -c '[ $HUNT_BUILD -lt 317 ]'
+
+The bench tests 317 before it splits any stretch, and if that fails, 316. So a right suspicion ends
+the hunt above in two tests, where one bench would make nine. A wrong one takes at most two, which are
+ordinary attempts, and the bench then carries on as usual. No other bench or later run takes it up.
+
+Vetting and retests still come first. If the suspect is already known to fail, the bench begins with
+the build before it. It passes over either build if that has a result, is untestable, can't narrow the
+search, or is held by another bench or left to one. A name that isn't in the list is an error, and the
+bench doesn't join.
 
 ## The test command
 
@@ -101,9 +116,13 @@ running, and it stops without a result once it's back in touch.
 - A build is handed out only if its result could narrow the search, or as a retest, or for a bench to
   check itself or be vetted. A retest is for an unconfirmed build that's in a contradiction, or with
   `--confirm` beside the answer, and each such build is marked for one.
-- Unless a retest comes first, a bench gets the middle of the longest stretch that's free for it. If
-  the hunt isn't over and nobody is testing, there's a build for at least one of its benches, unless
-  they're all struck.
+- Unless a retest or its suspicion comes first, a bench gets the middle of the longest stretch that's
+  free for it. If the hunt isn't over and nobody is testing, there's a build for at least one of its
+  benches, unless they're all struck.
+- A run with a suspect asks for it as its first new test, or for the build before it if the suspect is
+  known to fail. As its second, it asks for the build before just if the first was the suspect, and
+  failed. It asks for no particular build as any later one, and an abandoned test counts. It gets what
+  it asks for if that could narrow the search and is open to it, unless a retest comes first.
 - The hunt wants a test's result just while that build needs a test or a retest, and a bench's check
   of itself or its vetting just until the hunt is over. A first test stops being wanted just when an
   earlier build fails, or a later one passes with no failure before it.
@@ -129,6 +148,9 @@ running, and it stops without a result once it's back in touch.
 - If builds stay bad once they go bad, and every result is right, then a build that's named is the
   first bad one, and a range includes it, whatever crashes or can't be tested. With `--confirm`, that
   holds even if each build has had one wrong result. A faulty bench may give it more than one.
+- If builds stay bad and every result is right, then which builds were tested can't change the build
+  or the range that's given, and so nor can a suspicion. That supposes that only builds which can never
+  be tested end up untestable.
 
 **Strikes**
 - A strike marks every attempt under that name, leaves each in its place, and changes no other. Every
@@ -157,7 +179,9 @@ The proofs are about the decisions, and stop at the operating system and at the 
   hunt comes to an end; the report and the exit codes; and that `work` gives the report's doubts. One
   test runs three benches through generated kills, signals, freezes and retries. Another compares
   benches that break at any point with a model of their checks, and of the attempts that are kept. A
-  third strikes benches at generated moments, one of which gives wrong results.
+  third strikes benches at generated moments, one of which gives wrong results. A fourth compares the
+  answers with and without generated suspicions. Examples show that an unknown suspect changes
+  nothing, and that a suspicion stays with its run.
 - **On generated hunts:** that the answer, its doubts and each bench's next build are the same as in a
   copy with no trace of what was struck. The number that `strike` prints is tested on examples.
 - **With real processes, by the scripts in test/:** that a build waits until its test has gone,
