@@ -107,6 +107,10 @@ running, and it stops without a result once it's back in touch.
 
 ## What's proved
 
+These rules are about the hunt as it's saved in hunt.json, where a result goes to the build that its
+bench holds. That this is the build that the bench really tested is only tested, and isn't always so
+if the file is replaced. **So stop every bench before you put back a copy of hunt.json.**
+
 **Who tests what**
 - The shared state never has two benches holding one build, unless one is being vetted on the first
   or the last. When a bench joins, leaves, crashes, or takes, gives up or finishes a build, every
@@ -116,24 +120,24 @@ running, and it stops without a result once it's back in touch.
 - A build is handed out only if its result could narrow the search, or as a retest, or for a bench to
   check itself or be vetted. A retest is for an unconfirmed build that's in a contradiction, or with
   `--confirm` beside the answer, and each such build is marked for one.
-- Unless a retest or its suspicion comes first, a bench gets the middle of the longest stretch that's
-  free for it. If the hunt isn't over and nobody is testing, there's a build for at least one of its
-  benches, unless they're all struck.
-- A run with a suspect asks for it as its first new test, or for the build before it if the suspect is
-  known to fail. As its second, it asks for the build before just if the first was the suspect, and
-  failed. It asks for no particular build as any later one, and an abandoned test counts. It gets what
-  it asks for if that could narrow the search and is open to it, unless a retest comes first.
-- The hunt wants a test's result just while that build needs a test or a retest, and a bench's check
-  of itself or its vetting just until the hunt is over. A first test stops being wanted just when an
-  earlier build fails, or a later one passes with no failure before it.
-- Apart from vetting, a bench asks for the first build, in place of any other, just when it has had
-  three attempts in a row with neither a pass nor a failure since it joined. Once it has failed that
-  check, it asks for no more.
+- A bench gets the middle of the longest stretch that's free for it, unless vetting, a check of itself,
+  a retest or its suspicion comes first.
+- A suspicion chooses at most a run's first two new tests, even if they're abandoned. Vetting, checks
+  and retests aren't new tests. It chooses the suspect, and then, only if that fails, the build before
+  it. If the suspect is already known to fail, it chooses just the build before. Unless a retest comes
+  first, the bench gets the chosen build if that could narrow the search, and isn't held by another
+  bench or left to one.
+- A test is wanted for just as long as its build needs a test or a retest. A build's first test stops
+  being wanted just when an earlier build fails, or a later one passes with no failure before it.
+  Vetting and a bench's check of itself are wanted until the hunt is over.
+- A bench turns to checking itself just when its run has had three attempts in a row with neither a
+  pass nor a failure. If it fails that check, it takes no more builds.
 - A run has to be vetted just if the hunt has `--vet`, or its name had been struck when it joined. It
-  then asks for no other build until it has itself passed the first and then failed the last, and for
-  none once either has ended another way. It's given those two unless the hunt is over.
-- The build that's found to be left to a bench is the earliest such one, as described above. If the
-  hunt isn't over and a bench has to wait though nobody is testing, a build is left to another.
+  then takes no other build until it has itself passed the first and then failed the last, and none
+  at all if either ends another way. It's given those two unless the hunt is over.
+- The benches never all wait for each other. If the hunt isn't over and nobody is testing, there's a
+  build for at least one of them, unless they're all struck. If one has to wait then, a build is left
+  to another. Of the builds that are left to a bench, the earliest is the one found for the report.
 
 **What the results mean,** where struck attempts are always left out
 - A bench records a pass, a failure or an untestable build only if its test ended with 0, 1 or 125
@@ -148,9 +152,10 @@ running, and it stops without a result once it's back in touch.
 - If builds stay bad once they go bad, and every result is right, then a build that's named is the
   first bad one, and a range includes it, whatever crashes or can't be tested. With `--confirm`, that
   holds even if each build has had one wrong result. A faulty bench may give it more than one.
-- If builds stay bad and every result is right, then which builds were tested can't change the build
-  or the range that's given, and so nor can a suspicion. That supposes that only builds which can never
-  be tested end up untestable.
+- A suspicion, or any other order of testing, can't change the build or the range that's given, so
+  long as builds stay bad, every result is right, and no build that could be tested ends up untestable.
+  One can end up so: three runs with a broken command and the same suspect make that build untestable,
+  which may leave a range until `retry`.
 
 **Strikes**
 - A strike marks every attempt under that name, leaves each in its place, and changes no other. Every
@@ -171,7 +176,8 @@ running, and it stops without a result once it's back in touch.
 
 ## What's only tested
 
-The proofs are about the decisions, and stop at the operating system and at the words on the screen.
+The proofs are about the decisions. They stop at the command line, the list of builds, the operating
+system and the words on the screen.
 
 - **On a simulated machine:** that the locks make benches take turns and reveal a crash; that the
   saved file reads back, and survives kills, power cuts and disk errors; that a bench notices when its
