@@ -74,3 +74,56 @@ Each was seen, and may be deliberate.
   once, while its own test still runs: for three seconds, with `--grace 3s`.
 - **Should FOLDER/logs be allowed to be a link out of the folder,** as to a larger disk? `work` stops
   with "access is denied", though the permissions allow it.
+
+## 2027-01-08, of 8265ae0 (the same code)
+
+Tried on the built program, where the review above didn't look: a faulty bench that nobody strikes;
+what a test inherits; tests that are paused, leave their group or signal their parent; extreme times; a
+held lock; a failed save; the program, or the whole hunt, replaced during a test; a bench with an older
+program; a hunt inside a test; twenty `start`s at once; 398 untestable builds; and twelve benches on
+200,000 builds. That found one bug. The three above weren't tried again, and nothing has mended them.
+
+### Bug
+
+**With `--confirm`, one bench that fails everything at once turns the bisection into a walk through
+every build.** A test that exits with 1 when its camera is unplugged is such a bench.
+
+    seq 100 500 | hunt start cam - --confirm
+    hunt work cam --name dead -- false &
+    hunt work cam --name good -- bash -c 'sleep 1.$((RANDOM%900+100)); [ $HUNT_BUILD -lt 200 ]'
+
+- Right: an ending after about as many tests as a bisection takes, since each one flashes a camera.
+  A sound bench alone takes about 11. README.md warns that a bad bench can make a hunt name the wrong
+  build, but not that it can cost the others hundreds of tests.
+- Seen: `good` tests 101 twice, then 102 twice, then 103, and so on, outvoting `dead` each time. `dead`
+  is never checked or sent away. In five of eight runs, `good` made 201 to 204 tests in six minutes, and
+  named 200 with 99 "Set aside:" lines. At ten minutes a flash, that's 33 hours in place of two.
+- The other three runs ended wrongly: two named 151 and 188, with exit code 0, and one blamed no build.
+  NOTES.md allows a faulty bench to break its own tie, and the walk gives it that chance at every build.
+  With `sleep 1` and builds bad from 317, five runs of five named 113, as `passed on good, failed on
+  dead, failed on dead`, just after `dead` had been outvoted on twelve builds in a row.
+- `strike` ends the walk, if somebody is watching. `--vet` doesn't prevent it if the bench breaks after
+  it has passed the first build.
+
+### For the owner to decide
+
+Each was seen, and may be deliberate.
+
+- **Should a bench say that a test is still out when it gives its answer?** On builds 1 to 4, a's test
+  of 2 had already exited with 1, but left a helper that took eight seconds to stop. b passed 3, waited
+  its three seconds, and named 4, with exit code 0 and no doubt. The hunt then reopened, and named 2.
+- **Should one broken run be able to undo a sound bench's result?** This widens the first question
+  above. With `--confirm`, a bench whose test exits with 127 joined as the other passed 316. It crashed
+  on all three retests, and left as broken. Both `work` and `report` gave the range 316 to 317, saying
+  "no build between them could be tested", with the pass set aside.
+- **Should `--confirm` test the last build before it's blamed?** README.md says that the builds on each
+  side of the answer are tested twice. With `true` as the test, 500 is named with no test of it, as
+  NOTES.md allows.
+- **Should each attempt have a log of its own, under its build's name?** On builds 100 to 500, the log
+  of 300 is logs/200-x.log, and neither README.md nor the report says so. And a test's
+  `echo oops > /dev/stderr` empties that file, which all of the bench's attempts on the build share.
+- **Should `work` make FOLDER/logs again?** If it's removed, as to free space, `work` stops with "no
+  such file or folder".
+- **Should a stopped bench count as crashed when FOLDER/lock is held?** After SIGTERM it waits ten
+  seconds for the lock and then goes, which leaves `bench crashed` on its build. NOTES.md says that
+  Ctrl-C leaves no mark.
