@@ -1703,3 +1703,10 @@ test "whatever the benches suspect, right results give the same answer as with n
     expect Lab.overlaps == []
   })
 }
+
+test "an option after the test's program is the test's" with scenarios {
+  with_hunt(() => {
+    expect run_command("work cam --name a camera-test --name cam2").stdout == found_b5
+    expect Exec.calls[0] == ["camera-test", "--name", "cam2", "b4"] and Lab.started[0] == "a b4"
+  })
+}
