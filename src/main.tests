@@ -1710,3 +1710,40 @@ test "an option after the test's program is the test's" with scenarios {
     expect Exec.calls[0] == ["camera-test", "--name", "cam2", "b4"] and Lab.started[0] == "a b4"
   })
 }
+
+table Word  | text: Str {
+  name      | "--name"
+  joined    | "--name=cam2"
+  timeout   | "--timeout"
+  suspect   | "--suspect"
+  help      | "--help"
+  letter    | "-h"
+  unknown   | "--quick"
+  separator | "--"
+  dash      | "-"
+  time      | "1s"
+  empty     | ""
+  phrase    | "two words"
+}
+
+type Words = List<Word> where it.size <= 5
+
+test "wherever the bench's options are, they're its own, and all after the program is the test's" (
+  is_before_folder: [Bool; 3],
+  has_separator: Bool,
+  words: Words,
+) with scenarios {
+  var before = "", after = ""
+  for at, option in ["--name a", "--suspect=b5", "--timeout 1m"] {
+    if is_before_folder[at] { before.add("{option} ") } else { after.add("{option} ") }
+  }
+
+  if has_separator { after.add("--") }
+  arguments = words.map(word => "{word.text}")
+  quoted = arguments.map(argument => "'{argument}'").join(" ")
+  with_hunt(() => {
+    expect run_command("work {before} cam {after} camera-test {quoted}").stdout == found_b5
+    expect Exec.calls[0] == ["camera-test"] + arguments + ["b5"]
+    expect Lab.started == ["a b5", "a b4"]
+  })
+}

@@ -21,6 +21,12 @@ expect_text out 'The first bad build is v 2; rm x.'
 expect_text words/logs/1-a.log '--quick|v 2; rm x|v 2; rm x|a'
 expect_text words/logs/1-a.log oops
 
+# They need no `--`. The runtime reads the command line too, to find the folder that may be written.
+seq 3 | "$PROGRAM" start options - > out
+expect_exit 0 "$PROGRAM" work --grace 1s options --name a \
+  sh -c 'echo "$*"' sh --name cam2 --help -- --timeout
+expect_text options/logs/1-a.log '--name cam2 --help -- --timeout 2'
+
 # Neither a missing command, a signal nor a hang makes a build fail.
 for folder in missing killed hung; do seq 3 | "$PROGRAM" start $folder - > out; done
 expect_exit 1 "$PROGRAM" work missing ./no-such-test
