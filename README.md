@@ -18,7 +18,7 @@ that the builds went bad at 317:
 | Command | What it does |
 |-|-|
 | `start FOLDER BUILDS` | Begins a hunt. BUILDS is a file, or `-`, with a name on each line, oldest first. The first has to be known to work, and the last to fail. With `--confirm`, the builds on each side of the answer are tested twice. With `--vet`, every bench is vetted as it joins. |
-| `work FOLDER -- PROGRAM ARGUMENT...` | Joins as a bench until the hunt is over, and then prints the answer, with any "Contradiction:" and "Set aside:" lines that `report` would give. `--name` defaults to the host's name. `--timeout 20m` limits each test. `--suspect BUILD` tries that build first. |
+| `work FOLDER PROGRAM ARGUMENT...` | Joins as a bench until the hunt is over, and then prints the answer, with any "Contradiction:" and "Set aside:" lines that `report` would give. `--name` defaults to the host's name. `--timeout 20m` limits each test. `--suspect BUILD` tries that build first. |
 | `report FOLDER` | Gives the answer so far, any contradiction, what each bench is doing, and every result. |
 | `retry FOLDER` | Reopens the untestable builds, for when you've mended whatever was in their way. |
 | `strike FOLDER BENCH` | Stops counting every attempt so far under that name, and sends the bench away if it's at work. |
@@ -48,8 +48,11 @@ bench doesn't join.
 
 ## The test command
 
-It gets the build's name as its last argument and in `$HUNT_BUILD`, and the bench's in `$HUNT_BENCH`.
-Its output goes in FOLDER/logs, and it has no input and can't use the terminal.
+Everything after PROGRAM reaches the test unchanged. The bench's own options go before PROGRAM, on
+either side of FOLDER, and `--` may end them.
+
+The test gets the build's name as its last argument and in `$HUNT_BUILD`, and the bench's in
+`$HUNT_BENCH`. Its output goes in FOLDER/logs, and it has no input and can't use the terminal.
 
 | It ends with | Which means |
 |-|-|

@@ -50,7 +50,7 @@ type Command =
   // begin a hunt from a list of builds, good first and bad last
   | start(folder: cli.File, builds: cli.FileOrDash, Start)
   // join as a bench, and run PROGRAM on each build that it claims
-  | work(Work)
+  | work(Work, folder: cli.File, program_argument: cli.Rest)
   // name the first bad build, or show how far the hunt has come
   | report(folder: cli.File)
   // let the benches try the untestable builds again
@@ -68,10 +68,11 @@ data Work {
   timeout: Timeout?,   // stop a test that takes longer, which then counts as neither good nor bad
   grace: Grace = 10s,  // how long a test that's being stopped has to clean up
   suspect: Suspect?,   // test this build first, and if it fails, the one just before it
-  folder: cli.File,
-  program: cli.Setting,
-  arguments: List<Text>,
 }
+
+// Command has to accept any words for the test, since the runtime finds the limits' $1 by it. But
+// its Rest stops the options at FOLDER, so `work`'s line is read again as far as PROGRAM.
+type WorkLine = work(Work, folder: Text, program: Text, argument: List<Text>)
 
 type Timeout = Duration where it > 0s
 type Grace = Duration where it >= 0s
@@ -81,11 +82,11 @@ type Suspect = BuildName where unicode.trim(it) == it, "can't begin or end with 
 
 Command is cli.Cli
 Start is cli.Cli
+WorkLine is cli.Cli
 
 Work is cli.Cli {
   name as "--name NAME", timeout as "--timeout TIME"
   grace as "--grace TIME", suspect as "--suspect BUILD"
-  folder as "FOLDER", program as "PROGRAM", arguments as "ARGUMENT"
 }
 
 const trouble: u8 = 1
@@ -113,12 +114,28 @@ fn host_name() -> BenchName {
   fail error.other("this host's name can't name a bench. Choose one with --name")
 }
 
-fn work(options: Work) -> u8 {
+// Returns the bench's options and the position of PROGRAM, which ends the shortest complete line.
+fn read_up_to_program(words: [Setting]) -> (Work, Size) {
+  var last: Size = 0
+  loop {
+    line = words[..last + 1].map(word => word[..])
+    :work(options, _, _, _) = cli.parse<WorkLine>("hunt", line) catch e {
+      if last == words.size - 1 or e.reason is not :too_few | :missing_value { fail e }
+      last += 1
+      continue
+    }
+
+    return (options, last)
+  }
+}
+
+fn work(folder: Folder) -> u8 {
+  words = Env.args()
+  (options, program_at) = read_up_to_program(words) catch e { return cli.report(e) }
   name = options.name else host_name()
-  folder = Folder { top: options.folder.path() }
   tester = Tester {
-    program: options.program.setting(),
-    arguments: options.arguments,
+    program: words[program_at],
+    arguments: words[program_at + 1..].map(word => "{word}"),
     timeout: options.timeout else forever,
     grace: options.grace,
   }
@@ -161,14 +178,28 @@ fn strike(folder: Folder, name: BenchName) -> u8 {
 fn run(command: Command) -> u8 {
   match command {
     :start(folder, builds, options) => start(Folder { top: folder.path() }, builds.path(), options)
-    :work(options) => work(options)
+    :work(_, folder, _) => work(Folder { top: folder.path() })
     :retry(folder) => retry(Folder { top: folder.path() })
     :strike(folder, name) => strike(Folder { top: folder.path() }, name)
     :report(folder) => print_report(Folder { top: folder.path() })
   }
 }
 
+// `cli` takes a Rest for optional, so what it says of `work`'s operands has to be put right.
+fn report_usage(stop: cli.Error) -> u8 {
+  if stop.command == "work" and stop.reason is :too_few {
+    _ = read_up_to_program(Env.args()) catch e { return cli.report(e) }
+  }
+
+  if stop.reason is not :help { return cli.report(stop) }
+  for line in stop.help {
+    Console.print("{line}".replace("[PROGRAM-ARGUMENT...]", "PROGRAM [ARGUMENT...]"))
+  }
+
+  0
+}
+
 fn main() -> u8 {
-  command = cli.read<Command>("hunt") catch e { return cli.report(e) }
+  command = cli.read<Command>("hunt", prints_help: false) catch e { return report_usage(e) }
   run(command) catch e { io.report(trouble, "hunt: {e}") }
 }

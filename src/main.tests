@@ -1747,3 +1747,28 @@ test "wherever the bench's options are, they're its own, and all after the progr
     expect Lab.started == ["a b5", "a b4"]
   })
 }
+
+test "work needs a program, as its help says" with scenarios {
+  usage = "FOLDER PROGRAM [ARGUMENT...]"
+  with_hunt(() => {
+    for line in ["--help", "help work", "work -h", "work cam --name a --help camera-test"] {
+      help = run_command(line)
+      expect help.exit_code == 0 and help.stdout.contains(usage)
+    }
+
+    for line in ["work", "work --name a", "work cam", "work cam --name a", "work cam --"] {
+      expect run_command(line) == CommandResult {
+        exit_code: 2,
+        stderr: "hunt: too few arguments for {usage}: expected at least 2 (see --help)\n",
+      }
+    }
+  })
+}
+
+test "a mistake in the bench's options isn't blamed on the test's" with scenarios {
+  with_hunt(() => {
+    option = each("--nmae", "--timeout")
+    refused = run_command("work cam {option} a camera-test --help")
+    expect refused.exit_code == 2 and refused.stderr.contains(option)
+  })
+}
