@@ -1772,3 +1772,25 @@ test "a mistake in the bench's options isn't blamed on the test's" with scenario
     expect refused.exit_code == 2 and refused.stderr.contains(option)
   })
 }
+
+const was_replaced =
+  "hunt: this bench is no longer in the hunt. Its lock was lost, or the hunt was replaced\n"
+
+fn copy_of_hunt() -> Text {
+  read_file("cam/hunt.json") else panic("the hunt has started")
+}
+
+test "a bench records nothing if a copy of the hunt gives it another build" with scenarios {
+  with_machine(() => {
+    start_numbered(1, 9)
+    Lab.first_bad = "6"
+    Lab.quirks["7"] = Behavior { takes: each(500ms, 1m), exit_code: 1 }
+    left = join("left")
+    backup = copy_of_hunt()
+    wait_for(1m, () => Lab.started.has("left 7"))
+    write_file("cam/hunt.json", backup)
+    expect left.wait_for_exit(2s) == 1 and left.stdout() == ""
+    expect left.stderr().ends_with(was_replaced)
+    expect saved_attempts() == [] and saved_hunt().claims.is_empty()
+  })
+}
