@@ -264,6 +264,14 @@ fn Bench.test(self, hunt: Hunt, build: Size, streak: Streak) -> Outcome? {
       and (if outcome is :failed { last Tester.run returned some(:exited(1)) })
   }
 
+  // Whatever the saved hunt has become, an ending goes only to the build that the test was given.
+  claim before Hunt.finish(latest, name, outcome) {
+    outcome is :bench_crashed
+      or (last Tester.run(_, job, _, _) returned _
+        and latest.claims.get(name) is some(held)
+        and latest.builds[held.build].name == job.build)
+  }
+
   // It keeps the claim until its test is over, and records every ending.
   claim before Bench.change(_, _) { Tester.run returned _ }
   claim if succeeds {

@@ -1794,3 +1794,30 @@ test "a bench records nothing if a copy of the hunt gives it another build" with
     expect saved_attempts() == [] and saved_hunt().claims.is_empty()
   })
 }
+
+type Tenths = Int where 0 <= it <= 50
+
+test "whenever a copy of the hunt is made and put back, each result is for the build tested" (
+  culprit: Culprit,
+  has_colleague: Bool,
+  until_copy: Tenths,
+  until_put_back: Tenths,
+) with scenarios {
+  with_hunt(() => {
+    set_builds(culprit, [Kind.quick; 7])
+    benches = ["a", "b"][..if has_colleague { 2 } else { 1 }].map(name => join(name))
+    wait(100ms * until_copy)
+    backup = copy_of_hunt()
+    wait(100ms * until_put_back)
+    write_file("cam/hunt.json", backup)
+    for bench in benches {
+      code = bench.wait_for_exit(5m)
+      expect code == if bench.stderr().ends_with(was_replaced) { 1 } else { 0 }
+    }
+
+    for (build, attempt) in saved_attempts().filter(((_, attempt)) => not attempt.outcome.is_lost) {
+      expect Lab.started.has("{attempt.bench} {build}")
+      expect (attempt.outcome is :failed) == (build >= Lab.first_bad)
+    }
+  })
+}
