@@ -27,6 +27,7 @@ None.
 14. A wrong suspicion costs only time. If every result is right, the hunt gives the same answer with
     it as without.
 15. A run spends at most two tests on its suspicion.
+16. A result is recorded only for the build that was tested.
 
 ## Other rules
 - Only exit code 1 means that a build is bad. `git bisect` also takes 2 to 127, but those are how a
@@ -74,7 +75,8 @@ None.
   place, the suspicion is over. So it is if either test is abandoned.
 - No build's name has space around it, so a suspect that has is a wrong command line.
 - A bench looks at the folder every second. It stops its test if it can't read the hunt, or has lost
-  its lock.
+  its lock or its build. Once it has seen that it lost either, it leaves, even if it gets it back.
+- A hunt still gives a bench its build if it holds the same name at the same place in the list.
 - A test that has ended by itself keeps its result, however long what it left running takes to stop.
   That time doesn't count toward `--timeout`.
 - A test that's paused for using the terminal is stopped, and counts as a crash. One that's paused in

@@ -108,11 +108,13 @@ as on NFS 4 but not with `nolock`. No network file system has been tested. On on
 cut off for long enough loses its lock. Its build may then go to another while its old test is still
 running, and it stops without a result once it's back in touch.
 
+If you put back a copy of hunt.json that doesn't give a bench the build that it's testing, it stops
+the test with the usual grace, records nothing, and leaves with an error. Until that test has gone,
+its build may go to another bench, so it's best to stop every bench first.
+
 ## What's proved
 
-These rules are about the hunt as it's saved in hunt.json, where a result goes to the build that its
-bench holds. That this is the build that the bench really tested is only tested, and isn't always so
-if the file is replaced. **So stop every bench before you put back a copy of hunt.json.**
+These rules are about the hunt as it's saved in hunt.json.
 
 **Who tests what**
 - The shared state never has two benches holding one build, unless one is being vetted on the first
@@ -145,6 +147,8 @@ if the file is replaced. **So stop every bench before you put back a copy of hun
 **What the results mean,** where struck attempts are always left out
 - A bench records a pass, a failure or an untestable build only if its test ended with 0, 1 or 125
   and the bench hadn't stopped it. Removing a crashed bench never makes a build pass or fail.
+- How a test ended is recorded only for the build whose name it was given, whatever has become of
+  hunt.json meanwhile.
 - A build passes or fails by most of its results, and is confirmed only if at least two of them
   agree. One that isn't confirmed is untestable just if a test said so or three attempts were lost.
   The first and last builds are taken as given.

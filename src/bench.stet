@@ -89,6 +89,11 @@ fn Bench.check_not_struck(self, hunt: Hunt) {
   if hunt.is_struck(@name) { fail Problem.struck }
 }
 
+// A copy of the hunt that's put back during a test may give this bench another build, or none.
+fn Bench.check_claim(self, hunt: Hunt, build: Size, job: Job) {
+  if not hunt.gives(@name, build, job.build) { fail Problem.lost_seat }
+}
+
 fn Bench.change<E>(self, apply: fn(edit Hunt) fails E) -> Hunt {
   @folder.change((edit hunt) => {
     @check_seat(hunt)
@@ -96,10 +101,11 @@ fn Bench.change<E>(self, apply: fn(edit Hunt) fails E) -> Hunt {
   })
 }
 
-fn Bench.look(self) -> Hunt {
+fn Bench.look(self, build: Size, job: Job) -> Hunt {
   hunt = @folder.look()
   @check_seat(hunt)
   @check_not_struck(hunt)
+  @check_claim(hunt, build, job)
   hunt
 }
 
@@ -258,7 +264,7 @@ fn is_failed_check(build: Size, outcome: Outcome) -> Bool {
 // Returns none if the test was abandoned.
 fn Bench.test(self, hunt: Hunt, build: Size, streak: Streak) -> Outcome? {
   // A bench records a result only if its test ended by itself, with that exit code.
-  claim before Bench.record(_, _, outcome, _) {
+  claim before Bench.record(_, _, _, outcome, _) {
     (if outcome is :passed { last Tester.run returned some(:exited(0)) })
       and (if outcome is :untestable { last Tester.run returned some(:exited(125)) })
       and (if outcome is :failed { last Tester.run returned some(:exited(1)) })
@@ -279,12 +285,12 @@ fn Bench.test(self, hunt: Hunt, build: Size, streak: Streak) -> Outcome? {
   }
 
   claim before Tester.run(_, job, _, _) { job.build == hunt.builds[build].name }
-  claim before Bench.record(_, tested, _, earlier) { tested == build and earlier == streak }
+  claim before Bench.record(_, tested, _, _, earlier) { tested == build and earlier == streak }
 
   // It returns what it recorded.
   claim if succeeds {
     if result is some(outcome) {
-      Bench.record(_, _, outcome, _) returned _
+      Bench.record(_, _, _, outcome, _) returned _
     } else {
       Bench.record never called
     }
@@ -293,21 +299,26 @@ fn Bench.test(self, hunt: Hunt, build: Size, streak: Streak) -> Outcome? {
   job = Job { bench: @name, build: hunt.builds[build].name, log: @folder.log_file(@name, build) }
   say("{@name} is {report.activity(hunt, @name, build)}, with its output in {job.log.display()}")
 
-  ending = @tester.run(job, @seat, () => @watch(job.build)) else {
-    _ = @change((edit latest) => latest.release(@name))
+  ending = @tester.run(job, @seat, () => @watch(build, job)) else {
+    _ = @change((edit latest) => {
+      @check_claim(latest, build, job)
+      latest.release(@name)
+    })
+
     return none
   }
 
   pause(time_for_signals)
   outcome = outcome_of(ending)
   say("{job.build}: {outcome.words} ({ending})")
-  @record(build, outcome, streak)
+  @record(build, job, outcome, streak)
   outcome
 }
 
-fn Bench.record(self, build: Size, outcome: Outcome, streak: Streak) {
-  claim before Hunt.finish(_, name, recorded) {
-    (name == @name and recorded == outcome) or recorded is :bench_crashed
+fn Bench.record(self, build: Size, job: Job, outcome: Outcome, streak: Streak) {
+  claim before Hunt.finish(hunt, name, recorded) {
+    (name == @name and recorded == outcome and hunt.gives(name, build, job.build))
+      or recorded is :bench_crashed
   }
 
   claim if succeeds { Hunt.finish(_, @name, outcome) called }
@@ -321,6 +332,7 @@ fn Bench.record(self, build: Size, outcome: Outcome, streak: Streak) {
   claim Bench.change.calls.size <= 1
 
   updated = @change((edit hunt) => {
+    @check_claim(hunt, build, job)
     hunt.finish(@name, outcome)
     if is_failed_check(build, outcome) { hunt.remove_marks(@name, streak.marked) }
   })
@@ -329,16 +341,19 @@ fn Bench.record(self, build: Size, outcome: Outcome, streak: Streak) {
   if report.contradiction(updated) is some(line) { say(line) }
 }
 
-// Returns when this bench's test should be stopped.
-fn Bench.watch(self, build: Str) {
+// Returns when this bench's test should be stopped, and fails if the bench then has to leave.
+fn Bench.watch(self, build: Size, job: Job) {
   while tasks.sleep(poll_interval) is :woke {
     // A bench that can't see the folder can't be sure that the build is still its own.
-    hunt = @look() catch e {
-      if not tasks.is_canceled() { say("Abandoning {build}: {e}") }
+    hunt = @look(build, job) catch e {
+      if not tasks.is_canceled() { say("Abandoning {job.build}: {e}") }
+      if e is Problem(:lost_seat) { fail Problem.lost_seat }
       return
     }
 
-    if not hunt.is_waiting_for(@name) { return say("Abandoning {build}, which no longer matters.") }
+    if not hunt.is_waiting_for(@name) {
+      return say("Abandoning {job.build}, which no longer matters.")
+    }
   }
 }
 

@@ -190,6 +190,11 @@ pub fn Hunt.must_vet(self, bench: BenchName) -> Bool { @vets or @struck_names.ha
 
 pub fn Hunt.is_struck(self, bench: BenchName) -> Bool { @struck_runs.has(bench) }
 
+// The name is compared too, since the hunt may have been replaced by one with another list.
+pub fn Hunt.gives(self, bench: BenchName, build: Size, name: Str) -> Bool {
+  @claims.get(bench) is some(held) and held.build == build and @builds[build].name == name
+}
+
 // Whether the bench has a claim, and the hunt still needs its result.
 pub fn Hunt.is_waiting_for(self, bench: BenchName) -> Bool {
   claim if result { @claims.has(bench) and @conclusion() is none }

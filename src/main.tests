@@ -1821,3 +1821,32 @@ test "whenever a copy of the hunt is made and put back, each result is for the b
     }
   })
 }
+
+test "a bench that has lost its build stops its test with the usual grace, and leaves"
+    with scenarios {
+  with_hunt(() => {
+    Lab.quirks["b4"] = Behavior { takes: 1h, exit_code: 0, cleanup_takes: 1h }
+    bench = join("a", "--grace 1m")
+    saved = copy_of_hunt()
+    other_build = saved.replace(`"build":4`, `"build":2`)
+    other_list = saved.replace("b4", "c4")
+    no_build = "{saved.cut_text(`,"claims"`).0}}"
+    write_file("cam/hunt.json", each(other_build, other_list, no_build))
+    expect bench.wait_for_exit(1m) is none
+
+    if each(true, false) { write_file("cam/hunt.json", saved) }
+    expect bench.wait_for_exit(2s) == 1 and bench.stderr().ends_with(was_replaced)
+    expect Lab.started == ["a b4"] and saved_attempts() == [] and not report_has("crashed")
+  })
+}
+
+test "a bench keeps its result if a copy of the hunt gives it the same build" with scenarios {
+  with_machine(() => {
+    start_numbered(1, 3, "--confirm")
+    bench = join("a")
+    backup = copy_of_hunt()
+    wait(15s)
+    write_file("cam/hunt.json", backup)
+    expect bench.wait_for_exit(1m) == 0 and Lab.started == ["a 2", "a 2", "a 2"]
+  })
+}

@@ -54,7 +54,8 @@ pub fn outcome_of(ending: Ending) -> Outcome {
 
 // Returns once the test has ended, and what it left running has been stopped. If `watch` returns
 // first, or this task is canceled, a test that's still running is stopped and the result is none.
-pub fn Tester.run(self, job: Job, seat: Seat, watch: concurrent fn()) -> Ending? {
+// If `watch` fails, so does this, once the test has been stopped.
+pub fn Tester.run<E>(self, job: Job, seat: Seat, watch: concurrent fn() fails E) -> Ending? {
   // A test that's told to stop may exit with any code.
   claim if succeeds and result is some(:exited(code)) {
     Exec.wait returned :exited(code) and exec.stop never called
@@ -72,14 +73,23 @@ pub fn Tester.run(self, job: Job, seat: Seat, watch: concurrent fn()) -> Ending?
   }
 
   child = @start(job, seat, inherited_end)
-  var ending = tasks.cancel_when(() => @wait(child), watch)
+  var problem: E? = none
+  var ending = tasks.cancel_when_with(
+    edit problem,
+    () => @wait(child),
+    (edit found) => {
+      watch() catch e { found = e }
+    },
+  )
+
   if ending is not some(:exited(_) | :killed(_)) {
     if @own_ending(child) is some(own) { ending = own } else { @stop(child) }
   }
 
   // With no result, the build may go to another bench as soon as this returns.
-  has_result = ending is some(known) and not outcome_of(known).is_lost
+  has_result = problem is none and ending is some(known) and not outcome_of(known).is_lost
   if not has_result { wait_for_survivors(lifeline) }
+  if take problem is some(e) { fail e }
   ending
 }
 
