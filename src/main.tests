@@ -1850,3 +1850,16 @@ test "a bench keeps its result if a copy of the hunt gives it the same build" wi
     expect bench.wait_for_exit(1m) == 0 and Lab.started == ["a 2", "a 2", "a 2"]
   })
 }
+
+test "runs with a mistyped command leave their suspect open for the mended one" with scenarios {
+  with_machine(() => {
+    start_numbered(100, 500)
+    Lab.first_bad = "317"
+    Lab.quirks["x"] = Behavior { exit_code: 127 }
+    line = "work cam --name x --suspect 316 camera-test"
+    for _ in 0..3 { expect run_command(line).stderr.ends_with(seems_broken) }
+
+    Lab.quirks.clear()
+    expect run_command(line).stdout == "The first bad build is 317. The last good one is 316.\n"
+  })
+}
