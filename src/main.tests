@@ -959,13 +959,13 @@ table Turn | outcome: Outcome | exit_code: u8 | takes: Duration {
 }
 
 // A bench joins, and its tests go like this. After the last of them, its camera is unplugged.
-data Shift { member: Member, turns: List<Turn> }
+data Shift { member: Member, has_suspect: Bool, turns: List<Turn> }
 type Shifts = List<Shift> where it.size <= 4
 type LastBuild = Int where 2 <= it <= 40
 
 // Adds a shift's attempts to `kept`, and returns whether its bench has to leave as broken.
 fn follow_shift(shift: Shift, tested: [Text], edit kept: List<(Text, Attempt)>) -> Bool {
-  var in_a_row = 0, is_broken = false
+  var in_a_row = 0, has_result = false, is_broken = false
   for index, build in tested {
     expect not is_broken
     expect (build == "0") == (in_a_row == 3)
@@ -974,17 +974,20 @@ fn follow_shift(shift: Shift, tested: [Text], edit kept: List<(Text, Attempt)>) 
     is_broken = build == "0" and outcome is not :passed
     if is_broken {
       three = kept.split_off(kept.size - 3)
-      kept.append(three.filter(((_, attempt)) => attempt.outcome is not :untestable))
+      if has_result {
+        kept.append(three.filter(((_, attempt)) => attempt.outcome is not :untestable))
+      }
     }
 
     kept.push((build, Attempt { bench: shift.member.name, outcome }))
     in_a_row = if outcome is :passed | :failed { 0 } else { in_a_row + 1 }
+    if outcome is :passed | :failed { has_result = true }
   }
 
   is_broken
 }
 
-test "whenever a bench breaks, it finds out after three attempts, and only their 125s are removed" (
+test "whenever a bench breaks, it finds out after three attempts, and takes back just what it should" (
   last: LastBuild,
   confirms: Bool,
   shifts: Shifts,
@@ -997,7 +1000,8 @@ test "whenever a bench breaks, it finds out after three attempts, and only their
       Lab.script =
         shift.turns.map(turn => Behavior { takes: turn.takes, exit_code: turn.exit_code })
       Lab.quirks[shift.member.name] = Behavior { takes: 0s, exit_code: 125 }
-      bench = run_command("work cam --name {shift.member.name} --timeout 2s camera-test")
+      suspect = if shift.has_suspect { "--suspect 1" } else { "" }
+      bench = run_command("work cam --name {shift.member.name} {suspect} --timeout 2s camera-test")
 
       tested = Lab.started.map(line => copy line.trim_prefix("{shift.member.name} "))
       if follow_shift(shift, tested, edit kept) {
