@@ -16,8 +16,9 @@ None.
 7. A result that was saved is never lost, whichever bench crashes and whenever it does.
 8. A bench that has had three attempts in a row with neither a pass nor a failure takes no other
    build until it has passed the first one.
-9. A failed check removes only that bench's 125s among those three attempts. It never removes a pass,
-   a failure, a struck attempt or another bench's attempt.
+9. A failed check removes all three of those attempts if its run has had no pass or failure, and
+   otherwise only their 125s. It never removes a pass, a failure, a struck attempt or another run's
+   attempt.
 10. `work` never gives an answer without the doubts that `report` would give for the same results.
 11. A run that has to be vetted gets no other build until it has itself passed the first and failed
     the last.
@@ -53,10 +54,11 @@ None.
 - A result that arrives after the search has moved on is kept. If it contradicts an answer, the hunt
   reopens. So a bench waits up to three seconds at the end for those that are still testing.
 - Each run of `work` counts toward its check of itself from none, even under an old name. So if a
-  broken bench is stopped before its check has ended, up to three of its 125s stay until `retry`.
+  broken bench is stopped before its check has ended, up to three of its attempts stay.
 - An abandoned test neither counts toward a bench's check of itself nor starts the count again.
-- A failed check is recorded, and its 125s are removed, in one step. A check removes nothing if it's
-  abandoned or interrupted, if its bench crashes, or if its command can't be started.
+- A pass or a failure in vetting, or a check that passed, is a result for rule 9.
+- A failed check is recorded, and its attempts are removed, in one step. A check removes nothing if
+  it's abandoned or interrupted, if its bench crashes, or if its command can't be started.
 - Nobody is vetted while the hunt is over. A vetting test that's abandoned is made again if the hunt
   goes on, but a run that has passed the first build doesn't repeat that. One that ends by itself
   just as the hunt ends is recorded, and can still send its bench away with an error.

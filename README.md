@@ -62,10 +62,13 @@ The test gets the build's name as its last argument and in `$HUNT_BUILD`, and th
 | any other code, a signal, or the timeout | Nothing. The build will be tried again. |
 
 After three attempts in a row with neither a pass nor a failure, a bench checks itself on the first
-build. If that passes, it carries on. Otherwise it leaves with an error, and its 125s among those
-three are removed, so that their builds are open again. **A hunt may still end on a broken bench's
-125s** before that bench has checked itself, as when only a few builds were left. Mend the bench, run
-`retry`, and start `work` again.
+build. If that passes, it carries on. Otherwise it leaves with an error. If its run never had a pass
+or a failure, all three attempts are removed, so that their builds are open again. That means that a
+build which breaks the camera in a run's first test is handed out again. A run that had a result loses
+only its 125s, since a build may have broken its camera. Earlier runs' attempts stay.
+
+**A hunt may still end on a broken bench's crashes or 125s** before that bench has checked itself, as
+when only a few builds were left. Mend the bench, run `retry`, and start `work` again.
 
 To stop a test, the bench sends SIGTERM to it and to all that it started, and SIGKILL after `--grace`
 (10s). That happens even if the bench itself is killed, and to whatever a test leaves running. **If
@@ -161,8 +164,8 @@ These rules are about the hunt as it's saved in hunt.json.
   holds even if each build has had one wrong result. A faulty bench may give it more than one.
 - A suspicion, or any other order of testing, can't change the build or the range that's given, so
   long as builds stay bad, every result is right, and no build that could be tested ends up untestable.
-  One can end up so: three runs with a broken command and the same suspect make that build untestable,
-  which may leave a range until `retry`.
+  One can end up so, as when three runs crash on the same suspect and are stopped before their checks.
+  That may leave a range until `retry`.
 
 **Strikes**
 - A strike marks every attempt under that name, leaves each in its place, and changes no other. Every
@@ -177,9 +180,10 @@ These rules are about the hunt as it's saved in hunt.json.
 - Whatever the command, the hunt that it saves has every build's passes and failures, at least as
   many as in the one that it had just read, and all its struck attempts and struck names. `retry`
   removes only attempts that gave neither, and only from untestable builds.
-- A bench removes 125s just when it records a failed check, and in the same change. It removes only
-  125s under its own name, and only from the builds that it remembers marking. That it remembers just
-  those among its last three attempts is only tested.
+- A bench removes attempts just when it records a failed check, and in the same change. It removes no
+  pass, failure, struck attempt or attempt under another name. It removes just the ones that it
+  remembers making, and leaves as many like them as it remembers were there before. That it remembers
+  rightly, and so spares an earlier run under its own name, is only tested.
 
 ## What's only tested
 

@@ -242,7 +242,7 @@ fn Bench.take_turns(self, must_be_vetted: Bool, first_suspicion: Suspicion) -> H
           must_fail_last = false
         }
 
-        streak.add(held.build, outcome)
+        streak.add(hunt, @name, held.build, outcome)
       }
 
       continue
@@ -323,9 +323,9 @@ fn Bench.record(self, build: Size, job: Job, outcome: Outcome, streak: Streak) {
 
   claim if succeeds { Hunt.finish(_, @name, outcome) called }
 
-  // The streak's 125s are removed just if this was a failed check, in the change that records it.
-  claim before Hunt.remove_marks(_, name, marked) {
-    name == @name and marked == streak.marked and build == 0 and outcome is not :passed
+  // The streak's marks are removed just if this was a failed check, in the change that records it.
+  claim before Hunt.remove_marks(_, name, marks) {
+    name == @name and marks == streak.marks and build == 0 and outcome is not :passed
   }
 
   claim if succeeds and build == 0 and outcome is not :passed { Hunt.remove_marks called }
@@ -334,7 +334,7 @@ fn Bench.record(self, build: Size, job: Job, outcome: Outcome, streak: Streak) {
   updated = @change((edit hunt) => {
     @check_claim(hunt, build, job)
     hunt.finish(@name, outcome)
-    if is_failed_check(build, outcome) { hunt.remove_marks(@name, streak.marked) }
+    if is_failed_check(build, outcome) { hunt.remove_marks(@name, streak.marks) }
   })
 
   @check_not_struck(updated)

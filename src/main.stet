@@ -23,7 +23,7 @@ claim never uses bench.Bench.record except [bench.Bench.test]
 // A bench is taken for crashed only by its lock, or when a namesake has taken that.
 claim never uses Hunt.remove_crashed except [Folder.without_crashed, Hunt.join]
 
-// Only a failed check or `retry` takes back a bench's 125s.
+// Only a failed check or `retry` takes back an attempt.
 claim never uses Hunt.remove_marks except [bench.Bench.record]
 claim never uses Hunt.retry_untestable except [retry]
 

@@ -651,8 +651,7 @@ test "a bench whose camera is unplugged finds itself broken, and leaves the hunt
   })
 }
 
-test "a broken bench's 125s are removed, but its crash and a sound bench's 125s stay"
-    with scenarios {
+test "a broken bench's 125s and crash are removed, but a sound bench's 125s stay" with scenarios {
   with_machine(() => {
     start_numbered(1, 9)
     Lab.quirks["dead"] = Behavior { exit_code: 125 }
@@ -668,7 +667,6 @@ test "a broken bench's 125s are removed, but its crash and a sound bench's 125s 
 
         BUILD  STANDING  ATTEMPTS
         1      good      known from the start, untestable on dead
-        3      untested  test crashed on dead
         9      bad       known from the start
 
         """,
@@ -686,7 +684,7 @@ test "a broken bench's 125s are removed, but its crash and a sound bench's 125s 
         BUILD  STANDING    ATTEMPTS
         1      good        known from the start, untestable on dead, passed on left
         2      bad         failed on left
-        3      untestable  test crashed on dead, untestable on left
+        3      untestable  untestable on left
         5      untestable  untestable on left
         7      untestable  untestable on left
         9      bad         known from the start
@@ -774,7 +772,7 @@ test "whatever fails, a failed check and the removal of its 125s are saved toget
     saved = saved_hunt()
     attempts = saved.builds[1..].flat_map(build => build.attempts)
     if saved.builds[0].attempts.any(attempt => attempt.outcome is not :bench_crashed) {
-      expect attempts.all(attempt => attempt.outcome is :test_crashed)
+      expect attempts == []
     } else if Lab.started.has("dead b0") {
       expect attempts.size == 3
     }
@@ -1865,5 +1863,42 @@ test "runs with a mistyped command leave their suspect open for the mended one" 
 
     Lab.quirks.clear()
     expect run_command(line).stdout == "The first bad build is 317. The last good one is 316.\n"
+  })
+}
+
+test "a failed check leaves an earlier run's crash, even if a copy of the hunt took its own away"
+    with scenarios {
+  with_hunt(() => {
+    Lab.quirks["a"] = Behavior { exit_code: 127 }
+    earlier = join("a")
+    wait(15s)
+    earlier.signal(:term)
+    expect earlier.wait_for_exit(1m) == 143
+
+    Lab.quirks["a b0"] = Behavior { takes: 1m, exit_code: 127 }
+    bench = join("a", "--suspect b4")
+    wait_for(1m, () => Lab.started.has("a b0"))
+    crash = `{"bench":"a","outcome":"test_crashed"}`
+    expect copy_of_hunt().contains("{crash},{crash}")
+    if each(true, false) {
+      write_file("cam/hunt.json", copy_of_hunt().replace("{crash},{crash}", crash))
+    }
+
+    expect bench.wait_for_exit(5m) == 1
+    expect saved_attempts().map(((build, _)) => build) == ["b0", "b4"]
+  })
+}
+
+test "a failed check takes back the crashes that came after a retry" with scenarios {
+  with_short_hunt(() => {
+    // The second bench keeps the hunt open, and isn't left b1, since it has tried that.
+    join("b").signal(:kill)
+    Lab.quirks["b"] = Behavior { takes: 1h, exit_code: 1 }
+    Lab.quirks["a"] = Behavior { exit_code: 127 }
+    (_, a) = (join("b"), join("a"))
+    wait(1m)
+    expect run_command("retry cam").stdout == "1 build can be tried again.\n"
+    expect a.wait_for_exit(1m) == 1 and Lab.started[2..] == ["a b1", "a b1", "a b1", "a b0"]
+    expect saved_hunt().builds[1].attempts == []
   })
 }

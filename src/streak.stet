@@ -1,23 +1,33 @@
 // A bench's attempts since its last pass or failure, or since it joined.
-import ./evidence { Outcome }
+import ./evidence { Attempt, Outcome }
+import ./hunt { Hunt, Mark }
+import ./names { BenchName }
 
 // After this many, either the bench is broken or it's in a run of builds that hang, crash or can't
 // be tested. It has to find out which, since a broken one would set aside build after build.
 const attempts_before_check = 3
 
 pub type Streak {
-  pub readonly size: Size,
-  pub readonly marked: List<Size>,  // the builds that it called untestable
+  pub readonly size: Size = 0,
+  pub readonly follows_result: Bool = false,
+  pub readonly marks: List<Mark> = [],  // the attempts that a failed check would take back
 }
 
-pub fn Streak.new() -> Streak { Streak { size: 0, marked: [] } }
+pub fn Streak.new() -> Streak { Streak {} }
 
-pub fn Streak.add(edit self, build: Size, outcome: Outcome) {
+// `hunt` is as it stood when the build was claimed.
+pub fn Streak.add(edit self, hunt: Hunt, bench: BenchName, build: Size, outcome: Outcome) {
   if outcome is :passed | :failed {
-    self = Streak.new()
-  } else {
-    @size += 1
-    if outcome is :untestable { @marked.push(build) }
+    self = Streak { follows_result: true }
+    return
+  }
+
+  @size += 1
+
+  // If the bench worked until now, a build that crashed or hung may be what broke its camera.
+  if outcome is :untestable or not @follows_result {
+    earlier = hunt.builds[build].count_of(Attempt { bench, outcome })
+    @marks.push(Mark { build, outcome, earlier })
   }
 }
 
