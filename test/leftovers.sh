@@ -25,11 +25,13 @@ try() (
   seq 4 | "$PROGRAM" start cam - > out
   if [ "$1" = timeout ]; then limit=3s; else limit=1m; fi
   "$PROGRAM" work cam --name a --grace 50s --timeout $limit ../camera-test "$2" > a.out 2> a.err &
+  bench=$!
   wait_until test -e tested
   case $1 in
     timeout) sleep 4 ;;
     later_pass) "$PROGRAM" work cam --name b true > b.out 2> b.err ;;
     lock_unreadable) mv cam/lock lock; wait_until grep -q Abandoning a.err; mv lock cam/lock ;;
+    signal) sleep 3; kill $bench; sleep 1 ;;
   esac
 
   touch may-finish
@@ -40,7 +42,7 @@ try() (
 )
 
 tries=
-for event in timeout later_pass lock_unreadable; do
+for event in timeout later_pass lock_unreadable signal; do
   for ending in '0 passed' '1 failed' '125 untestable'; do
     try $event $ending &
     tries="$tries $!"
