@@ -45,6 +45,8 @@ None.
 - A build counts as untestable after one exit code of 125, or after three attempts that ended in a
   crash or a timeout. Ctrl-C and abandoned tests leave no mark on it. A second Ctrl-C ends the bench
   at once, which counts as a crash.
+- A bench that's been told to stop waits ten seconds for FOLDER/lock to record a finished test, and
+  ten to leave. If it doesn't get it, the result is lost, and the bench counts as crashed.
 - A stretch ends at a claimed build, an untestable one, or one that this bench has already tried.
   Ties go to the earlier build.
 - Retests come before new tests. A bench leaves a build that it has tried to any bench in the hunt
@@ -80,7 +82,9 @@ None.
   its lock or its build. Once it has seen that it lost either, it leaves, even if it gets it back.
 - A hunt still gives a bench its build if it holds the same name at the same place in the list.
 - A test that has ended by itself keeps its result, however long what it left running takes to stop.
-  That time doesn't count toward `--timeout`.
+  That time doesn't count toward `--timeout`. If the bench gets a signal a quarter of a second or more
+  after the test's exit, it records the attempt, even a crash, and then leaves as interrupted. After an
+  earlier signal it records nothing.
 - A test that's paused for using the terminal is stopped, and counts as a crash. One that's paused in
   any other way is waited for, and so is a part of it that's paused in a process group of its own, as
   under `timeout`.

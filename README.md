@@ -75,6 +75,9 @@ To stop a test, the bench sends SIGTERM to it and to all that it started, and SI
 an interrupted flash could harm a camera,** have the flashing step ignore SIGTERM, and give a grace
 that's long enough for it.
 
+If you stop a bench after its test has exited, it still records the result. But a test that exits as
+the signal arrives doesn't count, since a shutdown may have stopped it too.
+
 A process can't be stopped if the bench isn't allowed to signal it, as under `sudo`, or if someone
 kills `stet-exec`, which tracks the test. Unless the test exited with 0, 1 or 125, its build then
 waits until that process has gone, and `fuser FOLDER/benches/NAME` finds it. The bench can't see one
@@ -203,7 +206,7 @@ system and the words on the screen.
   copy with no trace of what was struck. The number that `strike` prints is tested on examples.
 - **With real processes, by the scripts in test/:** that a build waits until its test has gone,
   whichever of the bench, the test and its tracker is killed; that what a test leaves running is
-  stopped, and doesn't cost it its result; that a test which uses the terminal is stopped; that a
+  stopped, and doesn't cost it its result, and nor does a later signal to the bench; that a test which uses the terminal is stopped; that a
   struck bench keeps its build until its test has gone; twelve benches at once; and the modes of the
   folder's files under `umask 002` and `077`.
 - **Checked as it runs:** the shared state, each time that it's read, for bad names, for a claim on no

@@ -17,10 +17,7 @@ const poll_interval = 1s
 // abandons its test, well within this many polls.
 const polls_for_late_results = 3
 
-// At a shutdown the test may get its signal before the bench does, and exit as if it had failed.
-const time_for_signals = 250ms
-
-// How long a bench that's stopping early tries to give up its claim.
+// How long a bench that's stopping early tries to record a result, and then to give up its claim.
 pub const time_to_leave = 10s
 
 type Bench { name: BenchName, folder: Folder, seat: Seat, tester: Tester }
@@ -253,7 +250,7 @@ fn Bench.take_turns(self, must_be_vetted: Bool, first_suspicion: Suspicion) -> H
       is_waiting = true
     }
 
-    pause(poll_interval)
+    if tasks.sleep(poll_interval) is not :woke { fail Problem.interrupted }
   }
 }
 
@@ -308,10 +305,16 @@ fn Bench.test(self, hunt: Hunt, build: Size, streak: Streak) -> Outcome? {
     return none
   }
 
-  pause(time_for_signals)
   outcome = outcome_of(ending)
   say("{job.build}: {outcome.words} ({ending})")
-  @record(build, job, outcome, streak)
+  @record(build, job, outcome, streak) catch e {
+    if not tasks.is_canceled() { fail e }
+
+    // A signal mustn't cost a finished test. If that was saved after all, so that the claim has
+    // gone, this adds nothing.
+    tasks.uncanceled(time_to_leave, () => @record(build, job, outcome, streak))
+  }
+
   outcome
 }
 
@@ -355,10 +358,6 @@ fn Bench.watch(self, build: Size, job: Job) {
       return say("Abandoning {job.build}, which no longer matters.")
     }
   }
-}
-
-fn pause(time: Duration) {
-  if tasks.sleep(time) is not :woke { fail Problem.interrupted }
 }
 
 // Progress goes to standard error, where a reader that has gone away doesn't stop the bench.

@@ -1902,3 +1902,17 @@ test "a failed check takes back the crashes that came after a retry" with scenar
     expect saved_hunt().builds[1].attempts == []
   })
 }
+
+test "a signal that comes as a result is being saved neither loses it nor doubles it"
+    with scenarios {
+  with_hunt(() => {
+    Lab.quirks["b4"] = Behavior { takes: 1s, exit_code: 1 }
+    bench = join("a")
+    wait(1s)
+    while not bench.stderr().contains("b4: failed") { wait(1ms) }
+    wait(1ms * each(0..30))
+    bench.signal(:term)
+    expect bench.wait_for_exit(1m) == 143 and bench.stderr().ends_with("hunt: interrupted\n")
+    expect saved_attempts() == [("b4", Attempt { bench: "a", outcome: :failed })]
+  })
+}

@@ -3,7 +3,7 @@ import exec
 import io
 import net
 import tasks
-import unix { Machine }
+import unix { Machine, ProcessControl }
 import ./evidence { Outcome }
 import ./folder { Seat }
 
@@ -15,6 +15,9 @@ const first_inherited_descriptor = 250
 
 // `exec` gives up within ten seconds on a process that outlasts SIGKILL.
 const time_to_kill = 12s
+
+// At a shutdown the test may get its signal before the bench does, and exit as if it had failed.
+const time_for_signals = 250ms
 
 pub data Job { bench: Text, build: Text, log: Path }
 
@@ -54,7 +57,8 @@ pub fn outcome_of(ending: Ending) -> Outcome {
 
 // Returns once the test has ended, and what it left running has been stopped. If `watch` returns
 // first, or this task is canceled, a test that's still running is stopped and the result is none.
-// If `watch` fails, so does this, once the test has been stopped.
+// It's none too if the test ended just before the cancel. If `watch` fails, so does this, once the
+// test has been stopped.
 pub fn Tester.run<E>(self, job: Job, seat: Seat, watch: concurrent fn() fails E) -> Ending? {
   // A test that's told to stop may exit with any code.
   claim if succeeds and result is some(:exited(code)) {
@@ -73,6 +77,39 @@ pub fn Tester.run<E>(self, job: Job, seat: Seat, watch: concurrent fn() fails E)
   }
 
   child = @start(job, seat, inherited_end)
+  pid = Exec.pid(child)
+  var is_settled = false
+  ending = try tasks.cancel_when_with(
+    edit is_settled,
+    () => @see_out(child, lifeline, watch),
+    (edit settled) => {
+      settled = wait_for_exit(pid) and tasks.sleep(time_for_signals) is :woke
+      _ = tasks.sleep(forever)  // To return would stop the test.
+    },
+  )
+
+  if is_settled and ending is :exited(_) | :killed(_) { return ending }
+  if tasks.sleep(time_for_signals) is :woke { ending } else { none }
+}
+
+// Waits for the test's own process, whatever it leaves running. Returns false if that can't be
+// seen, or if this is canceled.
+fn wait_for_exit(pid: Int) -> Bool {
+  start_time = match Machine.process(pid) {
+    :ok(process) => process.start_time else return false
+    :failed(:missing) => 0  // It has gone or it's hidden, which the wait tells apart.
+    :failed(_) => return false
+  }
+
+  ProcessControl.wait_for_exit(pid, start_time) is :exited
+}
+
+fn Tester.see_out<E>(
+  self,
+  child: exec.Child,
+  lifeline: net.Conn,
+  watch: concurrent fn() fails E,
+) -> Ending? {
   var problem: E? = none
   var ending = tasks.cancel_when_with(
     edit problem,
