@@ -1916,3 +1916,17 @@ test "a signal that comes as a result is being saved neither loses it nor double
     expect saved_attempts() == [("b4", Attempt { bench: "a", outcome: :failed })]
   })
 }
+
+test "with --confirm, a dead bench doesn't make a sound one walk through the builds"
+    with scenarios {
+  with_machine(() => {
+    start_numbered(100, 500, "--confirm")
+    Lab.first_bad = "200"
+    Lab.quirks["dead"] = Behavior { takes: 0s, exit_code: 1 }
+    (dead, good) = (join("dead"), join("good"))
+    expect good.wait_for_exit(1h) is not none
+    expect Lab.started.count(line => line.starts_with("good")) <= 15
+    expect good.stdout() == "The first bad build is 200. The last good one is 199.\n"
+    expect dead.exit_code() == 1 and dead.stderr().contains("was struck")
+  })
+}
