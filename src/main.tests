@@ -1930,3 +1930,90 @@ test "with --confirm, a dead bench doesn't make a sound one walk through the bui
     expect dead.exit_code() == 1 and dead.stderr().contains("was struck")
   })
 }
+
+// A bench that's `unreliable` is right about the first build and the last, so vetting can't tell.
+type Health = sound | dead | blind | unreliable(is_wrong: [Bool; 7])
+
+fn set_health(bench: Str, health: Health, takes: Duration, culprit: Culprit) {
+  for build in 0..=8 {
+    is_failure = match health {
+      :dead => true
+      :blind => false
+      :unreliable(is_wrong) if 1 <= build <= 7 and is_wrong[build - 1] => build < culprit
+      :sound | :unreliable(_) => build >= culprit
+    }
+
+    Lab.quirks["{bench} b{build}"] = Behavior { takes, exit_code: if is_failure { 1 } else { 0 } }
+  }
+}
+
+// Each build that the bench disagrees on, with each bench that it disagrees with there.
+fn quarrels(hunt: Hunt, bench: Str) -> List<(Int, Text)> {
+  var found = List<(Int, Text)>()
+  for build in 1..8 {
+    attempts = hunt.builds[build].counted()
+    for pass in attempts.filter(attempt => attempt.outcome is :passed) {
+      for failure in attempts.filter(attempt => attempt.outcome is :failed) {
+        if pass.bench == bench and failure.bench != bench { found.push((build, failure.bench)) }
+        if failure.bench == bench and pass.bench != bench { found.push((build, pass.bench)) }
+      }
+    }
+  }
+
+  found
+}
+
+test "whatever is wrong with the benches, one that disagrees is vetted before it goes on" (
+  culprit: Culprit,
+  confirms: Bool,
+  members: [(Health, Seconds); 3],
+) with scenarios {
+  with_machine(() => {
+    expect run_command("start cam builds {if confirms { "--confirm" } else { "" }}").exit_code == 0
+    for member in Member.all {
+      (health, slowness) = members[Int(member)]
+      set_health(member.name, health, 200ms * slowness, culprit)
+    }
+
+    // Each bench's quarrels when it last held the first build, and those that it was then vetted
+    // for.
+    var at_first = List.filled(3, List<(Int, Text)>())
+    var vetted = copy at_first, earlier = saved_hunt()
+    benches = Member.all.map(member => start_command("work cam --name {member.name} camera-test"))
+    while benches.any(bench => bench.exit_code() is none) {
+      wait(200ms)  // Every build is held for longer than this.
+      hunt = saved_hunt()
+      for at, member in Member.all {
+        held = hunt.claims.get(member.name) else continue
+        open = quarrels(hunt, member.name)
+        if earlier.claims.get(member.name) == held { continue }
+        if held.build == 0 {
+          expect open.any(quarrel => not vetted[at].has(quarrel))
+            or hunt.struck_names != earlier.struck_names
+          at_first[at] = open
+        } else if held.build == 8 {
+          vetted[at].extend(at_first[at])
+        } else {
+          for quarrel in open {
+            if quarrel.0 == held.build { expect vetted[at].has(quarrel) }
+            if quarrels(earlier, member.name).has(quarrel) {
+              expect vetted[at].any(((build, _)) => build == quarrel.0)
+            }
+          }
+        }
+      }
+
+      earlier = hunt
+    }
+
+    for at, member in Member.all {
+      is_found_out = members[at].0 is :dead | :blind
+        and saved_attempts().any(
+          ((build, attempt)) => attempt.bench == member.name
+            and (build, attempt.outcome) is ("b0", :failed) | ("b8", :passed)
+        )
+      expect saved_hunt().struck_names.has(member.name) == is_found_out
+      expect (benches[at].exit_code() == 1) == is_found_out
+    }
+  })
+}
