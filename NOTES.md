@@ -29,14 +29,16 @@ None.
     it as without.
 15. A run spends at most two tests on its suspicion.
 16. A result is recorded only for the build that was tested.
+17. A bench never breaks its tie with another unless its run has been vetted since they disagreed.
 
 ## Other rules
 - Only exit code 1 means that a build is bad. `git bisect` also takes 2 to 127, but those are how a
   missing tool, a syntax error or a panic usually ends. A test that exits with 1 when its own bench is
   broken still looks like a bad build.
 - Each build in a contradiction is retested until two results agree. Once every bench has tried a
-  build, any of them may break its tie, so a faulty one can cast two of the three votes. A fault that
-  shows only now and then can be outvoted, so its test command should repeat the test itself.
+  build, any of them may break its tie, so a faulty one that gets through its vetting can cast two of
+  the three votes. A fault that shows only now and then can be outvoted, so its test command should
+  repeat the test itself.
 - A frozen bench keeps its build and its locks, since its test may still be running. If the hunt can't
   end without that build, it waits. An idle one holds up any build that's left to it, and one that has
   FOLDER/lock holds up every command.
@@ -63,7 +65,16 @@ None.
   it's abandoned or interrupted, if its bench crashes, or if its command can't be started.
 - Nobody is vetted while the hunt is over. A vetting test that's abandoned is made again if the hunt
   goes on, but a run that has passed the first build doesn't repeat that. One that ends by itself
-  just as the hunt ends is recorded, and can still send its bench away with an error.
+  just as the hunt ends is recorded, and can still send its bench away, or get it struck.
+- A vetting begins when its bench takes the first build, and again if that test is abandoned. It's
+  finished even if the disagreement has gone, and can still get the bench struck. A disagreement that
+  comes during one calls for another. One that has gone before the bench looks for a build calls for
+  none.
+- A run that disagrees as it joins is vetted once, even with `--vet`, and that vetting can strike it.
+- After a strike, a build that a vetting covered may be tied again, by a newer result. Rule 17 then
+  calls for another vetting.
+- If a check is due as a vetting begins, one test of the first build does for both. Otherwise a failed
+  vetting removes no attempt, and one that gets its bench struck never does.
 - A struck attempt counts for nothing: not toward a standing, a confirmation, a contradiction, a "Set
   aside:" line, three lost attempts, or who has tried a build. Nothing removes it or takes the strike
   back.

@@ -91,6 +91,16 @@ fail the last before it gets any other, or it leaves with an error. That costs t
 any number of benches may be vetted on one build at once. Nobody is vetted while the hunt is over.
 Vetting doesn't catch a bench that's right about those two builds, or one that goes bad later.
 
+**Benches that disagree are vetted,** in any hunt. Two disagree when a build between the first and
+the last has a pass under one name and a failure under the other, and neither is struck. A run under
+either name is then vetted before it takes another build, even if it was vetted before or has only just
+joined. One vetting covers every build that it disagreed on when that began. If it fails the first
+build or passes the last, the bench is struck, and leaves with an error that says why. If the test
+crashes, times out or gives 125, it leaves unstruck. No other vetting strikes a bench.
+
+That has limits. Two bad benches can confirm each other, and never disagree. And a fault that comes and
+goes can get a sound bench struck, so its test command should repeat the test itself.
+
 **`strike` is the cure,** in any hunt, running or over. The bench's attempts stay in the report, as
 `failed on dead (struck)`, but count for nothing, and the hunt reopens if it has to. Start `work`
 again if the benches had finished. A strike can't be taken back.
@@ -100,8 +110,8 @@ has gone, its row says `struck`, it keeps its build, and whatever it records is 
 mended it may come back under the same name. Every later run under that name is vetted, and its new
 attempts count.
 
-A program from before `--vet` and `strike` can't read a hunt that has used either, and says that
-hunt.json is damaged. So update every bench first.
+A program from before `--vet` and `strike` can't read a hunt that has used either, or in which a
+bench was struck in its vetting, and says that hunt.json is damaged. So update every bench first.
 
 ## The shared folder
 

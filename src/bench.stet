@@ -3,12 +3,13 @@ import io
 import tasks
 import ./evidence { Outcome }
 import ./folder { Folder, Seat }
-import ./hunt { Hunt, control_build }
+import ./hunt { End, Hunt, control_build }
 import ./names { BenchName, BuildName }
 import ./report
 import ./streak { Streak }
 import ./suspicion { Suspicion }
 import ./tester { Job, Tester, outcome_of }
+import ./vetting { Vetting }
 
 // The folder is polled, since inotify doesn't see what other machines write.
 const poll_interval = 1s
@@ -22,7 +23,7 @@ pub const time_to_leave = 10s
 
 type Bench { name: BenchName, folder: Folder, seat: Seat, tester: Tester }
 
-pub type Problem = lost_seat | interrupted | broken | blind | struck
+pub type Problem = lost_seat | interrupted | broken | blind | struck | struck_in_vetting(End)
 
 pub Problem is Shown {
   fn text(self) -> LogLine {
@@ -33,6 +34,8 @@ pub Problem is Shown {
       :blind =>
         "this bench can't see the fault, since it doesn't fail the build that's known to be bad"
       :struck => "this bench was struck from the hunt"
+      :struck_in_vetting(:first) => "this bench was struck from the hunt. It disagreed with another, and seems broken, since it fails the build that's known to work"
+      :struck_in_vetting(:last) => "this bench was struck from the hunt. It disagreed with another, and can't see the fault, since it passes the build that's known to be bad"
       :interrupted => "interrupted"
     }
   }
@@ -121,10 +124,10 @@ spec fn attempts_in_a_row(tests: [Outcome?]) -> Int {
 
 spec fn tests_so_far() -> [Outcome?] { Bench.test.calls.map(call => call.result else none) }
 
-spec fn has_passed_first() -> Bool { Bench.test(_, _, 0, _) returned some(:passed) }
+spec fn has_passed_first() -> Bool { Bench.test(_, _, 0, _, _) returned some(:passed) }
 
 spec fn has_failed_last() -> Bool {
-  any Bench.test(_, hunt, build, _) returned outcome {
+  any Bench.test(_, hunt, build, _, _) returned outcome {
     build == hunt.builds.size - 1 and outcome is some(:failed)
   }
 }
@@ -133,17 +136,17 @@ spec fn has_failed_last() -> Bool {
 spec fn is_new(hunt: Hunt, build: Size) -> Bool { hunt.needs().get(build) is some(:test) }
 
 spec fn has_made_new_test() -> Bool {
-  any Bench.test(_, hunt, build, _) returned _ { is_new(hunt, build) }
+  any Bench.test(_, hunt, build, _, _) returned _ { is_new(hunt, build) }
 }
 
 spec fn has_under_two_new_tests() -> Bool {
-  after Bench.test(_, hunt, build, _) returned _ {
+  after Bench.test(_, hunt, build, _, _) returned _ {
     not (is_new(hunt, build) and has_made_new_test())
   }
 }
 
 spec fn has_failed_new_test(suspect: Size) -> Bool {
-  any Bench.test(_, hunt, build, _) returned outcome {
+  any Bench.test(_, hunt, build, _, _) returned outcome {
     build == suspect and is_new(hunt, build) and outcome is some(:failed)
   }
 }
@@ -162,7 +165,7 @@ fn Bench.take_turns(self, must_be_vetted: Bool, first_suspicion: Suspicion) -> H
   }
 
   // It takes no build once it has been struck.
-  claim before Bench.test(_, hunt, _, _) { not hunt.struck_runs.has(@name) }
+  claim before Bench.test(_, hunt, _, _, _) { not hunt.struck_runs.has(@name) }
 
   // After three attempts in a row with neither a pass nor a failure, it only asks for the first
   // build.
@@ -171,7 +174,7 @@ fn Bench.take_turns(self, must_be_vetted: Bool, first_suspicion: Suspicion) -> H
 
   // It asks for nothing more once a check or its vetting has failed.
   claim before Bench.change(_, _) {
-    every Bench.test(_, hunt, build, _) returned outcome {
+    every Bench.test(_, hunt, build, _, _) returned outcome {
       (build != 0 or outcome is none | some(:passed))
         and (build != hunt.builds.size - 1 or outcome is none | some(:failed))
     }
@@ -192,11 +195,9 @@ fn Bench.take_turns(self, must_be_vetted: Bool, first_suspicion: Suspicion) -> H
   }
 
   var is_waiting = false, polls_since_end = 0, streak = Streak.new(), suspicion = first_suspicion
-  var must_pass_first = must_be_vetted, must_fail_last = must_be_vetted
+  var vetting = Vetting.new(must_be_vetted)
   loop {
     invariant streak.size == attempts_in_a_row(tests_so_far())
-    invariant must_pass_first == (must_be_vetted and not has_passed_first())
-    invariant must_fail_last == (must_be_vetted and not has_failed_last())
     invariant suspicion == match first_suspicion {
       :untried(_) if not has_made_new_test() => first_suspicion
       :untried(suspect) if has_under_two_new_tests() and has_failed_new_test(suspect) =>
@@ -208,10 +209,10 @@ fn Bench.take_turns(self, must_be_vetted: Bool, first_suspicion: Suspicion) -> H
     now = Clock.now()
     hunt = @change((edit hunt) => {
       @check_not_struck(hunt)
-      if must_pass_first {
-        hunt.claim_for_vetting(@name, :first, now)
-      } else if must_fail_last {
-        hunt.claim_for_vetting(@name, :last, now)
+      hunt.release(@name)  // A copy that was put back may give it a build from earlier.
+      vetting.notice(hunt, @name)
+      if vetting.next is some(end) {
+        hunt.claim_for_vetting(@name, end, now)
       } else if streak.calls_for_check() {
         hunt.claim_control(@name, now)
       } else {
@@ -229,16 +230,12 @@ fn Bench.take_turns(self, must_be_vetted: Bool, first_suspicion: Suspicion) -> H
     if not hunt.benches.has(@name) { return hunt }
     if hunt.claims.get(@name) is some(held) {
       is_waiting = false
-      recorded = @test(hunt, held.build, streak)
+      recorded = @test(hunt, held.build, streak, vetting.strikes)
       suspicion = suspicion.after_test(hunt, held.build, recorded)
       if recorded is some(outcome) {
-        if is_failed_check(held.build, outcome) { fail Problem.broken }
-        if held.build == control_build { must_pass_first = false }
-        if held.build == hunt.builds.size - 1 {
-          if outcome is not :failed { fail Problem.blind }
-          must_fail_last = false
-        }
-
+        if held.build == control_build and outcome is not :passed { fail Problem.broken }
+        if held.build == hunt.builds.size - 1 and outcome is not :failed { fail Problem.blind }
+        vetting.advance(hunt, @name)
         streak.add(hunt, @name, held.build, outcome)
       }
 
@@ -254,14 +251,24 @@ fn Bench.take_turns(self, must_be_vetted: Bool, first_suspicion: Suspicion) -> H
   }
 }
 
-fn is_failed_check(build: Size, outcome: Outcome) -> Bool {
-  build == control_build and outcome is not :passed
+// If a check is due when a vetting begins, one test of the first build does for both.
+fn is_failed_check(streak: Streak, build: Size, outcome: Outcome) -> Bool {
+  streak.calls_for_check() and build == control_build and outcome is not :passed
+}
+
+// The build whose known result this is the opposite of, if it's either of them.
+fn wrong_end(hunt: Hunt, build: Size, outcome: Outcome) -> End? {
+  match outcome {
+    :failed if build == control_build => :first
+    :passed if build == hunt.builds.size - 1 => :last
+    else => none
+  }
 }
 
 // Returns none if the test was abandoned.
-fn Bench.test(self, hunt: Hunt, build: Size, streak: Streak) -> Outcome? {
+fn Bench.test(self, hunt: Hunt, build: Size, streak: Streak, strikes: Bool) -> Outcome? {
   // A bench records a result only if its test ended by itself, with that exit code.
-  claim before Bench.record(_, _, _, outcome, _) {
+  claim before Bench.record(_, _, _, outcome, _, _) {
     (if outcome is :passed { last Tester.run returned some(:exited(0)) })
       and (if outcome is :untestable { last Tester.run returned some(:exited(125)) })
       and (if outcome is :failed { last Tester.run returned some(:exited(1)) })
@@ -282,12 +289,14 @@ fn Bench.test(self, hunt: Hunt, build: Size, streak: Streak) -> Outcome? {
   }
 
   claim before Tester.run(_, job, _, _) { job.build == hunt.builds[build].name }
-  claim before Bench.record(_, tested, _, _, earlier) { tested == build and earlier == streak }
+  claim before Bench.record(_, tested, _, _, earlier, may_strike) {
+    tested == build and earlier == streak and may_strike == strikes
+  }
 
   // It returns what it recorded.
   claim if succeeds {
     if result is some(outcome) {
-      Bench.record(_, _, _, outcome, _) returned _
+      Bench.record(_, _, _, outcome, _, _) returned _
     } else {
       Bench.record never called
     }
@@ -307,18 +316,18 @@ fn Bench.test(self, hunt: Hunt, build: Size, streak: Streak) -> Outcome? {
 
   outcome = outcome_of(ending)
   say("{job.build}: {outcome.words} ({ending})")
-  @record(build, job, outcome, streak) catch e {
+  @record(build, job, outcome, streak, strikes) catch e {
     if not tasks.is_canceled() { fail e }
 
     // A signal mustn't cost a finished test. If that was saved after all, so that the claim has
     // gone, this adds nothing.
-    tasks.uncanceled(time_to_leave, () => @record(build, job, outcome, streak))
+    tasks.uncanceled(time_to_leave, () => @record(build, job, outcome, streak, strikes))
   }
 
   outcome
 }
 
-fn Bench.record(self, build: Size, job: Job, outcome: Outcome, streak: Streak) {
+fn Bench.record(self, build: Size, job: Job, outcome: Outcome, streak: Streak, strikes: Bool) {
   claim before Hunt.finish(hunt, name, recorded) {
     (name == @name and recorded == outcome and hunt.gives(name, build, job.build))
       or recorded is :bench_crashed
@@ -328,18 +337,32 @@ fn Bench.record(self, build: Size, job: Job, outcome: Outcome, streak: Streak) {
 
   // The streak's marks are removed just if this was a failed check, in the change that records it.
   claim before Hunt.remove_marks(_, name, marks) {
-    name == @name and marks == streak.marks and build == 0 and outcome is not :passed
+    name == @name
+      and marks == streak.marks
+      and streak.size >= 3
+      and build == 0
+      and outcome is not :passed
   }
 
-  claim if succeeds and build == 0 and outcome is not :passed { Hunt.remove_marks called }
+  claim if succeeds and streak.size >= 3 and build == 0 and outcome is not :passed {
+    Hunt.remove_marks called
+  }
+
   claim Bench.change.calls.size <= 1
 
+  var struck_on: End? = none
   updated = @change((edit hunt) => {
     @check_claim(hunt, build, job)
     hunt.finish(@name, outcome)
-    if is_failed_check(build, outcome) { hunt.remove_marks(@name, streak.marks) }
+    if strikes and wrong_end(hunt, build, outcome) is some(end) {
+      _ = hunt.strike(@name)
+      struck_on = end
+    } else if is_failed_check(streak, build, outcome) {
+      hunt.remove_marks(@name, streak.marks)
+    }
   })
 
+  if struck_on is some(end) { fail Problem.struck_in_vetting(end) }
   @check_not_struck(updated)
   if report.contradiction(updated) is some(line) { say(line) }
 }

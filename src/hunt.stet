@@ -23,6 +23,11 @@ pub fn Build.counted(self) -> List<Attempt> {
   @attempts.filter(attempt => not attempt.is_struck)
 }
 
+// Its passes and failures, including any that are struck.
+pub fn Build.results(self) -> List<Attempt> {
+  @attempts.filter(attempt => attempt.outcome is :passed | :failed)
+}
+
 // The time is only for people to read. Nothing depends on the benches' clocks.
 pub data Claim { build: Size, since: Moment, is_vetting: Bool = false }
 

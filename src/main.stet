@@ -27,8 +27,8 @@ claim never uses Hunt.remove_crashed except [Folder.without_crashed, Hunt.join]
 claim never uses Hunt.remove_marks except [bench.Bench.record]
 claim never uses Hunt.retry_untestable except [retry]
 
-// Nobody is struck but by the operator.
-claim never uses Hunt.strike except [strike]
+// Nobody is struck but by the operator, or by its own result.
+claim never uses Hunt.strike except [strike, bench.Bench.record]
 
 // Whatever the command, what's saved has every result that had just been read.
 claim before Folder.save(_, now) { last Folder.load returned was and keeps_results(was, now) }

@@ -1033,6 +1033,10 @@ test "whatever the results, work gives its answer with just the doubts that repo
     Lab.first_bad = "b{culprit}"
     bench = run_command("work cam --name a camera-test")
     report = run_command("report cam")
+    if culprit > 5 and Lab.started.has("a b5") {
+      expect bench.exit_code == 1 and bench.stdout == "" and bench.stderr.ends_with(struck_as_blind)
+      return
+    }
 
     lines = report.stdout.lines().map(line => "{line}\n")
     doubts =
@@ -1659,7 +1663,7 @@ test "a suspicion outlasts the retests that come first, in an older hunt too" wi
     more = `{"name":"b3"},{"name":"b4"},{"name":"b5"},{"name":"b6"}`
     write_file("cam/hunt.json", older_hunt.replace(`{"name":"b3","attempts":[]}`, more))
     expect join("c", "--suspect b5").wait_for_exit(5m) == 0
-    expect Lab.started == ["c b1", "c b1", "c b5", "c b4", "c b4", "c b5"]
+    expect Lab.started == ["c b1", "c b0", "c b6", "c b1", "c b5", "c b4", "c b4", "c b5"]
   })
 }
 
@@ -1917,6 +1921,10 @@ test "a signal that comes as a result is being saved neither loses it nor double
   })
 }
 
+fn tested_by(bench: Str) -> Text {
+  Lab.started.filter_map(line => line.strip_prefix("{bench} ")).join(" ")
+}
+
 test "with --confirm, a dead bench doesn't make a sound one walk through the builds"
     with scenarios {
   with_machine(() => {
@@ -1925,7 +1933,9 @@ test "with --confirm, a dead bench doesn't make a sound one walk through the bui
     Lab.quirks["dead"] = Behavior { takes: 0s, exit_code: 1 }
     (dead, good) = (join("dead"), join("good"))
     expect good.wait_for_exit(1h) is not none
-    expect Lab.started.count(line => line.starts_with("good")) <= 15
+
+    // The first two are abandoned, as the dead bench races past them.
+    expect tested_by("good") == "200 103 101 100 500 300 200 150 175 187 193 196 198 199 199 200"
     expect good.stdout() == "The first bad build is 200. The last good one is 199.\n"
     expect dead.exit_code() == 1 and dead.stderr().contains("was struck")
   })
@@ -2015,5 +2025,198 @@ test "whatever is wrong with the benches, one that disagrees is vetted before it
       expect saved_hunt().struck_names.has(member.name) == is_found_out
       expect (benches[at].exit_code() == 1) == is_found_out
     }
+  })
+}
+
+const struck_for_disagreeing =
+  "hunt: this bench was struck from the hunt. It disagreed with another"
+
+const struck_as_broken =
+  "{struck_for_disagreeing}, and seems broken, since it fails the build that's known to work\n"
+
+const struck_as_blind = "{struck_for_disagreeing}, and can't see the fault, since it passes the build that's known to be bad\n"
+
+test "a hunt outlasts a mistyped command, a camera that breaks and a dead bench" with scenarios {
+  with_machine(() => {
+    start_numbered(1, 9, "--confirm")
+    Lab.quirks["left"] = Behavior { exit_code: 127 }
+    expect run_command("work cam --name left --suspect 6 -- camera-test").stderr
+      .ends_with(seems_broken)
+    Lab.quirks["left 5"] = Behavior { exit_code: 0 }
+    expect run_command("work cam --name left -- camera-test").stderr.ends_with(seems_broken)
+
+    Lab.quirks["dead"] = Behavior { exit_code: 1 }
+    dead = run_command("work cam --name dead -- camera-test")
+    expect dead.exit_code == 1 and dead.stdout == "" and dead.stderr.ends_with(struck_as_broken)
+    expect run_command("report cam") == CommandResult {
+      exit_code: 5,
+      stdout: """
+        Still searching. So far 5 passes and 9 fails, with 3 builds between.
+
+        No bench is at work.
+
+        BUILD  STANDING  ATTEMPTS
+        1      good      known from the start, test crashed on left, test crashed on left, failed on dead (struck)
+        5      good      passed on left, failed on dead (struck)
+        6      untested  test crashed on left, failed on dead (struck)
+        7      untested  test crashed on left, failed on dead (struck)
+        8      untested  test crashed on left
+        9      bad       known from the start
+
+        """,
+    }
+
+    Lab.first_bad = "7"
+    expect run_command("work cam --name right camera-test --name cam2").stdout
+      == "The first bad build is 7. The last good one is 6.\n"
+  })
+}
+
+// Gives a build that has no attempts a pass by one bench and a failure by another.
+fn plant_tie(build: Str, passed_on: Str, failed_on: Str) {
+  row = "\"name\":\"{build}\",\"attempts\":"
+  attempts = json.encode([
+    Attempt { bench: passed_on, outcome: :passed },
+    Attempt { bench: failed_on, outcome: :failed },
+  ])
+  write_file("cam/hunt.json", copy_of_hunt().replace("{row}[]", "{row}{attempts}"))
+}
+
+test "a run that joins in disagreement is vetted once, and is struck just for a wrong result"
+    with scenarios {
+  with_machine(() => {
+    expect run_command("start cam builds {each("", "--vet")}").exit_code == 0
+    plant_tie("b4", "a", "b")
+    plant_tie("b5", "c", "a")
+    (first, last) = (each(Turn.all), each(Turn.all))
+    Lab.script =
+      [first, last].map(turn => Behavior { takes: turn.takes, exit_code: turn.exit_code })
+    bench = run_command("work cam --name a --timeout 20s camera-test")
+    (tested, last_words) = match (first, last) {
+      (:passing, :failing) => ("b0 b8 b4 b5", "b5: failed (exit code 1)\n")
+      (:passing, :passing) => ("b0 b8", struck_as_blind[..])
+      (:passing, _) => ("b0 b8", cannot_see)
+      (:failing, _) => ("b0", struck_as_broken[..])
+      else => ("b0", seems_broken)
+    }
+
+    expect tested_by("a") == tested and bench.stderr.ends_with(last_words)
+    expect bench.exit_code == if last_words.starts_with("hunt:") { 1 } else { 0 }
+    expect saved_attempts().size == 4 + Lab.started.size
+    for (_, attempt) in saved_attempts() {
+      expect attempt.is_struck == (attempt.bench == "a" and last_words.contains("struck"))
+    }
+  })
+}
+
+test "nobody is vetted for a tie with itself, between others, at an end or with a struck bench"
+    with scenarios {
+  with_hunt(() => {
+    plant_tie("b0", "a", "b")
+    plant_tie("b8", "b", "a")
+    plant_tie("b3", "a", "dead")
+    plant_tie("b4", "a", "a")
+    plant_tie("b5", "b", "c")
+    expect run_command("strike cam dead").exit_code == 0
+    expect join("a").wait_for_exit(5m) == 0 and tested_by("a") == "b4 b5"
+  })
+}
+
+test "nobody is vetted for a disagreement once the hunt is over" with scenarios {
+  with_hunt(() => {
+    plant_tie("b4", "a", "b")
+    expect join("c").wait_for_exit(5m) == 0
+    expect join("b").wait_for_exit(1s) == 0 and tested_by("b") == ""
+  })
+}
+
+test "a disagreement that comes during a vetting, or after it, calls for another" with scenarios {
+  with_vetted_hunt(() => {
+    if each(true, false) { plant_tie("b4", "a", "b") }
+    (delay, tested) = each((5s, "b0 b8 b0 b8 "), (15s, "b0 b8 b0 b8 "), (25s, "b0 b8 b4 b0 b8 b5"))
+    bench = join("a")
+    wait(delay)
+    plant_tie("b5", "b", "a")
+    expect bench.wait_for_exit(5m) == 0 and tested_by("a").starts_with(tested)
+  })
+}
+
+test "a vetting that began before the disagreement strikes nobody" with scenarios {
+  with_vetted_hunt(() => {
+    Lab.quirks["a"] = Behavior { exit_code: each(0, 1) }
+    bench = join("a")
+    plant_tie("b4", "a", "b")
+    expect bench.wait_for_exit(5m) == 1 and saved_hunt().struck_names == []
+  })
+}
+
+test "a failed check strikes nobody, even after a vetting that could have" with scenarios {
+  with_hunt(() => {
+    plant_tie("b1", "a", "b")
+    Lab.script = [0, 1, 0, 2, 2, 2, 1].map(code => Behavior { exit_code: u8(code) })
+    expect run_command("work cam --name a camera-test").stderr.ends_with(seems_broken)
+    expect saved_hunt().struck_names == [] and saved_attempts().size == 2 + 7
+  })
+}
+
+test "a failed vetting removes 125s only if a check was due, and the bench isn't struck"
+    with scenarios {
+  with_hunt(() => {
+    (marks, code) = (each(2, 3), each(1, 2))
+    Lab.quirks["a"] = Behavior { exit_code: 125 }
+    Lab.quirks["a b0"] = Behavior { exit_code: u8(code) }
+    bench = join("a")
+    wait_for(1m, () => Lab.started.size == marks)
+    plant_tie("b1", "a", "b")
+    expect bench.wait_for_exit(5m) == 1 and Lab.started[marks..] == ["a b0"]
+    expect marked_builds().size == if marks == 3 and code == 2 { 0 } else { marks }
+  })
+}
+
+test "a vetting covers a third bench's result, unless a strike leaves that one in a tie"
+    with scenarios {
+  with_hunt(() => {
+    plant_tie("b4", "b", "a")
+    Lab.first_bad = "b4"
+    Lab.quirks["c"] = Behavior { takes: 1h, exit_code: 1 }
+    Lab.quirks["c b4"] = Behavior { takes: 15s, exit_code: 0 }
+    (c, a) = (join("c"), join("a"))
+    wait(17s)
+    c.signal(:term)
+
+    is_tied = each(true, false)
+    if is_tied { expect run_command("strike cam b").exit_code == 0 }
+    expect a.wait_for_exit(5m) == 0
+    expect tested_by("a") == if is_tied { "b0 b8 b0 b8 b4 b2 b3" } else { "b0 b8 b6 b5" }
+  })
+}
+
+test "whatever fails, a wrong result in vetting and its strike are saved together" with scenarios {
+  with_hunt(() => {
+    plant_tie("b4", "a", "dead")
+    Lab.quirks["dead"] = Behavior { takes: 0s, exit_code: 1 }
+    _ = simulate(() => run_command("work cam --name dead camera-test"))
+
+    has_failed = saved_hunt().builds[0].attempts.any(attempt => attempt.outcome is :failed)
+    for (_, attempt) in saved_attempts() {
+      expect attempt.is_struck == (has_failed and attempt.bench == "dead")
+    }
+  })
+}
+
+test "a waiting bench doesn't take a build just because a copy of the hunt gives it that"
+    with scenarios {
+  with_machine(() => {
+    start_numbered(1, 3, "--confirm")
+    (_, right) = (join("left"), join("right"))
+    right.signal(:stop)
+    backup = copy_of_hunt()
+    wait(15s)
+
+    // The copy has left's result, so the retest is still left to right.
+    claims = backup.cut_text(`,"claims"`).1 else panic("left held a build")
+    write_file("cam/hunt.json", "{copy_of_hunt().trim_suffix("}")},\"claims\"{claims}")
+    wait(15s)
+    expect Lab.started == ["left 2"] and saved_hunt().claims.is_empty()
   })
 }

@@ -1,0 +1,75 @@
+// When one run of a bench is vetted. It's never saved, so no run can rest on another's vetting.
+import ./evidence { Attempt, Outcome, standing_of }
+import ./hunt { End, Hunt, control_build }
+import ./names { BenchName }
+
+// Another bench's result that's the opposite of one of this bench's. `rival` is its place among the
+// build's results, which never changes, since none is ever removed.
+pub data Disagreement { build: Size, rival: Size }
+
+pub spec fn disagrees(hunt: Hunt, bench: BenchName, over: Disagreement) -> Bool {
+  0 < over.build < hunt.builds.size - 1
+    and hunt.builds[over.build].results().get(over.rival) is some(theirs)
+    and theirs.bench != bench
+    and not theirs.is_struck
+    and any ours in hunt.builds[over.build].results() {
+      ours.bench == bench and not ours.is_struck and ours.outcome != theirs.outcome
+    }
+}
+
+fn disagreements(hunt: Hunt, bench: BenchName) -> List<Disagreement> {
+  claim every over: Disagreement { result.has(over) == disagrees(hunt, bench, over) }
+
+  var found = List<Disagreement>()
+  for build in 1..hunt.builds.size - 1 {
+    results = hunt.builds[build].results()
+    for rival, theirs in results {
+      if theirs.bench == bench or theirs.is_struck { continue }
+      opposite: Outcome = if theirs.outcome is :passed { :failed } else { :passed }
+      if results.has(Attempt { bench, outcome: opposite }) {
+        found.push(Disagreement { build, rival })
+      }
+    }
+  }
+
+  found
+}
+
+pub type Vetting {
+  pub readonly next: End?,             // the build that the run has to test before any other
+  pub readonly strikes: Bool = false,  // whether the wrong result there gets the bench struck
+  pub readonly covered: List<Disagreement> = [],
+}
+
+pub fn Vetting.new(must_be_vetted: Bool) -> Vetting {
+  Vetting { next: if must_be_vetted { :first } else { none } }
+}
+
+// A vetting covers a whole build. But after a strike that build may be tied with a newer result,
+// and the run has to be vetted again before it can break that tie.
+fn Vetting.covers(self, hunt: Hunt, over: Disagreement) -> Bool {
+  is_tied = standing_of(hunt.builds[over.build].counted()) is :split
+  if is_tied { @covered.has(over) } else { @covered.any(known => known.build == over.build) }
+}
+
+// Begins a vetting if there's a disagreement that none has covered. One that's half done is
+// finished first.
+pub fn Vetting.notice(edit self, hunt: Hunt, bench: BenchName) {
+  if @next is not some(:last)
+      and disagreements(hunt, bench).any(over => not @covers(hunt, over))
+      and hunt.conclusion() is none {
+    @next = :first
+    @strikes = true
+  }
+}
+
+// Follows a test that didn't send the bench away. `hunt` is as it stood when the build was claimed.
+pub fn Vetting.advance(edit self, hunt: Hunt, bench: BenchName) {
+  if @next is some(:first) {
+    for over in disagreements(hunt, bench) { @covered.push_unique(over) }
+    @next = :last
+  } else {
+    @next = none
+    @strikes = false
+  }
+}
