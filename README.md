@@ -152,10 +152,14 @@ These rules are about the hunt as it's saved in hunt.json.
   being wanted just when an earlier build fails, or a later one passes with no failure before it.
   Vetting and a bench's check of itself are wanted until the hunt is over.
 - A bench turns to checking itself just when its run has had three attempts in a row with neither a
-  pass nor a failure. If it fails that check, it takes no more builds.
-- A run has to be vetted just if the hunt has `--vet`, or its name had been struck when it joined. It
+  pass nor a failure, unless vetting comes first. If it fails that check, it takes no more builds.
+- A run has to be vetted as it joins if the hunt has `--vet`, or its name has been struck. It
   then takes no other build until it has itself passed the first and then failed the last, and none
-  at all if either ends another way. It's given those two unless the hunt is over.
+  at all if either ends another way. It's given those two unless the hunt is over. A run is otherwise
+  vetted only once it has seen a disagreement of its own.
+- While a bench is tied with another, it asks for no build between the first and the last unless its
+  run has passed the first, and then failed the last, since they disagreed. That a disagreement which
+  isn't a tie gets it vetted too, and just once, is only tested.
 - The benches never all wait for each other. If the hunt isn't over and nobody is testing, there's a
   build for at least one of them, unless they're all struck. If one has to wait then, a build is left
   to another. Of the builds that are left to a bench, the earliest is the one found for the report.
@@ -188,6 +192,9 @@ These rules are about the hunt as it's saved in hunt.json.
   No attempt under its name counts in that time, including any that it or its crash adds. It's given
   no new test, and no bench leaves a build to it. That it stops the test it has, and prints no answer,
   is only tested.
+- Apart from `strike`, a bench is struck only as it's vetted, once its run has seen a disagreement, and
+  in the change that records its failure of the first build or pass of the last. That just the vettings
+  for a disagreement do so is only tested.
 
 **What's saved**
 - Whatever the command, the hunt that it saves has every build's passes and failures, at least as
@@ -210,7 +217,9 @@ system and the words on the screen.
   test runs three benches through generated kills, signals, freezes and retries. Another compares
   benches that break at any point with a model of their checks, and of the attempts that are kept. A
   third strikes benches at generated moments, one of which gives wrong results. A fourth compares the
-  answers with and without generated suspicions. Examples show that an unknown suspect changes
+  answers with and without generated suspicions. A fifth puts back a copy of hunt.json at generated
+  moments, a sixth watches the vetting of benches with generated faults, and a seventh passes generated
+  words to the test. Examples show that an unknown suspect changes
   nothing, and that a suspicion stays with its run.
 - **On generated hunts:** that the answer, its doubts and each bench's next build are the same as in a
   copy with no trace of what was struck. The number that `strike` prints is tested on examples.

@@ -9,7 +9,7 @@ import ./report
 import ./streak { Streak }
 import ./suspicion { Suspicion }
 import ./tester { Job, Tester, outcome_of }
-import ./vetting { Vetting }
+import ./vetting { Disagreement, Vetting, disagrees, has_disagreement, is_tied }
 
 // The folder is polled, since inotify doesn't see what other machines write.
 const poll_interval = 1s
@@ -132,6 +132,38 @@ spec fn has_failed_last() -> Bool {
   }
 }
 
+// Every vetting that passed the first build has gone on to fail the last.
+spec fn has_ended_each_vetting(bench: BenchName) -> Bool {
+  after Bench.test(_, hunt, build, _, _) returned outcome {
+    not begins_vetting(hunt, bench, build, outcome) or has_failed_last()
+  }
+}
+
+spec fn begins_vetting(hunt: Hunt, bench: BenchName, build: Size, outcome: Outcome?) -> Bool {
+  build == 0
+    and outcome is some(:passed)
+    and hunt.claims.get(bench) is some(held)
+    and held.is_vetting
+}
+
+spec fn has_begun_vetting_since(bench: BenchName, over: Disagreement) -> Bool {
+  any Bench.test(_, hunt, build, _, _) returned outcome {
+    begins_vetting(hunt, bench, build, outcome) and disagrees(hunt, bench, over)
+  }
+}
+
+spec fn has_disagreed(bench: BenchName) -> Bool {
+  any Vetting.notice(_, hunt, _) returned _ { has_disagreement(hunt, bench) }
+}
+
+spec fn holds_as_vetting_asks(hunt: Hunt, bench: BenchName, next: End?) -> Bool {
+  if hunt.claims.get(bench) is some(held) {
+    held.is_vetting == (next is not none)
+      and (if next is some(:first) { held.build == 0 })
+      and (held.build == hunt.builds.size - 1) == (next is some(:last))
+  }
+}
+
 // A test is new if it could narrow the search when it began, even if it was then abandoned.
 spec fn is_new(hunt: Hunt, build: Size) -> Bool { hunt.needs().get(build) is some(:test) }
 
@@ -155,13 +187,29 @@ fn Bench.take_turns(self, must_be_vetted: Bool, first_suspicion: Suspicion) -> H
   require first_suspicion is not :failed(_)
 
   // A run that has to be vetted asks for no other build until it has passed the first and then
-  // failed the last. No other run is vetted.
+  // failed the last. Any other vetting is for a disagreement, and only that can strike.
   claim before Hunt.claim_next(_, _, _, _) {
     not must_be_vetted or (has_passed_first() and has_failed_last())
   }
 
   claim before Hunt.claim_for_vetting(_, _, end, _) {
-    must_be_vetted and (end is :last) == has_passed_first()
+    (must_be_vetted and not has_failed_last() and (end is :last) == has_passed_first())
+      or has_disagreed(@name)
+  }
+
+  claim before Bench.test(_, hunt, _, _, strikes) {
+    if strikes {
+      has_disagreed(@name) and hunt.claims.get(@name) is some(held) and held.is_vetting
+    }
+  }
+
+  // While it's tied with another bench, it asks for no build unless it has been vetted since.
+  claim before Hunt.claim_next(hunt, _, _, _) {
+    has_ended_each_vetting(@name) and every over: Disagreement {
+      if disagrees(hunt, @name, over) and is_tied(hunt, over.build) {
+        has_begun_vetting_since(@name, over)
+      }
+    }
   }
 
   // It takes no build once it has been struck.
@@ -198,6 +246,13 @@ fn Bench.take_turns(self, must_be_vetted: Bool, first_suspicion: Suspicion) -> H
   var vetting = Vetting.new(must_be_vetted)
   loop {
     invariant streak.size == attempts_in_a_row(tests_so_far())
+    invariant vetting.next is some(:last) or has_ended_each_vetting(@name)
+    invariant every over in vetting.covered { has_begun_vetting_since(@name, over) }
+    invariant if vetting.strikes { has_disagreed(@name) }
+    invariant (vetting.next is not none)
+      == (vetting.strikes or (must_be_vetted and not has_failed_last()))
+    invariant if vetting.next is some(:last) or has_failed_last() { has_passed_first() }
+    invariant if vetting.next is some(:first) and not vetting.strikes { not has_passed_first() }
     invariant suspicion == match first_suspicion {
       :untried(_) if not has_made_new_test() => first_suspicion
       :untried(suspect) if has_under_two_new_tests() and has_failed_new_test(suspect) =>
@@ -229,16 +284,27 @@ fn Bench.take_turns(self, must_be_vetted: Bool, first_suspicion: Suspicion) -> H
 
     if not hunt.benches.has(@name) { return hunt }
     if hunt.claims.get(@name) is some(held) {
+      prove holds_as_vetting_asks(hunt, @name, vetting.next)
+
       is_waiting = false
+      spec earlier_tests = tests_so_far()
       recorded = @test(hunt, held.build, streak, vetting.strikes)
+      prove tests_so_far() == earlier_tests + [recorded]
+      prove if recorded is none and vetting.next is not some(:last) {
+        has_ended_each_vetting(@name)
+      }
+
       suspicion = suspicion.after_test(hunt, held.build, recorded)
       if recorded is some(outcome) {
         if held.build == control_build and outcome is not :passed { fail Problem.broken }
         if held.build == hunt.builds.size - 1 and outcome is not :failed { fail Problem.blind }
+        prove if vetting.next is some(:last) { has_ended_each_vetting(@name) }
+        prove if vetting.next is none { has_ended_each_vetting(@name) }
         vetting.advance(hunt, @name)
         streak.add(hunt, @name, held.build, outcome)
       }
 
+      prove streak.size == attempts_in_a_row(tests_so_far())
       continue
     }
 
@@ -346,6 +412,22 @@ fn Bench.record(self, build: Size, job: Job, outcome: Outcome, streak: Streak, s
 
   claim if succeeds and streak.size >= 3 and build == 0 and outcome is not :passed {
     Hunt.remove_marks called
+  }
+
+  // With `strikes`, it strikes itself just for the opposite of a known result, and then leaves.
+  claim before Hunt.strike(hunt, name) {
+    name == @name
+      and strikes
+      and ((build == 0 and outcome is :failed)
+        or (build == hunt.builds.size - 1 and outcome is :passed))
+  }
+
+  claim every Bench.change(_, _) returned saved {
+    if strikes
+        and ((build == 0 and outcome is :failed)
+          or (build == saved.builds.size - 1 and outcome is :passed)) {
+      saved.struck_runs.has(@name) and fails
+    }
   }
 
   claim Bench.change.calls.size <= 1

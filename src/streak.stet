@@ -17,6 +17,8 @@ pub fn Streak.new() -> Streak { Streak {} }
 
 // `hunt` is as it stood when the build was claimed.
 pub fn Streak.add(edit self, hunt: Hunt, bench: BenchName, build: Size, outcome: Outcome) {
+  claim @size == if outcome is :passed | :failed { 0 } else { old @size + 1 }
+
   if outcome is :passed | :failed {
     self = Streak { follows_result: true }
     return

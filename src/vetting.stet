@@ -17,6 +17,12 @@ pub spec fn disagrees(hunt: Hunt, bench: BenchName, over: Disagreement) -> Bool 
     }
 }
 
+pub spec fn has_disagreement(hunt: Hunt, bench: BenchName) -> Bool {
+  any over: Disagreement { disagrees(hunt, bench, over) }
+}
+
+pub spec fn is_tied(hunt: Hunt, build: Size) -> Bool { hunt.standings().get(build) is some(:split) }
+
 fn disagreements(hunt: Hunt, bench: BenchName) -> List<Disagreement> {
   claim every over: Disagreement { result.has(over) == disagrees(hunt, bench, over) }
 
@@ -48,13 +54,42 @@ pub fn Vetting.new(must_be_vetted: Bool) -> Vetting {
 // A vetting covers a whole build. But after a strike that build may be tied with a newer result,
 // and the run has to be vetted again before it can break that tie.
 fn Vetting.covers(self, hunt: Hunt, over: Disagreement) -> Bool {
-  is_tied = standing_of(hunt.builds[over.build].counted()) is :split
-  if is_tied { @covered.has(over) } else { @covered.any(known => known.build == over.build) }
+  if standing_of(hunt.builds[over.build].counted()) is :split {
+    @covered.has(over)
+  } else {
+    @covered.any(known => known.build == over.build)
+  }
+}
+
+spec fn is_due(hunt: Hunt, bench: BenchName, covered: [Disagreement]) -> Bool {
+  any over: Disagreement {
+    disagrees(hunt, bench, over)
+      and ((every known in covered { known.build != over.build })
+        or (is_tied(hunt, over.build) and not covered.has(over)))
+  }
 }
 
 // Begins a vetting if there's a disagreement that none has covered. One that's half done is
 // finished first.
 pub fn Vetting.notice(edit self, hunt: Hunt, bench: BenchName) {
+  claim @covered == old @covered
+  claim if old @next is not some(:last)
+      and hunt.conclusion() is none
+      and is_due(hunt, bench, @covered) {
+    @next is some(:first) and @strikes
+  } else {
+    @next == old @next and @strikes == old @strikes
+  }
+
+  claim if @strikes and not old @strikes { has_disagreement(hunt, bench) }
+
+  // A tie keeps the hunt open, so it always has to be covered.
+  claim if @next is none {
+    every over: Disagreement {
+      if disagrees(hunt, bench, over) and is_tied(hunt, over.build) { @covered.has(over) }
+    }
+  }
+
   if @next is not some(:last)
       and disagreements(hunt, bench).any(over => not @covers(hunt, over))
       and hunt.conclusion() is none {
@@ -65,8 +100,19 @@ pub fn Vetting.notice(edit self, hunt: Hunt, bench: BenchName) {
 
 // Follows a test that didn't send the bench away. `hunt` is as it stood when the build was claimed.
 pub fn Vetting.advance(edit self, hunt: Hunt, bench: BenchName) {
+  claim every over: Disagreement {
+    @covered.has(over)
+      == ((old @covered).has(over) or (old @next is some(:first) and disagrees(hunt, bench, over)))
+  }
+
+  claim if old @next is some(:first) {
+    @next is some(:last) and @strikes == old @strikes
+  } else {
+    @next is none and not @strikes
+  }
+
   if @next is some(:first) {
-    for over in disagreements(hunt, bench) { @covered.push_unique(over) }
+    @covered += disagreements(hunt, bench).filter(over => not @covered.has(over))
     @next = :last
   } else {
     @next = none
