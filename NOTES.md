@@ -1,17 +1,22 @@
 # Notes
 
 ## Open questions
-None.
+- Should a failed vetting take back the one or two 125s that its run gave just before? The ticket
+  gives that only to a failed check, so they stay until `retry`.
 
 ## Rules that must always hold
 1. Two benches never test the same build at once, unless one of them is being vetted on it. A build
    with a result that counts is tested again only as a deliberate confirmation, which vetting is.
+   That rests on the folder: a bench whose lock is lost or removed, or whose hunt.json is replaced, may
+   lose its build before its test has stopped.
 2. A bench claims the middle of the largest stretch that nobody is testing, unless it's following
    its run's suspicion.
-3. A crashed bench, or a test that crashed or was stopped, never counts as a failing build.
+3. A crashed bench, or a test that crashed or was stopped by its bench, never counts as a failing
+   build. A test that exits with 1 when someone else stops it does count, since the bench can't tell.
 4. No build is blamed by guesswork. It's named only if it fails and the one just before it passes,
    and otherwise the report gives the whole range that's left.
-5. A pass later than a failure is flagged and retested, and no build is named while it stands.
+5. A pass later than a failure is flagged and retested, and no build is named while it stands. It
+   no longer stands once a retest finds either build untestable.
 6. A test that no longer matters is abandoned, and one that still matters isn't.
 7. A result that was saved is never lost, whichever bench crashes and whenever it does.
 8. A bench that has had three attempts in a row with neither a pass nor a failure takes no other
@@ -25,8 +30,9 @@ None.
 12. However a strike is timed, no attempt by a struck run counts toward any later answer.
 13. A strike loses no saved attempt, changes no other bench's, and never hands on a build whose test
     is still running.
-14. A wrong suspicion costs only time. If every result is right, the hunt gives the same answer with
-    it as without.
+14. A wrong suspicion costs only time. If builds stay bad once they go bad, every result is right, and
+    no build that could be tested ends up untestable, the hunt gives the same answer with it as
+    without.
 15. A run spends at most two tests on its suspicion.
 16. A result is recorded only for the build that was tested.
 17. A bench never breaks its tie with another unless its run has been vetted since they disagreed.
@@ -45,8 +51,8 @@ None.
 - The first and last builds are believed. So a test that always passes blames the last build, whose
   only evidence is "known from the start".
 - A build counts as untestable after one exit code of 125, or after three attempts that ended in a
-  crash or a timeout. Ctrl-C and abandoned tests leave no mark on it. A second Ctrl-C ends the bench
-  at once, which counts as a crash.
+  crash or a timeout. A test that's abandoned, or stopped by Ctrl-C, leaves no mark on it. A second
+  Ctrl-C ends the bench at once, which counts as a crash.
 - A bench that's been told to stop waits ten seconds for FOLDER/lock to record a finished test, and
   ten to leave. If it doesn't get it, the result is lost, and the bench counts as crashed.
 - A stretch ends at a claimed build, an untestable one, or one that this bench has already tried.
@@ -56,7 +62,8 @@ None.
 - A result whose retest finds the build untestable is set aside. The report lists every result that
   was set aside or outvoted.
 - A result that arrives after the search has moved on is kept. If it contradicts an answer, the hunt
-  reopens. So a bench waits up to three seconds at the end for those that are still testing.
+  reopens. So a bench waits up to three seconds at the end for those that are still testing. It then
+  gives its answer with no word of them.
 - Each run of `work` counts toward its check of itself from none, even under an old name. So if a
   broken bench is stopped before its check has ended, up to three of its attempts stay.
 - An abandoned test neither counts toward a bench's check of itself nor starts the count again.

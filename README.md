@@ -17,7 +17,7 @@ that the builds went bad at 317:
 
 | Command | What it does |
 |-|-|
-| `start FOLDER BUILDS` | Begins a hunt. BUILDS is a file, or `-`, with a name on each line, oldest first. The first has to be known to work, and the last to fail. With `--confirm`, the builds on each side of the answer are tested twice. With `--vet`, every bench is vetted as it joins. |
+| `start FOLDER BUILDS` | Begins a hunt. BUILDS is a file, or `-`, with a name on each line, oldest first. The first has to be known to work, and the last to fail. With `--confirm`, the builds on each side of the answer are tested twice, unless one is the first or the last, which are believed. With `--vet`, every bench is vetted as it joins. |
 | `work FOLDER PROGRAM ARGUMENT...` | Joins as a bench until the hunt is over, and then prints the answer, with any "Contradiction:" and "Set aside:" lines that `report` would give. `--name` defaults to the host's name. `--timeout 20m` limits each test. `--suspect BUILD` tries that build first. |
 | `report FOLDER` | Gives the answer so far, any contradiction, what each bench is doing, and every result. |
 | `retry FOLDER` | Reopens the untestable builds, for when you've mended whatever was in their way. |
@@ -26,6 +26,10 @@ that the builds went bad at 317:
 `work` and `report` exit with 0 if the first bad build was named, 3 if only a range was, and 4 if a
 contradiction survived its retests. `report` exits with 5 while the search goes on. 1 is an error,
 and 2 is a wrong command line.
+
+An exit code of 0 doesn't rule out doubt. If a contradicting result's retest finds its build
+untestable, only a "Set aside:" line shows it. And `work` waits just three seconds at the end for other
+benches' tests, so a later result can still reopen the hunt. Run `report` once they've all gone.
 
 If a hunt stands still, look in the report for an idle bench that's `waiting, with 2 left to it`. That
 names the earliest build that needs a test or a retest, that nobody holds, and that another bench in
@@ -43,8 +47,9 @@ ordinary attempts, and the bench then carries on as usual. No other bench or lat
 
 Vetting and retests still come first. If the suspect is already known to fail, the bench begins with
 the build before it. It passes over either build if that has a result, is untestable, can't narrow the
-search, or is held by another bench or left to one. A name that isn't in the list is an error, and the
-bench doesn't join.
+search, or is held by another bench or left to one, and doesn't say that it has. A name that isn't in
+the list is an error, and the bench doesn't join. If the builds went bad more than once, a suspicion
+may find another of those places.
 
 ## The test command
 
@@ -52,7 +57,9 @@ Everything after PROGRAM reaches the test unchanged. The bench's own options go 
 either side of FOLDER, and `--` may end them.
 
 The test gets the build's name as its last argument and in `$HUNT_BUILD`, and the bench's in
-`$HUNT_BENCH`. Its output goes in FOLDER/logs, and it has no input and can't use the terminal.
+`$HUNT_BENCH`. It has no input and can't use the terminal. Its output goes in
+FOLDER/logs/POSITION-BENCH.log, where the first build's position is 0. All of a bench's attempts on a
+build share that file, and `> /dev/stderr` empties it, so write `>&2`.
 
 | It ends with | Which means |
 |-|-|
@@ -65,10 +72,12 @@ After three attempts in a row with neither a pass nor a failure, a bench checks 
 build. If that passes, it carries on. Otherwise it leaves with an error. If its run never had a pass
 or a failure, all three attempts are removed, so that their builds are open again. That means that a
 build which breaks the camera in a run's first test is handed out again. A run that had a result loses
-only its 125s, since a build may have broken its camera. Earlier runs' attempts stay.
+only its 125s, since a build may have broken its camera, so its crashes can still leave a range until
+`retry`. Earlier runs' attempts stay.
 
 **A hunt may still end on a broken bench's crashes or 125s** before that bench has checked itself, as
-when only a few builds were left. Mend the bench, run `retry`, and start `work` again.
+when only a few builds were left, or when it crashes on all three retests of a sound bench's result.
+Mend the bench, run `retry`, and start `work` again.
 
 To stop a test, the bench sends SIGTERM to it and to all that it started, and SIGKILL after `--grace`
 (10s). That happens even if the bench itself is killed, and to whatever a test leaves running. **If
@@ -123,6 +132,10 @@ A bench is known to be alive by its `flock`, so the folder's locks have to reach
 as on NFS 4 but not with `nolock`. No network file system has been tested. On one, a bench that's
 cut off for long enough loses its lock. Its build may then go to another while its old test is still
 running, and it stops without a result once it's back in touch.
+
+Don't remove FOLDER/benches/NAME while that bench is at work, or its build may go to another before its
+test has stopped. `work` stops with an error if FOLDER/logs has been removed, or is a link out of the
+folder.
 
 If you put back a copy of hunt.json that doesn't give a bench the build that it's testing, it stops
 the test with the usual grace, records nothing, and leaves with an error. Until that test has gone,
@@ -225,9 +238,9 @@ system and the words on the screen.
   copy with no trace of what was struck. The number that `strike` prints is tested on examples.
 - **With real processes, by the scripts in test/:** that a build waits until its test has gone,
   whichever of the bench, the test and its tracker is killed; that what a test leaves running is
-  stopped, and doesn't cost it its result, and nor does a later signal to the bench; that a test which uses the terminal is stopped; that a
-  struck bench keeps its build until its test has gone; twelve benches at once; and the modes of the
-  folder's files under `umask 002` and `077`.
+  stopped, and doesn't cost it its result, and nor does a later signal to the bench; that a test which
+  uses the terminal is stopped; that a struck bench keeps its build until its test has gone; twelve
+  benches at once; and the modes of the folder's files under `umask 002` and `077`.
 - **Checked as it runs:** the shared state, each time that it's read, for bad names, for a claim on no
   build, for two claims on one apart from vetting, and for an attempt that counts for a struck run.
 - **Not tried:** a network file system, `sudo` in a test, and benches that really run as different
