@@ -961,28 +961,77 @@ data Shift { member: Member, has_suspect: Bool, turns: List<Turn> }
 type Shifts = List<Shift> where it.size <= 4
 type LastBuild = Int where 2 <= it <= 40
 
-// Adds a shift's attempts to `kept`, and returns whether its bench has to leave as broken.
-fn follow_shift(shift: Shift, tested: [Text], edit kept: List<(Text, Attempt)>) -> Bool {
-  var in_a_row = 0, has_result = false, is_broken = false
+// The builds before `last` where the bench has a result that counts, and another has the opposite.
+fn disputed_by(bench: Str, last: Str, kept: [(Text, Attempt)]) -> List<Text> {
+  var found = List<Text>()
+  for (build, ours) in kept {
+    if build == "0" or build == last or ours.bench != bench or ours.is_struck { continue }
+    for (other, theirs) in kept {
+      if other != build or theirs.bench == bench or theirs.is_struck { continue }
+      if (ours.outcome, theirs.outcome) is (:passed, :failed) | (:failed, :passed) {
+        found.push(build)
+      }
+    }
+  }
+
+  found
+}
+
+// Adds a shift's attempts to `kept`, and returns the error that its bench has to leave with, if
+// any.
+fn follow_shift(
+  shift: Shift,
+  last: Str,
+  tested: [Text],
+  edit kept: List<(Text, Attempt)>,
+) -> Text? {
+  bench = shift.member.name
+  var in_a_row = 0, has_result = false, parting: Text? = none
+  var vetting = List<Text>(), covered = List<Text>(), may_be_struck = false
+  if kept.any(((_, attempt)) => attempt.bench == bench and attempt.is_struck) {
+    vetting = ["0", last]
+  }
+
   for index, build in tested {
-    expect not is_broken
-    expect (build == "0") == (in_a_row == 3)
+    expect parting is none
+    disputed = disputed_by(bench, last, kept)
+    if disputed.any(name => not covered.has(name)) {
+      vetting = ["0", last]
+      covered = disputed
+      may_be_struck = true
+    }
+
+    is_vetting = not vetting.is_empty()
+    if is_vetting {
+      expect build == vetting.remove(0)
+    } else {
+      expect (build == "0") == (in_a_row == 3) and build != last
+    }
 
     outcome = shift.turns.get(index)?.outcome else Outcome.untestable
-    is_broken = build == "0" and outcome is not :passed
-    if is_broken {
+    if build == "0" and outcome is not :passed { parting = seems_broken }
+    if build == last and outcome is not :failed { parting = cannot_see }
+    if parting is not none and not is_vetting {
       three = kept.split_off(kept.size - 3)
       if has_result {
         kept.append(three.filter(((_, attempt)) => attempt.outcome is not :untestable))
       }
     }
 
-    kept.push((build, Attempt { bench: shift.member.name, outcome }))
+    kept.push((build, Attempt { bench, outcome }))
     in_a_row = if outcome is :passed | :failed { 0 } else { in_a_row + 1 }
-    if outcome is :passed | :failed { has_result = true }
+    if outcome is :passed | :failed {
+      has_result = true
+      if parting is not none and is_vetting and may_be_struck {
+        parting = if build == "0" { struck_as_broken } else { struck_as_blind }
+        for edit entry in kept {
+          if entry.1.bench == bench { entry.1.is_struck = true }
+        }
+      }
+    }
   }
 
-  is_broken
+  parting
 }
 
 test "whenever a bench breaks, it finds out after three attempts, and takes back just what it should" (
@@ -1002,8 +1051,8 @@ test "whenever a bench breaks, it finds out after three attempts, and takes back
       bench = run_command("work cam --name {shift.member.name} {suspect} --timeout 2s camera-test")
 
       tested = Lab.started.map(line => copy line.trim_prefix("{shift.member.name} "))
-      if follow_shift(shift, tested, edit kept) {
-        expect bench.exit_code == 1 and bench.stdout == "" and bench.stderr.ends_with(seems_broken)
+      if follow_shift(shift, "{last}", tested, edit kept) is some(parting) {
+        expect bench.exit_code == 1 and bench.stdout == "" and bench.stderr.ends_with(parting)
       } else {
         expect bench.exit_code is 0 | 3 | 4
       }
@@ -1991,7 +2040,9 @@ test "whatever is wrong with the benches, one that disagrees is vetted before it
     var vetted = copy at_first, earlier = saved_hunt()
     benches = Member.all.map(member => start_command("work cam --name {member.name} camera-test"))
     while benches.any(bench => bench.exit_code() is none) {
-      wait(200ms)  // Every build is held for longer than this.
+      seen = copy_of_hunt()
+      wait(8ms)  // A change takes longer than this, so each is seen by itself.
+      if copy_of_hunt() == seen { continue }
       hunt = saved_hunt()
       for at, member in Member.all {
         held = hunt.claims.get(member.name) else continue
@@ -1999,7 +2050,6 @@ test "whatever is wrong with the benches, one that disagrees is vetted before it
         if earlier.claims.get(member.name) == held { continue }
         if held.build == 0 {
           expect open.any(quarrel => not vetted[at].has(quarrel))
-            or hunt.struck_names != earlier.struck_names
           at_first[at] = open
         } else if held.build == 8 {
           vetted[at].extend(at_first[at])
