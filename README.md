@@ -166,10 +166,10 @@ These rules are about the hunt as it's saved in hunt.json.
   Vetting and a bench's check of itself are wanted until the hunt is over.
 - A bench turns to checking itself just when its run has had three attempts in a row with neither a
   pass nor a failure, unless vetting comes first. If it fails that check, it takes no more builds.
-- A run has to be vetted as it joins if the hunt has `--vet`, or its name has been struck. It
-  then takes no other build until it has itself passed the first and then failed the last, and none
-  at all if either ends another way. It's given those two unless the hunt is over. A run is otherwise
-  vetted only once it has seen a disagreement of its own.
+- A run has to be vetted as it joins if the hunt has `--vet`, or its name has been struck. It then
+  takes no other build until it has itself passed the first and then failed the last, and none at all
+  if either ends another way. It's given those two unless the hunt is over. A run is otherwise vetted
+  only once it has seen a disagreement of its own.
 - While a bench is tied with another, it asks for no build between the first and the last unless its
   run has passed the first, and then failed the last, since they disagreed. That a disagreement which
   isn't a tie gets it vetted too, and just once, is only tested.
@@ -231,9 +231,9 @@ system and the words on the screen.
   benches that break at any point with a model of their checks, and of the attempts that are kept. A
   third strikes benches at generated moments, one of which gives wrong results. A fourth compares the
   answers with and without generated suspicions. A fifth puts back a copy of hunt.json at generated
-  moments, a sixth watches the vetting of benches with generated faults, and a seventh passes generated
-  words to the test. Examples show that an unknown suspect changes
-  nothing, and that a suspicion stays with its run.
+  moments, a sixth watches the vetting of benches with generated faults, and a seventh passes
+  generated words to the test. Examples show that an unknown suspect changes nothing, and that a
+  suspicion stays with its run.
 - **On generated hunts:** that the answer, its doubts and each bench's next build are the same as in a
   copy with no trace of what was struck. The number that `strike` prints is tested on examples.
 - **With real processes, by the scripts in test/:** that a build waits until its test has gone,
