@@ -104,6 +104,7 @@ fn wait_for_exit(pid: Int) -> Bool {
   ProcessControl.wait_for_exit(pid, start_time) is :exited
 }
 
+// Waits for the test or stops it, and returns once its build is safe to hand on.
 fn Tester.see_out<E>(
   self,
   child: exec.Child,
