@@ -2037,7 +2037,7 @@ test "whatever is wrong with the benches, one that disagrees is vetted before it
     // Each bench's quarrels when it last held the first build, and those that it was then vetted
     // for.
     var at_first = List.filled(3, List<(Int, Text)>())
-    var vetted = copy at_first, earlier = saved_hunt()
+    var vetted = copy at_first, held_first = [false; 3], earlier = saved_hunt()
     benches = Member.all.map(member => start_command("work cam --name {member.name} camera-test"))
     while benches.any(bench => bench.exit_code() is none) {
       seen = copy_of_hunt()
@@ -2049,7 +2049,8 @@ test "whatever is wrong with the benches, one that disagrees is vetted before it
         open = quarrels(hunt, member.name)
         if earlier.claims.get(member.name) == held { continue }
         if held.build == 0 {
-          expect open.any(quarrel => not vetted[at].has(quarrel))
+          // A vetting that's abandoned is made again, even if its quarrel has gone.
+          expect held_first[at] or open.any(quarrel => not vetted[at].has(quarrel))
           at_first[at] = open
         } else if held.build == 8 {
           vetted[at].extend(at_first[at])
@@ -2061,6 +2062,8 @@ test "whatever is wrong with the benches, one that disagrees is vetted before it
             }
           }
         }
+
+        held_first[at] = held.build == 0
       }
 
       earlier = hunt
