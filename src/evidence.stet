@@ -38,7 +38,7 @@ pub fn count(attempts: [Attempt], outcome: Outcome) -> Size {
   attempts.count(attempt => attempt.outcome == outcome)
 }
 
-// The claims do their own counting, with the numbers in NOTES.md, so that they don't share a slip
+// The claims do their own counting, with the numbers in README.md, so that they don't share a slip
 // in the table or the constants above.
 pub spec fn passes_in(attempts: [Attempt]) -> Int {
   attempts.count(attempt => attempt.outcome is :passed)
