@@ -2273,3 +2273,83 @@ test "a waiting bench doesn't take a build just because a copy of the hunt gives
     expect Lab.started == ["left 2"] and saved_hunt().claims.is_empty()
   })
 }
+
+test "a timeout and a 125 leave a range, which a retry narrows to one build" with scenarios {
+  with_machine(() => {
+    expect run_command("start cam -", input: "1\n\n 2 \n2\n3\n")
+      == refusal("line 4: this build is already in the list")
+    expect run_command("start cam -", input: "1\n\n 2 \n3\r\n4\n5")
+      == CommandResult { stdout: "Hunting through 5 builds. 1 works, and 5 doesn't.\n" }
+    refused = run_command("work cam --name left")
+    expect refused.exit_code == 2 and refused.stdout == "" and refused.stderr.contains("PROGRAM")
+
+    Lab.first_bad = "4"
+    Lab.script = [Behavior { takes: 8s, exit_code: 0 }]  // This is the first test of 3.
+    for (build, code) in [("2", 0), ("3", 125), ("4", 1)] {
+      Lab.quirks[build] = Behavior { takes: 0s, exit_code: u8(code) }
+    }
+
+    range = "The first bad build is one of the 2 from 3 to 4. "
+      + "2 passes and 4 fails, and no build between them could be tested.\n"
+    left = run_command("work cam --name left --timeout 1s -- camera-test")
+    expect left.exit_code == 3 and left.stdout == range
+    expect run_command("report cam") == CommandResult {
+      exit_code: 3,
+      stdout: """
+        {range}
+        BUILD  STANDING    ATTEMPTS
+        1      good        known from the start
+        2      good        passed on left
+        3      untestable  timed out on left, untestable on left
+        4      bad         failed on left
+        5      bad         known from the start
+
+        """,
+    }
+
+    Lab.quirks.clear()
+    expect run_command("retry cam") == CommandResult { stdout: "1 build can be tried again.\n" }
+    mended = run_command("work --name left cam camera-test 4 -gt")
+    expect mended.exit_code == 0
+    expect mended.stdout == "The first bad build is 4. The last good one is 3.\n"
+  })
+}
+
+test "a saved hunt whose contradiction stands is reported with no build blamed" with scenarios {
+  saved = `{"builds":[{"name":"1","attempts":[]},`
+    + `{"name":"2","attempts":[{"bench":"a","outcome":"failed"},{"bench":"b","outcome":"failed"}]},`
+    + `{"name":"3","attempts":[{"bench":"b","outcome":"passed"},{"bench":"a","outcome":"passed"}]},`
+    + `{"name":"4","attempts":[]}]}`
+  with_hunt(() => {
+    write_file("cam/hunt.json", saved)
+    expect run_command("report cam") == CommandResult {
+      exit_code: 4,
+      stdout: """
+        No build is blamed, because the results contradict each other even after retests. The earliest failure is 2, and the last pass before it is 1.
+
+        Contradiction: 2 failed, but the later 3 passed.
+
+        BUILD  STANDING  ATTEMPTS
+        1      good      known from the start
+        2      bad       failed on a, failed on b
+        3      good      passed on b, passed on a
+        4      bad       known from the start
+
+        """,
+    }
+  })
+}
+
+test "a bench that passes the last build leaves unstruck, if a longer list has replaced the hunt"
+    with scenarios {
+  with_hunt(() => {
+    plant_tie("b4", "a", "b")
+    Lab.quirks["a"] = Behavior { exit_code: 0 }
+    bench = join("a")
+    wait_for(1m, () => Lab.started.has("a b8"))
+    longer = copy_of_hunt().replace(`],"benches"`, `,{"name":"b9"}],"benches"`)
+    write_file("cam/hunt.json", longer.replace(`,"is_vetting":true`, ""))
+    expect bench.wait_for_exit(1m) == 1 and bench.stderr().ends_with(cannot_see)
+    expect saved_hunt().struck_names == []
+  })
+}
