@@ -3,7 +3,7 @@ import io
 import tasks
 import ./evidence { Outcome }
 import ./folder { Folder, Seat }
-import ./hunt { End, Hunt, control_build }
+import ./hunt { End, Hunt }
 import ./names { BenchName, BuildName }
 import ./report
 import ./streak { Streak }
@@ -218,7 +218,7 @@ fn Bench.take_turns(self, must_be_vetted: Bool, first_suspicion: Suspicion) -> H
   // After three attempts in a row with neither a pass nor a failure, it only asks for the first
   // build.
   claim before Hunt.claim_next(_, _, _, _) { attempts_in_a_row(tests_so_far()) < 3 }
-  claim before Hunt.claim_control(_, _, _) { attempts_in_a_row(tests_so_far()) >= 3 }
+  claim before Hunt.claim_for_check(_, _, _) { attempts_in_a_row(tests_so_far()) >= 3 }
 
   // It asks for nothing more once a check or its vetting has failed.
   claim before Bench.change(_, _) {
@@ -269,7 +269,7 @@ fn Bench.take_turns(self, must_be_vetted: Bool, first_suspicion: Suspicion) -> H
       if vetting.next is some(end) {
         hunt.claim_for_vetting(@name, end, now)
       } else if streak.calls_for_check() {
-        hunt.claim_control(@name, now)
+        hunt.claim_for_check(@name, now)
       } else {
         _ = hunt.claim_next(@name, now, suspicion.next_build(hunt))
       }
@@ -296,8 +296,11 @@ fn Bench.take_turns(self, must_be_vetted: Bool, first_suspicion: Suspicion) -> H
 
       suspicion = suspicion.after_test(hunt, held.build, recorded)
       if recorded is some(outcome) {
-        if held.build == control_build and outcome is not :passed { fail Problem.broken }
-        if held.build == hunt.builds.size - 1 and outcome is not :failed { fail Problem.blind }
+        if hunt.end_at(held.build) is some(:first) and outcome is not :passed {
+          fail Problem.broken
+        }
+
+        if hunt.end_at(held.build) is some(:last) and outcome is not :failed { fail Problem.blind }
         prove if vetting.next is some(:last) { has_ended_each_vetting(@name) }
         prove if vetting.next is none { has_ended_each_vetting(@name) }
         vetting.advance(hunt, @name)
@@ -318,15 +321,15 @@ fn Bench.take_turns(self, must_be_vetted: Bool, first_suspicion: Suspicion) -> H
 }
 
 // If a check is due when a vetting begins, one test of the first build does for both.
-fn is_failed_check(streak: Streak, build: Size, outcome: Outcome) -> Bool {
-  streak.calls_for_check() and build == control_build and outcome is not :passed
+fn is_failed_check(streak: Streak, end: End?, outcome: Outcome) -> Bool {
+  streak.calls_for_check() and end is some(:first) and outcome is not :passed
 }
 
 // The build whose known result this is the opposite of, if it's either of them.
 fn wrong_end(hunt: Hunt, build: Size, outcome: Outcome) -> End? {
   match outcome {
-    :failed if build == control_build => :first
-    :passed if build == hunt.builds.size - 1 => :last
+    :failed if hunt.end_at(build) is some(:first) => :first
+    :passed if hunt.end_at(build) is some(:last) => :last
     else => none
   }
 }
@@ -439,7 +442,7 @@ fn Bench.record(self, build: Size, job: Job, outcome: Outcome, streak: Streak, s
     if strikes and wrong_end(hunt, build, outcome) is some(end) {
       _ = hunt.strike(@name)
       struck_on = end
-    } else if is_failed_check(streak, build, outcome) {
+    } else if is_failed_check(streak, hunt.end_at(build), outcome) {
       hunt.remove_marks(@name, streak.marks)
     }
   })

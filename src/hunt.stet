@@ -6,10 +6,8 @@ import ./names { BenchName, BuildName }
 import ./search { Conclusion, Need, Standings }
 import ./stretch
 
-// The first build is known to work, so a bench in doubt tests it to check itself.
-pub const control_build = 0
-
-// A bench is vetted on the two builds whose results are known.
+// The two builds whose results are known: the first works, and the last fails. A bench checks
+// itself on the first, and is vetted on both.
 pub type End = first | last
 
 pub data Build { name: BuildName, attempts: List<Attempt> = [] }
@@ -144,6 +142,20 @@ pub fn Hunt.position_of(self, name: BuildName) -> Size {
   @builds.find_where(build => build.name == name) else fail UnknownBuild { name }
 }
 
+// Code finds the ends by these two alone. Claims write the positions out, so that they don't share
+// a slip here.
+pub fn Hunt.position_of_end(self, end: End) -> Size {
+  match end {
+    :first => 0
+    :last => @builds.size - 1
+  }
+}
+
+pub fn Hunt.end_at(self, build: Size) -> End? {
+  if build == @position_of_end(:first) { return :first }
+  if build == @position_of_end(:last) { :last } else { none }
+}
+
 pub fn Hunt.standings(self) -> Standings {
   claim result.size == @builds.size
   claim every build in 1..@builds.size - 1 {
@@ -151,8 +163,8 @@ pub fn Hunt.standings(self) -> Standings {
   }
 
   var standings = @builds.map(build => standing_of(build.counted()))
-  standings[0] = :good
-  standings[standings.size - 1] = :bad
+  standings[@position_of_end(:first)] = :good
+  standings[@position_of_end(:last)] = :bad
   standings
 }
 
@@ -215,7 +227,7 @@ pub fn Hunt.is_waiting_for(self, bench: BenchName) -> Bool {
   }
 
   held = @claims.get(bench) else return false
-  if held.build == control_build or held.is_vetting {
+  if @end_at(held.build) is some(:first) or held.is_vetting {
     @conclusion() is none
   } else {
     @needs()[held.build] is not :nothing
@@ -256,7 +268,7 @@ pub fn Hunt.claim_next(edit self, bench: BenchName, now: Moment, suspect: Size? 
 }
 
 // Does nothing if the hunt is over, or while another bench is checking itself.
-pub fn Hunt.claim_control(edit self, bench: BenchName, now: Moment) {
+pub fn Hunt.claim_for_check(edit self, bench: BenchName, now: Moment) {
   claim every name, held in @claims {
     (old @claims).get(name) == held or (name == bench and held.build == 0)
   }
@@ -268,8 +280,9 @@ pub fn Hunt.claim_control(edit self, bench: BenchName, now: Moment) {
     @claims.get(bench) == Claim { build: 0, since: now }
   }
 
-  if @conclusion() is none and not @is_claimed(control_build) {
-    @claims[bench] = Claim { build: control_build, since: now }
+  build = @position_of_end(:first)
+  if @conclusion() is none and not @is_claimed(build) {
+    @claims[bench] = Claim { build, since: now }
   }
 }
 
@@ -286,8 +299,7 @@ pub fn Hunt.claim_for_vetting(edit self, bench: BenchName, end: End, now: Moment
   }
 
   if @conclusion() is none {
-    build = if end is :first { control_build } else { @builds.size - 1 }
-    @claims[bench] = Claim { build, since: now, is_vetting: true }
+    @claims[bench] = Claim { build: @position_of_end(end), since: now, is_vetting: true }
   }
 }
 

@@ -122,7 +122,7 @@ test "a retry keeps every pass and failure" {
 
 test "benches take turns to check themselves, and can't change the first build's standing" {
   var hunt = hunt_to(4, ["a", "b"])
-  for bench in ["a", "b"] { hunt.claim_control(bench, Moment.epoch()) }
+  for bench in ["a", "b"] { hunt.claim_for_check(bench, Moment.epoch()) }
   expect hunt.is_waiting_for("a") and not hunt.claims.has("b")
   hunt.finish("a", :failed)
   expect hunt.standings()[0] == :good and hunt.next("b") == 2
@@ -131,9 +131,9 @@ test "benches take turns to check themselves, and can't change the first build's
 test "any number of benches are vetted on one build, even while another checks itself" {
   var hunt = hunt_to(4, ["a", "b", "c", "d", "e"])
   hunt.claim_for_vetting("a", :first, Moment.epoch())
-  hunt.claim_control("b", Moment.epoch())
+  hunt.claim_for_check("b", Moment.epoch())
   hunt.claim_for_vetting("c", :first, Moment.epoch())
-  hunt.claim_control("d", Moment.epoch())
+  hunt.claim_for_check("d", Moment.epoch())
   expect hunt.claims.keys() == ["a", "b", "c"]
 
   for bench in ["d", "e"] { hunt.claim_for_vetting(bench, :last, Moment.epoch()) }

@@ -2,7 +2,7 @@
 import time
 import unicode
 import ./evidence { Attempt, Outcome, Standing }
-import ./hunt { Hunt, control_build }
+import ./hunt { Hunt }
 import ./names { BenchName }
 import ./search
 
@@ -94,7 +94,7 @@ pub fn activity(hunt: Hunt, bench: BenchName, build: Size) -> Text {
   name = hunt.builds[build].name
   if not hunt.is_waiting_for(bench) { return "abandoning {name}" }
   if hunt.claims.get(bench) is some(held) and held.is_vetting { return "vetting itself on {name}" }
-  if build == control_build { return "checking itself on {name}" }
+  if hunt.end_at(build) is some(:first) { return "checking itself on {name}" }
   if hunt.needs()[build] is :retest { "retesting {name}" } else { "testing {name}" }
 }
 
@@ -103,7 +103,7 @@ fn results(hunt: Hunt) -> Text {
   for position, standing in hunt.standings() {
     build = hunt.builds[position]
     var notes = build.attempts.map(attempt_note)
-    if position == 0 or position == hunt.builds.size - 1 { notes.insert(0, "known from the start") }
+    if hunt.end_at(position) is not none { notes.insert(0, "known from the start") }
     if not notes.is_empty() {
       rows.push([build.name, describe(standing), notes.join(", ")])
     }

@@ -1,6 +1,6 @@
 // When one run of a bench is vetted. It's never saved, so no run can rest on another's vetting.
 import ./evidence { Attempt, Outcome, standing_of }
-import ./hunt { End, Hunt, control_build }
+import ./hunt { End, Hunt }
 import ./names { BenchName }
 
 // Another bench's result that's the opposite of one of this bench's. `rival` is its place among the
@@ -27,7 +27,7 @@ fn disagreements(hunt: Hunt, bench: BenchName) -> List<Disagreement> {
   claim every over: Disagreement { result.has(over) == disagrees(hunt, bench, over) }
 
   var found = List<Disagreement>()
-  for build in 1..hunt.builds.size - 1 {
+  for build in hunt.position_of_end(:first) + 1..hunt.position_of_end(:last) {
     results = hunt.builds[build].results()
     for rival, theirs in results {
       if theirs.bench == bench or theirs.is_struck { continue }
