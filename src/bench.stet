@@ -23,12 +23,22 @@ pub const time_to_leave = 10s
 
 type Bench { name: BenchName, folder: Folder, seat: Seat, tester: Tester }
 
-pub type Problem = lost_seat | interrupted | broken | blind | struck | struck_in_vetting(End)
+// A build as it was when the bench claimed it. The saved hunt may have been replaced since.
+data ClaimedBuild { position: Size, name: BuildName }
+
+pub type Problem =
+  | lost_seat   // Its lock has gone, or the hunt doesn't list it.
+  | lost_build  // The hunt no longer gives it the build that it's testing.
+  | interrupted
+  | broken
+  | blind
+  | struck
+  | struck_in_vetting(End)
 
 pub Problem is Shown {
   fn text(self) -> LogLine {
     match self {
-      :lost_seat =>
+      :lost_seat | :lost_build =>
         "this bench is no longer in the hunt. Its lock was lost, or the hunt was replaced"
       :broken => "this bench seems broken, since it can't pass the build that's known to work"
       :blind =>
@@ -90,8 +100,8 @@ fn Bench.check_not_struck(self, hunt: Hunt) {
 }
 
 // A copy of the hunt that's put back during a test may give this bench another build, or none.
-fn Bench.check_claim(self, hunt: Hunt, build: Size, job: Job) {
-  if not hunt.gives(@name, build, job.build) { fail Problem.lost_seat }
+fn Bench.check_claim(self, hunt: Hunt, build: ClaimedBuild) {
+  if not hunt.gives(@name, build.position, build.name) { fail Problem.lost_build }
 }
 
 fn Bench.change<E>(self, apply: fn(edit Hunt) fails E) -> Hunt {
@@ -101,11 +111,11 @@ fn Bench.change<E>(self, apply: fn(edit Hunt) fails E) -> Hunt {
   })
 }
 
-fn Bench.look(self, build: Size, job: Job) -> Hunt {
+fn Bench.look(self, build: ClaimedBuild) -> Hunt {
   hunt = @folder.look()
   @check_seat(hunt)
   @check_not_struck(hunt)
-  @check_claim(hunt, build, job)
+  @check_claim(hunt, build)
   hunt
 }
 
@@ -124,18 +134,22 @@ spec fn attempts_in_a_row(tests: [Outcome?]) -> Int {
 
 spec fn tests_so_far() -> [Outcome?] { Bench.test.calls.map(call => call.result else none) }
 
-spec fn has_passed_first() -> Bool { Bench.test(_, _, 0, _, _) returned some(:passed) }
+spec fn has_passed_first() -> Bool {
+  any Bench.test(_, _, build, _, _) returned outcome {
+    build.position == 0 and outcome is some(:passed)
+  }
+}
 
 spec fn has_failed_last() -> Bool {
   any Bench.test(_, hunt, build, _, _) returned outcome {
-    build == hunt.builds.size - 1 and outcome is some(:failed)
+    build.position == hunt.builds.size - 1 and outcome is some(:failed)
   }
 }
 
 // Every vetting that passed the first build has gone on to fail the last.
 spec fn has_ended_each_vetting(bench: BenchName) -> Bool {
   after Bench.test(_, hunt, build, _, _) returned outcome {
-    not begins_vetting(hunt, bench, build, outcome) or has_failed_last()
+    not begins_vetting(hunt, bench, build.position, outcome) or has_failed_last()
   }
 }
 
@@ -148,7 +162,7 @@ spec fn begins_vetting(hunt: Hunt, bench: BenchName, build: Size, outcome: Outco
 
 spec fn has_begun_vetting_since(bench: BenchName, over: Disagreement) -> Bool {
   any Bench.test(_, hunt, build, _, _) returned outcome {
-    begins_vetting(hunt, bench, build, outcome) and disagrees(hunt, bench, over)
+    begins_vetting(hunt, bench, build.position, outcome) and disagrees(hunt, bench, over)
   }
 }
 
@@ -168,18 +182,18 @@ spec fn holds_as_vetting_asks(hunt: Hunt, bench: BenchName, next: End?) -> Bool 
 spec fn is_new(hunt: Hunt, build: Size) -> Bool { hunt.needs().get(build) is some(:test) }
 
 spec fn has_made_new_test() -> Bool {
-  any Bench.test(_, hunt, build, _, _) returned _ { is_new(hunt, build) }
+  any Bench.test(_, hunt, build, _, _) returned _ { is_new(hunt, build.position) }
 }
 
 spec fn has_under_two_new_tests() -> Bool {
   after Bench.test(_, hunt, build, _, _) returned _ {
-    not (is_new(hunt, build) and has_made_new_test())
+    not (is_new(hunt, build.position) and has_made_new_test())
   }
 }
 
 spec fn has_failed_new_test(suspect: Size) -> Bool {
   any Bench.test(_, hunt, build, _, _) returned outcome {
-    build == suspect and is_new(hunt, build) and outcome is some(:failed)
+    build.position == suspect and is_new(hunt, build.position) and outcome is some(:failed)
   }
 }
 
@@ -223,8 +237,8 @@ fn Bench.take_turns(self, must_be_vetted: Bool, first_suspicion: Suspicion) -> H
   // It asks for nothing more once a check or its vetting has failed.
   claim before Bench.change(_, _) {
     every Bench.test(_, hunt, build, _, _) returned outcome {
-      (build != 0 or outcome is none | some(:passed))
-        and (build != hunt.builds.size - 1 or outcome is none | some(:failed))
+      (build.position != 0 or outcome is none | some(:passed))
+        and (build.position != hunt.builds.size - 1 or outcome is none | some(:failed))
     }
   }
 
@@ -288,7 +302,8 @@ fn Bench.take_turns(self, must_be_vetted: Bool, first_suspicion: Suspicion) -> H
 
       is_waiting = false
       spec earlier_tests = tests_so_far()
-      recorded = @test(hunt, held.build, streak, vetting.strikes)
+      build = ClaimedBuild { position: held.build, name: hunt.builds[held.build].name }
+      recorded = @test(hunt, build, streak, vetting.strikes)
       prove tests_so_far() == earlier_tests + [recorded]
       prove if recorded is none and vetting.next is not some(:last) {
         has_ended_each_vetting(@name)
@@ -335,9 +350,11 @@ fn wrong_end(hunt: Hunt, build: Size, outcome: Outcome) -> End? {
 }
 
 // Returns none if the test was abandoned.
-fn Bench.test(self, hunt: Hunt, build: Size, streak: Streak, strikes: Bool) -> Outcome? {
+fn Bench.test(self, hunt: Hunt, build: ClaimedBuild, streak: Streak, strikes: Bool) -> Outcome? {
+  proved require hunt.gives(@name, build.position, build.name)
+
   // A bench records a result only if its test ended by itself, with that exit code.
-  claim before Bench.record(_, _, _, outcome, _, _) {
+  claim before Bench.record(_, _, outcome, _, _) {
     (if outcome is :passed { last Tester.run returned some(:exited(0)) })
       and (if outcome is :untestable { last Tester.run returned some(:exited(125)) })
       and (if outcome is :failed { last Tester.run returned some(:exited(1)) })
@@ -357,26 +374,28 @@ fn Bench.test(self, hunt: Hunt, build: Size, streak: Streak, strikes: Bool) -> O
     after Tester.run(_, _, _, _) returned some(_) { Bench.record returned _ }
   }
 
-  claim before Tester.run(_, job, _, _) { job.build == hunt.builds[build].name }
-  claim before Bench.record(_, tested, _, _, earlier, may_strike) {
+  claim before Tester.run(_, job, _, _) { job.build == build.name }
+  claim before Bench.record(_, tested, _, earlier, may_strike) {
     tested == build and earlier == streak and may_strike == strikes
   }
 
   // It returns what it recorded.
   claim if succeeds {
     if result is some(outcome) {
-      Bench.record(_, _, _, outcome, _, _) returned _
+      Bench.record(_, _, outcome, _, _) returned _
     } else {
       Bench.record never called
     }
   }
 
-  job = Job { bench: @name, build: hunt.builds[build].name, log: @folder.log_file(@name, build) }
-  say("{@name} is {report.activity(hunt, @name, build)}, with its output in {job.log.display()}")
+  job = Job { bench: @name, build: build.name, log: @folder.log_file(@name, build.position) }
+  say(
+    "{@name} is {report.activity(hunt, @name, build.position)}, with its output in {job.log.display()}"
+  )
 
-  ending = @tester.run(job, @seat, () => @watch(build, job)) else {
+  ending = @tester.run(job, @seat, () => @watch(build)) else {
     _ = @change((edit latest) => {
-      @check_claim(latest, build, job)
+      @check_claim(latest, build)
       latest.release(@name)
     })
 
@@ -384,21 +403,21 @@ fn Bench.test(self, hunt: Hunt, build: Size, streak: Streak, strikes: Bool) -> O
   }
 
   outcome = outcome_of(ending)
-  say("{job.build}: {outcome.words} ({ending})")
-  @record(build, job, outcome, streak, strikes) catch e {
+  say("{build.name}: {outcome.words} ({ending})")
+  @record(build, outcome, streak, strikes) catch e {
     if not tasks.is_canceled() { fail e }
 
     // A signal mustn't cost a finished test. If that was saved after all, so that the claim has
     // gone, this adds nothing.
-    tasks.uncanceled(time_to_leave, () => @record(build, job, outcome, streak, strikes))
+    tasks.uncanceled(time_to_leave, () => @record(build, outcome, streak, strikes))
   }
 
   outcome
 }
 
-fn Bench.record(self, build: Size, job: Job, outcome: Outcome, streak: Streak, strikes: Bool) {
+fn Bench.record(self, build: ClaimedBuild, outcome: Outcome, streak: Streak, strikes: Bool) {
   claim before Hunt.finish(hunt, name, recorded) {
-    (name == @name and recorded == outcome and hunt.gives(name, build, job.build))
+    (name == @name and recorded == outcome and hunt.gives(name, build.position, build.name))
       or recorded is :bench_crashed
   }
 
@@ -409,11 +428,11 @@ fn Bench.record(self, build: Size, job: Job, outcome: Outcome, streak: Streak, s
     name == @name
       and marks == streak.marks
       and streak.size >= 3
-      and build == 0
+      and build.position == 0
       and outcome is not :passed
   }
 
-  claim if succeeds and streak.size >= 3 and build == 0 and outcome is not :passed {
+  claim if succeeds and streak.size >= 3 and build.position == 0 and outcome is not :passed {
     Hunt.remove_marks called
   }
 
@@ -421,14 +440,14 @@ fn Bench.record(self, build: Size, job: Job, outcome: Outcome, streak: Streak, s
   claim before Hunt.strike(hunt, name) {
     name == @name
       and strikes
-      and ((build == 0 and outcome is :failed)
-        or (build == hunt.builds.size - 1 and outcome is :passed))
+      and ((build.position == 0 and outcome is :failed)
+        or (build.position == hunt.builds.size - 1 and outcome is :passed))
   }
 
   claim every Bench.change(_, _) returned saved {
     if strikes
-        and ((build == 0 and outcome is :failed)
-          or (build == saved.builds.size - 1 and outcome is :passed)) {
+        and ((build.position == 0 and outcome is :failed)
+          or (build.position == saved.builds.size - 1 and outcome is :passed)) {
       saved.struck_runs.has(@name) and fails
     }
   }
@@ -437,12 +456,12 @@ fn Bench.record(self, build: Size, job: Job, outcome: Outcome, streak: Streak, s
 
   var struck_on: End? = none
   updated = @change((edit hunt) => {
-    @check_claim(hunt, build, job)
+    @check_claim(hunt, build)
     hunt.finish(@name, outcome)
-    if strikes and wrong_end(hunt, build, outcome) is some(end) {
+    if strikes and wrong_end(hunt, build.position, outcome) is some(end) {
       _ = hunt.strike(@name)
       struck_on = end
-    } else if is_failed_check(streak, hunt.end_at(build), outcome) {
+    } else if is_failed_check(streak, hunt.end_at(build.position), outcome) {
       hunt.remove_marks(@name, streak.marks)
     }
   })
@@ -453,17 +472,17 @@ fn Bench.record(self, build: Size, job: Job, outcome: Outcome, streak: Streak, s
 }
 
 // Returns when this bench's test should be stopped, and fails if the bench then has to leave.
-fn Bench.watch(self, build: Size, job: Job) {
+fn Bench.watch(self, build: ClaimedBuild) {
   while tasks.sleep(poll_interval) is :woke {
     // A bench that can't see the folder can't be sure that the build is still its own.
-    hunt = @look(build, job) catch e {
-      if not tasks.is_canceled() { say("Abandoning {job.build}: {e}") }
-      if e is Problem(:lost_seat) { fail Problem.lost_seat }
+    hunt = @look(build) catch e {
+      if not tasks.is_canceled() { say("Abandoning {build.name}: {e}") }
+      if e is Problem(problem) and problem is :lost_seat | :lost_build { fail problem }
       return
     }
 
     if not hunt.is_waiting_for(@name) {
-      return say("Abandoning {job.build}, which no longer matters.")
+      return say("Abandoning {build.name}, which no longer matters.")
     }
   }
 }
