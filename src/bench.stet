@@ -6,7 +6,7 @@ import ./folder { Folder, Seat }
 import ./hunt { End, Hunt }
 import ./names { BenchName, BuildName }
 import ./report
-import ./streak { Streak }
+import ./run { Penalty, Run }
 import ./suspicion { Suspicion }
 import ./tester { Job, Tester, outcome_of }
 import ./vetting { Disagreement, Vetting, disagrees, has_disagreement, is_tied }
@@ -132,23 +132,23 @@ spec fn attempts_in_a_row(tests: [Outcome?]) -> Int {
   }
 }
 
-spec fn tests_so_far() -> [Outcome?] { Bench.test.calls.map(call => call.result else none) }
+spec fn tests_so_far() -> [Outcome?] { Bench.take_turn.calls.map(call => call.result else none) }
 
 spec fn has_passed_first() -> Bool {
-  any Bench.test(_, _, build, _, _) returned outcome {
+  any Bench.take_turn(_, _, _, build) returned outcome {
     build.position == 0 and outcome is some(:passed)
   }
 }
 
 spec fn has_failed_last() -> Bool {
-  any Bench.test(_, hunt, build, _, _) returned outcome {
+  any Bench.take_turn(_, _, hunt, build) returned outcome {
     build.position == hunt.builds.size - 1 and outcome is some(:failed)
   }
 }
 
 // Every vetting that passed the first build has gone on to fail the last.
 spec fn has_ended_each_vetting(bench: BenchName) -> Bool {
-  after Bench.test(_, hunt, build, _, _) returned outcome {
+  after Bench.take_turn(_, _, hunt, build) returned outcome {
     not begins_vetting(hunt, bench, build.position, outcome) or has_failed_last()
   }
 }
@@ -161,7 +161,7 @@ spec fn begins_vetting(hunt: Hunt, bench: BenchName, build: Size, outcome: Outco
 }
 
 spec fn has_begun_vetting_since(bench: BenchName, over: Disagreement) -> Bool {
-  any Bench.test(_, hunt, build, _, _) returned outcome {
+  any Bench.take_turn(_, _, hunt, build) returned outcome {
     begins_vetting(hunt, bench, build.position, outcome) and disagrees(hunt, bench, over)
   }
 }
@@ -182,17 +182,17 @@ spec fn holds_as_vetting_asks(hunt: Hunt, bench: BenchName, next: End?) -> Bool 
 spec fn is_new(hunt: Hunt, build: Size) -> Bool { hunt.needs().get(build) is some(:test) }
 
 spec fn has_made_new_test() -> Bool {
-  any Bench.test(_, hunt, build, _, _) returned _ { is_new(hunt, build.position) }
+  any Bench.take_turn(_, _, hunt, build) returned _ { is_new(hunt, build.position) }
 }
 
 spec fn has_under_two_new_tests() -> Bool {
-  after Bench.test(_, hunt, build, _, _) returned _ {
+  after Bench.take_turn(_, _, hunt, build) returned _ {
     not (is_new(hunt, build.position) and has_made_new_test())
   }
 }
 
 spec fn has_failed_new_test(suspect: Size) -> Bool {
-  any Bench.test(_, hunt, build, _, _) returned outcome {
+  any Bench.take_turn(_, _, hunt, build) returned outcome {
     build.position == suspect and is_new(hunt, build.position) and outcome is some(:failed)
   }
 }
@@ -211,8 +211,8 @@ fn Bench.take_turns(self, must_be_vetted: Bool, first_suspicion: Suspicion) -> H
       or has_disagreed(@name)
   }
 
-  claim before Bench.test(_, hunt, _, _, strikes) {
-    if strikes {
+  claim before Bench.take_turn(_, run, hunt, _) {
+    if run.vetting.strikes {
       has_disagreed(@name) and hunt.claims.get(@name) is some(held) and held.is_vetting
     }
   }
@@ -227,7 +227,7 @@ fn Bench.take_turns(self, must_be_vetted: Bool, first_suspicion: Suspicion) -> H
   }
 
   // It takes no build once it has been struck.
-  claim before Bench.test(_, hunt, _, _, _) { not hunt.struck_runs.has(@name) }
+  claim before Bench.take_turn(_, _, hunt, _) { not hunt.struck_runs.has(@name) }
 
   // After three attempts in a row with neither a pass nor a failure, it only asks for the first
   // build.
@@ -236,10 +236,11 @@ fn Bench.take_turns(self, must_be_vetted: Bool, first_suspicion: Suspicion) -> H
 
   // It asks for nothing more once a check or its vetting has failed.
   claim before Bench.change(_, _) {
-    every Bench.test(_, hunt, build, _, _) returned outcome {
-      (build.position != 0 or outcome is none | some(:passed))
-        and (build.position != hunt.builds.size - 1 or outcome is none | some(:failed))
-    }
+    Bench.take_turn never failed
+      and every Bench.take_turn(_, _, hunt, build) returned outcome {
+        (build.position != 0 or outcome is none | some(:passed))
+          and (build.position != hunt.builds.size - 1 or outcome is none | some(:failed))
+      }
   }
 
   // Its suspicion has no say after its second new test.
@@ -256,18 +257,20 @@ fn Bench.take_turns(self, must_be_vetted: Bool, first_suspicion: Suspicion) -> H
     }
   }
 
-  var is_waiting = false, polls_since_end = 0, streak = Streak.new(), suspicion = first_suspicion
-  var vetting = Vetting.new(must_be_vetted)
+  var run = Run.new(must_be_vetted, first_suspicion), is_waiting = false, polls_since_end = 0
   loop {
-    invariant streak.size == attempts_in_a_row(tests_so_far())
-    invariant vetting.next is some(:last) or has_ended_each_vetting(@name)
-    invariant every over in vetting.covered { has_begun_vetting_since(@name, over) }
-    invariant if vetting.strikes { has_disagreed(@name) }
-    invariant (vetting.next is not none)
-      == (vetting.strikes or (must_be_vetted and not has_failed_last()))
-    invariant if vetting.next is some(:last) or has_failed_last() { has_passed_first() }
-    invariant if vetting.next is some(:first) and not vetting.strikes { not has_passed_first() }
-    invariant suspicion == match first_suspicion {
+    invariant run.streak.size == attempts_in_a_row(tests_so_far())
+    invariant run.vetting.next is some(:last) or has_ended_each_vetting(@name)
+    invariant every over in run.vetting.covered { has_begun_vetting_since(@name, over) }
+    invariant if run.vetting.strikes { has_disagreed(@name) }
+    invariant (run.vetting.next is not none)
+      == (run.vetting.strikes or (must_be_vetted and not has_failed_last()))
+    invariant if run.vetting.next is some(:last) or has_failed_last() { has_passed_first() }
+    invariant if run.vetting.next is some(:first) and not run.vetting.strikes {
+      not has_passed_first()
+    }
+
+    invariant run.suspicion == match first_suspicion {
       :untried(_) if not has_made_new_test() => first_suspicion
       :untried(suspect) if has_under_two_new_tests() and has_failed_new_test(suspect) =>
         Suspicion.failed(suspect)
@@ -279,14 +282,7 @@ fn Bench.take_turns(self, must_be_vetted: Bool, first_suspicion: Suspicion) -> H
     hunt = @change((edit hunt) => {
       @check_not_struck(hunt)
       hunt.release(@name)  // A copy that was put back may give it a build from earlier.
-      vetting.notice(hunt, @name)
-      if vetting.next is some(end) {
-        hunt.claim_for_vetting(@name, end, now)
-      } else if streak.calls_for_check() {
-        hunt.claim_for_check(@name, now)
-      } else {
-        _ = hunt.claim_next(@name, now, suspicion.next_build(hunt))
-      }
+      run.claim_build(edit hunt, @name, now)
 
       // It leaves in the change that gives it the answer, so that no strike can come between them.
       polls_since_end = if hunt.conclusion() is none { 0 } else { polls_since_end + 1 }
@@ -298,31 +294,14 @@ fn Bench.take_turns(self, must_be_vetted: Bool, first_suspicion: Suspicion) -> H
 
     if not hunt.benches.has(@name) { return hunt }
     if hunt.claims.get(@name) is some(held) {
-      prove holds_as_vetting_asks(hunt, @name, vetting.next)
+      prove holds_as_vetting_asks(hunt, @name, run.vetting.next)
 
       is_waiting = false
       spec earlier_tests = tests_so_far()
       build = ClaimedBuild { position: held.build, name: hunt.builds[held.build].name }
-      recorded = @test(hunt, build, streak, vetting.strikes)
+      recorded = @take_turn(run, hunt, build)
       prove tests_so_far() == earlier_tests + [recorded]
-      prove if recorded is none and vetting.next is not some(:last) {
-        has_ended_each_vetting(@name)
-      }
-
-      suspicion = suspicion.after_test(hunt, held.build, recorded)
-      if recorded is some(outcome) {
-        if hunt.end_at(held.build) is some(:first) and outcome is not :passed {
-          fail Problem.broken
-        }
-
-        if hunt.end_at(held.build) is some(:last) and outcome is not :failed { fail Problem.blind }
-        prove if vetting.next is some(:last) { has_ended_each_vetting(@name) }
-        prove if vetting.next is none { has_ended_each_vetting(@name) }
-        vetting.advance(hunt, @name)
-        streak.add(hunt, @name, held.build, outcome)
-      }
-
-      prove streak.size == attempts_in_a_row(tests_so_far())
+      run.remember(hunt, @name, build.position, recorded)
       continue
     }
 
@@ -335,26 +314,14 @@ fn Bench.take_turns(self, must_be_vetted: Bool, first_suspicion: Suspicion) -> H
   }
 }
 
-// If a check is due when a vetting begins, one test of the first build does for both.
-fn is_failed_check(streak: Streak, end: End?, outcome: Outcome) -> Bool {
-  streak.calls_for_check() and end is some(:first) and outcome is not :passed
-}
-
-// The build whose known result this is the opposite of, if it's either of them.
-fn wrong_end(hunt: Hunt, build: Size, outcome: Outcome) -> End? {
-  match outcome {
-    :failed if hunt.end_at(build) is some(:first) => :first
-    :passed if hunt.end_at(build) is some(:last) => :last
-    else => none
-  }
-}
-
-// Returns none if the test was abandoned.
-fn Bench.test(self, hunt: Hunt, build: ClaimedBuild, streak: Streak, strikes: Bool) -> Outcome? {
+// Tests the build, judges the outcome and records it. Returns none if the test was abandoned, and
+// fails if the run has to leave.
+fn Bench.take_turn(self, run: Run, hunt: Hunt, build: ClaimedBuild) -> Outcome? {
   proved require hunt.gives(@name, build.position, build.name)
+  proved require if run.vetting.strikes { hunt.claims.get(@name) is some(held) and held.is_vetting }
 
   // A bench records a result only if its test ended by itself, with that exit code.
-  claim before Bench.record(_, _, outcome, _, _) {
+  claim before Bench.record(_, _, outcome, _) {
     (if outcome is :passed { last Tester.run returned some(:exited(0)) })
       and (if outcome is :untestable { last Tester.run returned some(:exited(125)) })
       and (if outcome is :failed { last Tester.run returned some(:exited(1)) })
@@ -375,47 +342,83 @@ fn Bench.test(self, hunt: Hunt, build: ClaimedBuild, streak: Streak, strikes: Bo
   }
 
   claim before Tester.run(_, job, _, _) { job.build == build.name }
-  claim before Bench.record(_, tested, _, earlier, may_strike) {
-    tested == build and earlier == streak and may_strike == strikes
+  claim before Bench.record(_, tested, outcome, penalty) {
+    tested == build and is_deserved(penalty, run, hunt, build.position, outcome)
   }
 
   // It returns what it recorded.
   claim if succeeds {
     if result is some(outcome) {
-      Bench.record(_, _, outcome, _, _) returned _
+      Bench.record(_, _, outcome, _) returned _
     } else {
       Bench.record never called
     }
   }
 
-  job = Job { bench: @name, build: build.name, log: @folder.log_file(@name, build.position) }
-  say(
-    "{@name} is {report.activity(hunt, @name, build.position)}, with its output in {job.log.display()}"
-  )
-
-  ending = @tester.run(job, @seat, () => @watch(build)) else {
-    _ = @change((edit latest) => {
-      @check_claim(latest, build)
-      latest.release(@name)
-    })
-
+  outcome = @test(hunt, build) else {
+    @release(build)
     return none
   }
 
+  dismissal = run.judge(hunt.end_at(build.position), outcome)
+  @record_despite_signal(build, outcome, dismissal?.penalty)
+  match dismissal?.end {
+    some(:first) => fail Problem.broken
+    some(:last) => fail Problem.blind
+    none => outcome
+  }
+}
+
+// A vetting that may strike does so just for the opposite of a known result. Otherwise the streak's
+// marks are taken back just if this was a failed check.
+spec fn is_deserved(
+  penalty: Penalty?,
+  run: Run,
+  hunt: Hunt,
+  build: Size,
+  outcome: Outcome,
+) -> Bool {
+  is_opposite =
+    (build == 0 and outcome is :failed) or (build == hunt.builds.size - 1 and outcome is :passed)
+  if run.vetting.strikes and is_opposite {
+    penalty is some(:strike)
+  } else if run.streak.size >= 3 and build == 0 and outcome is not :passed {
+    penalty is some(:take_back(marks)) and marks == run.streak.marks
+  } else {
+    penalty is none
+  }
+}
+
+// Returns none if the test was abandoned.
+fn Bench.test(self, hunt: Hunt, build: ClaimedBuild) -> Outcome? {
+  job = Job { bench: @name, build: build.name, log: @folder.log_file(@name, build.position) }
+  activity = report.activity(hunt, @name, build.position)
+  say("{@name} is {activity}, with its output in {job.log.display()}")
+
+  ending = try @tester.run(job, @seat, () => @watch(build))
   outcome = outcome_of(ending)
   say("{build.name}: {outcome.words} ({ending})")
-  @record(build, outcome, streak, strikes) catch e {
-    if not tasks.is_canceled() { fail e }
-
-    // A signal mustn't cost a finished test. If that was saved after all, so that the claim has
-    // gone, this adds nothing.
-    tasks.uncanceled(time_to_leave, () => @record(build, outcome, streak, strikes))
-  }
-
   outcome
 }
 
-fn Bench.record(self, build: ClaimedBuild, outcome: Outcome, streak: Streak, strikes: Bool) {
+fn Bench.release(self, build: ClaimedBuild) {
+  _ = @change((edit hunt) => {
+    @check_claim(hunt, build)
+    hunt.release(@name)
+  })
+}
+
+// A signal mustn't cost a finished test.
+fn Bench.record_despite_signal(self, build: ClaimedBuild, outcome: Outcome, penalty: Penalty?) {
+  @record(build, outcome, penalty) catch e {
+    if not tasks.is_canceled() { fail e }
+
+    // If the attempt was saved after all, so that the claim has gone, this adds nothing.
+    tasks.uncanceled(time_to_leave, () => @record(build, outcome, penalty))
+  }
+}
+
+fn Bench.record(self, build: ClaimedBuild, outcome: Outcome, penalty: Penalty?) {
   claim before Hunt.finish(hunt, name, recorded) {
     (name == @name and recorded == outcome and hunt.gives(name, build.position, build.name))
       or recorded is :bench_crashed
@@ -423,46 +426,39 @@ fn Bench.record(self, build: ClaimedBuild, outcome: Outcome, streak: Streak, str
 
   claim if succeeds { Hunt.finish(_, @name, outcome) called }
 
-  // The streak's marks are removed just if this was a failed check, in the change that records it.
+  // Just this penalty is applied, in the change that records the attempt.
+  claim Bench.change.calls.size <= 1
   claim before Hunt.remove_marks(_, name, marks) {
-    name == @name
-      and marks == streak.marks
-      and streak.size >= 3
-      and build.position == 0
-      and outcome is not :passed
+    name == @name and penalty is some(:take_back(wanted)) and marks == wanted
   }
 
-  claim if succeeds and streak.size >= 3 and build.position == 0 and outcome is not :passed {
-    Hunt.remove_marks called
-  }
-
-  // With `strikes`, it strikes itself just for the opposite of a known result, and then leaves.
+  claim if succeeds and penalty is some(:take_back(_)) { Hunt.remove_marks called }
   claim before Hunt.strike(hunt, name) {
     name == @name
-      and strikes
-      and ((build.position == 0 and outcome is :failed)
-        or (build.position == hunt.builds.size - 1 and outcome is :passed))
+      and penalty is some(:strike)
+      and (build.position == 0 or build.position == hunt.builds.size - 1)
   }
 
+  // A bench that strikes itself then leaves.
   claim every Bench.change(_, _) returned saved {
-    if strikes
-        and ((build.position == 0 and outcome is :failed)
-          or (build.position == saved.builds.size - 1 and outcome is :passed)) {
+    if penalty is some(:strike)
+        and (build.position == 0 or build.position == saved.builds.size - 1) {
       saved.struck_runs.has(@name) and fails
     }
   }
-
-  claim Bench.change.calls.size <= 1
 
   var struck_on: End? = none
   updated = @change((edit hunt) => {
     @check_claim(hunt, build)
     hunt.finish(@name, outcome)
-    if strikes and wrong_end(hunt, build.position, outcome) is some(end) {
-      _ = hunt.strike(@name)
-      struck_on = end
-    } else if is_failed_check(streak, hunt.end_at(build.position), outcome) {
-      hunt.remove_marks(@name, streak.marks)
+    match penalty {
+      // The build is no longer the last if the hunt has been replaced by a longer one.
+      some(:strike) => if hunt.end_at(build.position) is some(end) {
+        _ = hunt.strike(@name)
+        struck_on = end
+      }
+      some(:take_back(marks)) => hunt.remove_marks(@name, marks)
+      none => {}
     }
   })
 

@@ -18,7 +18,7 @@ import ./tester { Tester }
 
 // Results come only from a bench's own test, and all else that's recorded is a crash.
 claim never uses Hunt.finish except [bench.Bench.record, Hunt.remove_crashed]
-claim never uses bench.Bench.record except [bench.Bench.test]
+claim never uses bench.Bench.record except [bench.Bench.take_turn]
 
 // A bench is taken for crashed only by its lock, or when a namesake has taken that.
 claim never uses Hunt.remove_crashed except [Folder.without_crashed, Hunt.join]
