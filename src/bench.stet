@@ -257,7 +257,7 @@ fn Bench.take_turns(self, must_be_vetted: Bool, first_suspicion: Suspicion) -> H
     }
   }
 
-  var run = Run.new(must_be_vetted, first_suspicion), is_waiting = false, polls_since_end = 0
+  var run = Run.new(must_be_vetted, first_suspicion)
   loop {
     invariant run.streak.size == attempts_in_a_row(tests_so_far())
     invariant run.vetting.next is some(:last) or has_ended_each_vetting(@name)
@@ -277,6 +277,47 @@ fn Bench.take_turns(self, must_be_vetted: Bool, first_suspicion: Suspicion) -> H
       else => Suspicion.over
     }
 
+    hunt = @wait_for_build(edit run)
+    held = hunt.claims.get(@name) else return hunt
+    spec earlier_tests = tests_so_far()
+    build = ClaimedBuild { position: held.build, name: hunt.builds[held.build].name }
+    recorded = @take_turn(run, hunt, build)
+    prove tests_so_far() == earlier_tests + [recorded]
+    prove if recorded is not none and run.vetting.next is some(:first) {
+      begins_vetting(hunt, @name, build.position, recorded) and every over: Disagreement {
+        if disagrees(hunt, @name, over) { has_begun_vetting_since(@name, over) }
+      }
+    }
+
+    prove every over in run.vetting.covered { has_begun_vetting_since(@name, over) }
+    run.remember(hunt, @name, build.position, recorded)
+  }
+}
+
+// Waiting changes nothing in a run, unless it sees a disagreement and is to be vetted for that.
+spec fn at_most_began_vetting(was: Run, now: Run, bench: BenchName) -> Bool {
+  now.streak == was.streak
+    and now.suspicion == was.suspicion
+    and now.vetting.covered == was.vetting.covered
+    and (now.vetting == was.vetting
+      or (has_disagreed(bench)
+        and was.vetting.next is not some(:last)
+        and now.vetting.next is some(:first)
+        and now.vetting.strikes))
+}
+
+// Returns the hunt once this bench holds a build in it, or has left it because it's over.
+fn Bench.wait_for_build(self, edit run: Run) -> Hunt {
+  claim if succeeds {
+    at_most_began_vetting(old run, run, @name)
+      and holds_as_vetting_asks(result, @name, run.vetting.next)
+      and not result.struck_runs.has(@name)
+  }
+
+  var has_said_waiting = false, polls_since_end = 0
+  loop {
+    invariant at_most_began_vetting(old run, run, @name)
+
     if tasks.is_canceled() { fail Problem.interrupted }
     now = Clock.now()
     hunt = @change((edit hunt) => {
@@ -292,22 +333,10 @@ fn Bench.take_turns(self, must_be_vetted: Bool, first_suspicion: Suspicion) -> H
       }
     })
 
-    if not hunt.benches.has(@name) { return hunt }
-    if hunt.claims.get(@name) is some(held) {
-      prove holds_as_vetting_asks(hunt, @name, run.vetting.next)
-
-      is_waiting = false
-      spec earlier_tests = tests_so_far()
-      build = ClaimedBuild { position: held.build, name: hunt.builds[held.build].name }
-      recorded = @take_turn(run, hunt, build)
-      prove tests_so_far() == earlier_tests + [recorded]
-      run.remember(hunt, @name, build.position, recorded)
-      continue
-    }
-
-    if polls_since_end == 0 and not is_waiting {
+    if hunt.claims.has(@name) or not hunt.benches.has(@name) { return hunt }
+    if polls_since_end == 0 and not has_said_waiting {
       say("Waiting for the other benches.")
-      is_waiting = true
+      has_said_waiting = true
     }
 
     if tasks.sleep(poll_interval) is not :woke { fail Problem.interrupted }
@@ -318,7 +347,6 @@ fn Bench.take_turns(self, must_be_vetted: Bool, first_suspicion: Suspicion) -> H
 // fails if the run has to leave.
 fn Bench.take_turn(self, run: Run, hunt: Hunt, build: ClaimedBuild) -> Outcome? {
   proved require hunt.gives(@name, build.position, build.name)
-  proved require if run.vetting.strikes { hunt.claims.get(@name) is some(held) and held.is_vetting }
 
   // A bench records a result only if its test ended by itself, with that exit code.
   claim before Bench.record(_, _, outcome, _) {
@@ -344,6 +372,12 @@ fn Bench.take_turn(self, run: Run, hunt: Hunt, build: ClaimedBuild) -> Outcome? 
   claim before Tester.run(_, job, _, _) { job.build == build.name }
   claim before Bench.record(_, tested, outcome, penalty) {
     tested == build and is_deserved(penalty, run, hunt, build.position, outcome)
+  }
+
+  // The run goes on only if it gave the first build or the last its known result.
+  claim if succeeds and result is some(outcome) {
+    (if build.position == 0 { outcome is :passed })
+      and (if build.position == hunt.builds.size - 1 { outcome is :failed })
   }
 
   // It returns what it recorded.
