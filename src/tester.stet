@@ -1,4 +1,7 @@
 // Runs the operator's test command on one build, and decides what its ending means.
+//
+// A test is its own process, and whatever that starts. `exec` says how it ended only once they've
+// all gone, which may be a whole grace period after its own process has exited.
 import exec
 import io
 import net
@@ -17,6 +20,7 @@ const first_inherited_descriptor = 250
 const time_to_kill = 12s
 
 // At a shutdown the test may get its signal before the bench does, and exit as if it had failed.
+// So an ending counts only if the bench then goes this long without a signal.
 const time_for_signals = 250ms
 
 pub data Job { bench: Text, build: Text, log: Path }
@@ -57,8 +61,8 @@ pub fn outcome_of(ending: Ending) -> Outcome {
 
 // Returns once the test has ended, and what it left running has been stopped. If `watch` returns
 // first, or this task is canceled, a test that's still running is stopped and the result is none.
-// It's none too if the test ended just before the cancel. If `watch` fails, so does this, once the
-// test has been stopped.
+// It's none too if the ending doesn't count. If `watch` fails, so does this, once the test has been
+// stopped.
 pub fn Tester.run<E>(self, job: Job, seat: Seat, watch: concurrent fn() fails E) -> Ending? {
   // A test that's told to stop may exit with any code.
   claim if succeeds and result is some(:exited(code)) {
@@ -77,24 +81,39 @@ pub fn Tester.run<E>(self, job: Job, seat: Seat, watch: concurrent fn() fails E)
   }
 
   child = @start(job, seat, inherited_end)
-  pid = Exec.pid(child)
-  var is_settled = false
-  ending = try tasks.cancel_when_with(
-    edit is_settled,
-    () => @see_out(child, lifeline, watch),
-    (edit settled) => {
-      settled = wait_for_exit(pid) and tasks.sleep(time_for_signals) is :woke
-      _ = tasks.sleep(forever)  // To return would stop the test.
-    },
-  )
+  (seen, was_quiet_after_exit) =
+    while_timing_exit(Exec.pid(child), () => @see_out(child, lifeline, watch))
+  ending = try seen
+  if counts(ending, was_quiet_after_exit) { ending } else { none }
+}
 
-  if is_settled and ending is :exited(_) | :killed(_) { return ending }
-  if tasks.sleep(time_for_signals) is :woke { ending } else { none }
+// Whether a quiet time followed the ending. A signal that comes after that takes nothing away.
+fn counts(ending: Ending, was_quiet_after_exit: Bool) -> Bool {
+  // The time has already passed if the test ended by itself, and its leftovers were slow to stop.
+  if was_quiet_after_exit and ending is :exited(_) | :killed(_) { return true }
+
+  // Otherwise it begins now that the whole test has gone. This is the usual case.
+  stays_quiet()
+}
+
+// Whether the bench has had no signal by the end of `time_for_signals`. One would cancel this task.
+fn stays_quiet() -> Bool { tasks.sleep(time_for_signals) is :woke }
+
+// Calls `see_out`, and also returns whether the test's own process exited, and a quiet time
+// followed, before that was done. This only looks on, and never cuts `see_out` short.
+fn while_timing_exit<E>(pid: Int, see_out: fn() -> Ending? fails E) -> (Ending?, Bool) {
+  var was_quiet_after_exit = false
+  ending = tasks.cancel_when_with(edit was_quiet_after_exit, see_out, (edit was_quiet) => {
+    was_quiet = wait_for_own_process(pid) and stays_quiet()
+    _ = tasks.sleep(forever)  // To return would stop the test.
+  })
+
+  (ending, was_quiet_after_exit)
 }
 
 // Waits for the test's own process, whatever it leaves running. Returns false if that can't be
 // seen, or if this is canceled.
-fn wait_for_exit(pid: Int) -> Bool {
+fn wait_for_own_process(pid: Int) -> Bool {
   start_time = match Machine.process(pid) {
     :ok(process) => process.start_time else return false
     :failed(:missing) => 0  // It has gone or it's hidden, which the wait tells apart.
@@ -111,17 +130,19 @@ fn Tester.see_out<E>(
   lifeline: net.Conn,
   watch: concurrent fn() fails E,
 ) -> Ending? {
+  // The test races `watch`, which returns or fails if it's to be stopped.
   var problem: E? = none
   var ending = tasks.cancel_when_with(
     edit problem,
-    () => @wait(child),
+    () => @wait_for_whole_test(child),
     (edit found) => {
       watch() catch e { found = e }
     },
   )
 
+  // If that wait was cut short, a test that had already exited still keeps its own ending.
   if ending is not some(:exited(_) | :killed(_)) {
-    if @own_ending(child) is some(own) { ending = own } else { @stop(child) }
+    if @wait_for_leftovers(child) is some(own) { ending = own } else { @stop(child) }
   }
 
   // With no result, the build may go to another bench as soon as this returns.
@@ -154,8 +175,8 @@ fn closes_within(pipe: net.Conn, time: Duration) -> Bool {
   )
 }
 
-// Returns none if it's canceled.
-fn Tester.wait(self, child: exec.Child) -> Ending? {
+// Waits for the test and all that it started, up to its time limit. Returns none if it's canceled.
+fn Tester.wait_for_whole_test(self, child: exec.Child) -> Ending? {
   // It gives up on a paused test just if that was by SIGTTIN (21) or SIGTTOU (22).
   claim before Exec.wait(_) { not Exec.wait returned :stopped(21 | 22) }
   claim (result is some(:needed_terminal)) == Exec.wait returned :stopped(21 | 22)
@@ -180,9 +201,9 @@ fn Tester.wait(self, child: exec.Child) -> Ending? {
   if ending is :timed_out and tasks.is_canceled() { none } else { ending }
 }
 
-// `exec` says how a test ended only once what it left running has gone too, which may take the
-// whole grace period. This waits for that, or returns none if the test itself is still running.
-fn Tester.own_ending(self, child: exec.Child) -> Ending? {
+// If the test's own process has exited, waits for what that left running, despite the time limit or
+// a cancel, and returns how it ended. Returns none if that process is still running.
+fn Tester.wait_for_leftovers(self, child: exec.Child) -> Ending? {
   if Machine.process(Exec.pid(child)) is not :failed(:missing) { return none }
 
   // A process that /proc hides looks the same, so the wait needs a limit.
