@@ -34,7 +34,7 @@ const results_to_confirm = 2
 // Without a limit, a build that hangs or crashes every bench would be handed out forever.
 const max_lost_attempts = 3
 
-pub fn count(attempts: [Attempt], outcome: Outcome) -> Size {
+fn count(attempts: [Attempt], outcome: Outcome) -> Size {
   attempts.count(attempt => attempt.outcome == outcome)
 }
 
@@ -55,21 +55,6 @@ pub spec fn is_given_up(attempts: [Attempt]) -> Bool {
 }
 
 pub fn standing_of(attempts: [Attempt]) -> Standing {
-  // Only real results make a build pass or fail, however many attempts were lost.
-  claim if result.is_failing {
-    any attempt in attempts { attempt.outcome is :failed }
-  }
-
-  claim if result.is_passing {
-    any attempt in attempts { attempt.outcome is :passed }
-  }
-
-  claim if result.is_failing { count(attempts, :failed) > count(attempts, :passed) }
-  claim if result.is_passing { count(attempts, :passed) > count(attempts, :failed) }
-  claim if result is :untested {
-    every attempt in attempts { attempt.outcome.is_lost }
-  }
-
   // It takes two results that agree, and outnumber the others, to confirm a build.
   claim (result is :good) == (passes_in(attempts) >= max(2, failures_in(attempts) + 1))
   claim (result is :bad) == (failures_in(attempts) >= max(2, passes_in(attempts) + 1))
@@ -77,7 +62,7 @@ pub fn standing_of(attempts: [Attempt]) -> Standing {
   // Any other build is untestable just if a test said so, or three attempts were lost.
   claim (result is :untestable) == (result is not :good | :bad and is_given_up(attempts))
 
-  // The rest go by their results.
+  // The rest go by their results alone, however many attempts were lost.
   claim if result is not :untestable {
     result.is_passing == (passes_in(attempts) > failures_in(attempts))
       and result.is_failing == (failures_in(attempts) > passes_in(attempts))

@@ -85,15 +85,8 @@ pub fn needs(standings: Standings, confirms: Bool) -> List<Need> {
       == (standings[build] is :untested and bounds(standings).good < build < bounds(standings).bad)
   }
 
-  // A build is tested again only to confirm a result, on request or in a contradiction.
-  claim every build in 0..standings.size {
-    if result[build] is :retest {
-      standings[build] is :passed | :failed | :split
-        and (confirms or contradiction(standings) is not none)
-    }
-  }
-
-  // And then only a build that's in the contradiction, or beside the answer once that's been found.
+  // A build is tested again just to confirm a result that's in a contradiction, or on request
+  // beside the answer once that's been found.
   claim every build in 0..standings.size {
     (result[build] is :retest)
       == (standings[build] is :passed | :failed | :split
