@@ -9,7 +9,15 @@ import server/scenarios {
 }
 import ./evidence { Attempt, Outcome }
 
-const builds = "b0\nb1\nb2\nb3\nb4\nb5\nb6\nb7\nb8\n"
+const b0_to_b8 = "b0\nb1\nb2\nb3\nb4\nb5\nb6\nb7\nb8\n"
+
+// The first bench takes b1 and the second b2, so a failure of b1 ends the hunt while b2 is tested.
+const b0_to_b3 = "b0\nb1\nb2\nb3\n"
+
+// A list of builds that are named by these numbers.
+fn numbered(first: Int, last: Int) -> Text {
+  List.filled_by(last - first + 1, index => "{first + index}\n").join("")
+}
 
 // How the test command behaves on a build.
 data Behavior { takes: Duration = 10s, exit_code: u8, cleanup_takes: Duration = 0s }
@@ -70,15 +78,23 @@ fn with_machine(scene: fn()) {
   scenarios.run(
     main,
     autostart: false,
-    files: [("builds", builds)],
+    files: [("builds", b0_to_b8)],
     other_programs: _ => camera_test(),
     scene,
   )
 }
 
-fn with_hunt(scene: fn()) {
+fn start_hunt(top: Str, builds: Str = b0_to_b8, confirms: Bool = false, vets: Bool = false) {
+  var line = "start {top} -"
+  if confirms { line.add(" --confirm") }
+  if vets { line.add(" --vet") }
+  expect run_command(line, input: builds).exit_code == 0
+}
+
+// Plays the scene on a machine that has a new hunt in the folder cam.
+fn with_hunt(builds: Str = b0_to_b8, confirms: Bool = false, vets: Bool = false, scene: fn()) {
   with_machine(() => {
-    expect run_command("start cam builds").exit_code == 0
+    start_hunt("cam", builds, confirms, vets)
     scene()
   })
 }
@@ -104,7 +120,7 @@ test "a hunt starts from a file or from standard input, and only once" with scen
   with_machine(() => {
     started = CommandResult { stdout: "Hunting through 9 builds. b0 works, and b8 doesn't.\n" }
     expect run_command("start one builds") == started
-    expect run_command("start two -", input: builds) == started
+    expect run_command("start two -", input: b0_to_b8) == started
     expect run_command("start one builds") == refusal("there's already a hunt in one")
   })
 }
@@ -130,7 +146,7 @@ test "whatever fails, a hunt is started whole or not at all" with scenarios {
 test "a new hunt is reported as still searching" with scenarios {
   with_machine(() => {
     expect run_command("report cam") == refusal("there's no hunt in cam")
-    _ = run_command("start cam builds")
+    start_hunt("cam")
     report = run_command("report cam")
     expect report.exit_code == 5
     expect report.stdout.starts_with(
@@ -152,8 +168,7 @@ test "a damaged hunt is refused" with scenarios {
     `{"builds":[{"name":"a"},{"name":"b"},{"name":"c"}],"claims":{"x":`
       + `{"build":1,"since":"2027-01-01T00:00:00Z","is_vetting":true}}}`,
   )
-  with_machine(() => {
-    _ = run_command("start cam builds")
+  with_hunt(() => {
     write_file("cam/hunt.json", damaged)
     report = run_command("report cam")
     expect report.exit_code == 1 and report.stderr.starts_with("hunt: hunt.json is damaged: ")
@@ -436,16 +451,8 @@ test "an abandoned test has its grace period, and is then killed" with scenarios
   })
 }
 
-// The first bench takes b1 and the second b2, so a failure of b1 ends the hunt while b2 is tested.
-fn with_short_hunt(scene: fn()) {
-  with_machine(() => {
-    expect run_command("start cam -", input: "b0\nb1\nb2\nb3\n").exit_code == 0
-    scene()
-  })
-}
-
 test "a bench waits at the end for a result that reopens the hunt" with scenarios {
-  with_short_hunt(() => {
+  with_hunt(builds: b0_to_b3, () => {
     Lab.first_bad = "b3"
     Lab.quirks["a b1"] = Behavior { exit_code: 1 }
     Lab.quirks["b b2"] = Behavior { takes: 10.5s, exit_code: 0 }
@@ -470,7 +477,7 @@ test "a bench waits at the end for a result that reopens the hunt" with scenario
 
 test "the wait at the end is three seconds, and only while another bench is testing"
     with scenarios {
-  with_short_hunt(() => {
+  with_hunt(builds: b0_to_b3, () => {
     Lab.first_bad = "b1"
     Lab.quirks["b2"] = Behavior { takes: 1h, exit_code: 1, cleanup_takes: 1h }
     (a, _) = (join("a"), join("b", "--grace 1m"))
@@ -483,7 +490,7 @@ test "the wait at the end is three seconds, and only while another bench is test
 }
 
 test "the wait at the end begins again if the hunt reopens" with scenarios {
-  with_short_hunt(() => {
+  with_hunt(builds: b0_to_b3, () => {
     Lab.first_bad = "b1"
     Lab.quirks["b2"] = Behavior { takes: 1h, exit_code: 1, cleanup_takes: 1h }
     (a, _) = (join("a"), join("b", "--grace 1m"))
@@ -499,7 +506,7 @@ test "the wait at the end begins again if the hunt reopens" with scenarios {
 }
 
 test "an abandoned test that outlasts SIGKILL is waited for, even after Ctrl-C" with scenarios {
-  with_short_hunt(() => {
+  with_hunt(builds: b0_to_b3, () => {
     Lab.quirks["b1"] = Behavior { takes: 10m, exit_code: 0 }
     for _ in 0..3 { Exec.signal.answer_next(:done) }  // So none of them arrives.
     (a, _) = (join("a"), join("b"))
@@ -630,19 +637,12 @@ test "a broken bench gives up, and the others finish the hunt" with scenarios {
   })
 }
 
-// Starts a hunt whose builds are named by these numbers.
-fn start_numbered(first: Int, last: Int, options: Str = "") {
-  list = List.filled_by(last - first + 1, index => "{first + index}\n").join("")
-  expect run_command("start cam - {options}", input: list).exit_code == 0
-}
-
 const seems_broken =
   "hunt: this bench seems broken, since it can't pass the build that's known to work\n"
 
 test "a bench whose camera is unplugged finds itself broken, and leaves the hunt open"
     with scenarios {
-  with_machine(() => {
-    start_numbered(100, 500)
+  with_hunt(builds: numbered(100, 500), () => {
     Lab.quirks["dead"] = Behavior { takes: 0s, exit_code: 125 }
     dead = join("dead")
     expect dead.wait_for_exit(1h) == 1 and dead.stderr().ends_with(seems_broken)
@@ -652,8 +652,7 @@ test "a bench whose camera is unplugged finds itself broken, and leaves the hunt
 }
 
 test "a broken bench's 125s and crash are removed, but a sound bench's 125s stay" with scenarios {
-  with_machine(() => {
-    start_numbered(1, 9)
+  with_hunt(builds: numbered(1, 9), () => {
     Lab.quirks["dead"] = Behavior { exit_code: 125 }
     Lab.quirks["dead 3"] = Behavior { exit_code: 2 }
     dead = run_command("work cam --name dead camera-test")
@@ -801,8 +800,7 @@ test "a bench doesn't check itself for lost attempts that have results between t
 }
 
 test "with --confirm, one wrong result doesn't blame the wrong build" with scenarios {
-  with_machine(() => {
-    expect run_command("start cam builds --confirm").exit_code == 0
+  with_hunt(confirms: true, () => {
     Lab.quirks["b4"] = Behavior { exit_code: 1 }
     bench = join("a")
     Lab.quirks.clear()
@@ -813,8 +811,7 @@ test "with --confirm, one wrong result doesn't blame the wrong build" with scena
 }
 
 test "work's answer comes with the failure that was set aside for it" with scenarios {
-  with_machine(() => {
-    start_numbered(1, 5, "--confirm")
+  with_hunt(builds: numbered(1, 5), confirms: true, () => {
     Lab.first_bad = "5"
     Lab.script = [Behavior { exit_code: 1 }]  // This is the first test of 3.
     Lab.quirks["3"] = Behavior { exit_code: 125 }
@@ -830,8 +827,7 @@ test "work's answer comes with the failure that was set aside for it" with scena
 }
 
 test "the report shows which frozen bench is holding up a retest" with scenarios {
-  with_machine(() => {
-    start_numbered(1, 3, "--confirm")
+  with_hunt(builds: numbered(1, 3), confirms: true, () => {
     Lab.first_bad = "2"
     (left, right) = (join("left"), join("right"))
     right.signal(:stop)
@@ -1039,8 +1035,7 @@ test "whenever a bench breaks, it finds out after three attempts, and takes back
   confirms: Bool,
   shifts: Shifts,
 ) with scenarios {
-  with_machine(() => {
-    start_numbered(0, last, if confirms { "--confirm" } else { "" })
+  with_hunt(builds: numbered(0, last), confirms: confirms, () => {
     var kept = List<(Text, Attempt)>()
     for shift in shifts {
       Lab.started.clear()
@@ -1096,13 +1091,6 @@ test "whatever the results, work gives its answer with just the doubts that repo
   })
 }
 
-fn with_vetted_hunt(scene: fn()) {
-  with_machine(() => {
-    expect run_command("start cam builds --vet").exit_code == 0
-    scene()
-  })
-}
-
 const cannot_see =
   "hunt: this bench can't see the fault, since it doesn't fail the build that's known to be bad\n"
 
@@ -1136,7 +1124,7 @@ test "with --vet, a bench that always passes is sent away, and its pass is set a
 }
 
 test "a bench gets no other build unless it passes the first and fails the last" with scenarios {
-  with_vetted_hunt(() => {
+  with_hunt(vets: true, () => {
     (first, last) = (each(Turn.all), each(Turn.all))
     Lab.script =
       [first, last].map(turn => Behavior { takes: turn.takes, exit_code: turn.exit_code })
@@ -1157,7 +1145,7 @@ test "a bench gets no other build unless it passes the first and fails the last"
 }
 
 test "benches are vetted at the same time, and the bad ones don't spoil the hunt" with scenarios {
-  with_vetted_hunt(() => {
+  with_hunt(vets: true, () => {
     Lab.quirks["n0"] = Behavior { takes: 0s, exit_code: 1 }
     Lab.quirks["n1"] = Behavior { takes: 0s, exit_code: 0 }
     results = simulate(
@@ -1179,7 +1167,7 @@ test "benches are vetted at the same time, and the bad ones don't spoil the hunt
 }
 
 test "a bench that comes back is vetted from the beginning" with scenarios {
-  with_vetted_hunt(() => {
+  with_hunt(vets: true, () => {
     first = join("a")
     wait(each(15s, 25s))
     first.signal(each(unix.SignalKind.term, unix.SignalKind.kill))
@@ -1190,7 +1178,7 @@ test "a bench that comes back is vetted from the beginning" with scenarios {
 }
 
 test "vetting is abandoned when the hunt ends, and nobody is vetted after that" with scenarios {
-  with_vetted_hunt(() => {
+  with_hunt(vets: true, () => {
     build = each("b0", "b8")
     Lab.quirks["slow {build}"] = Behavior { takes: 1h, exit_code: 125 }
     slow = join("slow")
@@ -1205,7 +1193,7 @@ test "vetting is abandoned when the hunt ends, and nobody is vetted after that" 
 }
 
 test "a vetting test that's abandoned while the hunt goes on is made again" with scenarios {
-  with_vetted_hunt(() => {
+  with_hunt(vets: true, () => {
     (delay, abandoned) = each((2s, "a b0"), (12s, "a b8"))
     bench = join("a")
     wait(delay)
@@ -1215,8 +1203,7 @@ test "a vetting test that's abandoned while the hunt goes on is made again" with
 }
 
 test "with --confirm too, a retest is left to a bench that's still being vetted" with scenarios {
-  with_machine(() => {
-    start_numbered(1, 3, "--vet --confirm")
+  with_hunt(builds: numbered(1, 3), confirms: true, vets: true, () => {
     Lab.first_bad = "2"
     Lab.quirks["slow 3"] = Behavior { takes: 10m, exit_code: 1 }
     (quick, _) = (join("quick"), join("slow"))
@@ -1250,8 +1237,7 @@ test "an older hunt opens, vets nobody, and gains no field that an older program
 fn struck(what: Str) -> CommandResult { CommandResult { stdout: "Struck {what}.\n" } }
 
 test "a strike reopens the hunt, and the mended bench is vetted when it comes back" with scenarios {
-  with_machine(() => {
-    start_numbered(1, 9)
+  with_hunt(builds: numbered(1, 9), () => {
     Lab.first_bad = "1"
     expect run_command("work cam --name dead camera-test").stdout
       == "The first bad build is 2. The last good one is 1.\n"
@@ -1381,9 +1367,8 @@ test "a bench that was struck before its first attempt is vetted when it comes b
 }
 
 test "whatever a struck run still records is struck, even as it's vetted" with scenarios {
-  with_machine(() => {
-    (options, build) = each(("", "b4"), ("--vet", "b0"))
-    expect run_command("start cam builds {options}").exit_code == 0
+  (vets, build) = each((false, "b4"), (true, "b0"))
+  with_hunt(vets: vets, () => {
     turn = each(Turn.all)
     Lab.quirks["dead"] = Behavior { takes: turn.takes + 500ms, exit_code: turn.exit_code }
     dead = join("dead", "--timeout 700ms")
@@ -1420,8 +1405,7 @@ test "a struck bench that's frozen keeps its build" with scenarios {
 
 test "no retest is left to a struck bench, which leaves as struck even once the hunt is over"
     with scenarios {
-  with_machine(() => {
-    start_numbered(1, 3, "--confirm")
+  with_hunt(builds: numbered(1, 3), confirms: true, () => {
     Lab.first_bad = "2"
     (left, right) = (join("left"), join("right"))
     right.signal(:stop)
@@ -1438,8 +1422,7 @@ test "no retest is left to a struck bench, which leaves as struck even once the 
 
 test "a bench that's struck just as it finishes gives an answer just if it had left"
     with scenarios {
-  with_machine(() => {
-    start_numbered(1, 3)
+  with_hunt(builds: numbered(1, 3), () => {
     Lab.quirks["dead"] = Behavior { takes: 0s, exit_code: 1 }
     dead = join("dead")
     simulate(only: [], () => {
@@ -1471,8 +1454,7 @@ test "however benches come, go and are struck, the answer is right once the bad 
   wrong: [Turn; 7],
   events: Mishaps,
 ) with scenarios {
-  with_machine(() => {
-    expect run_command("start cam builds {if vets { "--vet" } else { "" }}").exit_code == 0
+  with_hunt(vets: vets, () => {
     for build in 0..=8 {
       truth = Behavior {
         takes: 2s,
@@ -1548,8 +1530,7 @@ test "whatever fails while a bench is struck, none of its attempts counts afterw
 }
 
 test "a right suspicion names the build in two ordinary tests" with scenarios {
-  with_machine(() => {
-    start_numbered(1, 9)
+  with_hunt(builds: numbered(1, 9), () => {
     Lab.first_bad = "7"
     left = join("left", "--suspect 7")
     expect report_has("left   testing 7  2")
@@ -1578,14 +1559,13 @@ test "a right suspicion names the build in two ordinary tests" with scenarios {
 }
 
 test "after a wrong suspicion, a bench splits stretches as usual" with scenarios {
-  with_machine(() => {
+  with_hunt(builds: numbered(1, 9), () => {
     (suspect, culprit, tested) = each(
       (8, 3, "8 7 4 2 3"),
       (3, 6, "3 6 4 5"),
       (1, 6, "5 7 6"),    // The first build is known to work,
       (9, 6, "8 4 6 5"),  // and the last to fail.
     )
-    start_numbered(1, 9)
     Lab.first_bad = "{culprit}"
     left = run_command("work cam --name left --suspect {suspect} -- camera-test")
     expect left.exit_code == 0
@@ -1595,8 +1575,7 @@ test "after a wrong suspicion, a bench splits stretches as usual" with scenarios
 }
 
 test "a suspect that isn't in the list changes nothing, even if the hunt is over" with scenarios {
-  with_machine(() => {
-    start_numbered(1, 9)
+  with_hunt(builds: numbered(1, 9), () => {
     earlier = join("a")
     if each(true, false) { expect earlier.wait_for_exit(5m) == 0 } else { earlier.signal(:kill) }
     before = read_file("cam/hunt.json")
@@ -1623,8 +1602,7 @@ test "the help gives --suspect" with scenarios {
 
 test "the build before the suspect is next only after a failure, and there's no third test"
     with scenarios {
-  with_machine(() => {
-    start_numbered(100, 500)
+  with_hunt(builds: numbered(100, 500), () => {
     (first, second) = (each(Turn.all), each(Turn.all))
     Lab.script =
       [first, second].map(turn => Behavior { takes: turn.takes, exit_code: turn.exit_code })
@@ -1699,8 +1677,7 @@ test "benches that start at once with the same suspect don't test any build twic
 }
 
 test "vetting comes before a suspicion, and confirming after it" with scenarios {
-  with_machine(() => {
-    expect run_command("start cam builds --vet --confirm").exit_code == 0
+  with_hunt(confirms: true, vets: true, () => {
     (suspect, tested) = each(("b5", "b0 b8 b5 b4 b4 b5"), ("b8", "b0 b8 b7 b3 b5 b4 b4 b5"))
     expect join("a", "--suspect {suspect}").wait_for_exit(5m) == 0
     expect Lab.started == tested.words().map(build => "a {build}")
@@ -1723,7 +1700,7 @@ test "a suspect is refused if the hunt is replaced while its bench waits for its
     join("a").signal(:term)
     bench = join("a", "--suspect b7")
     remove_file("cam/hunt.json")
-    start_numbered(1, 3)
+    start_hunt("cam", numbered(1, 3))
     before = read_file("cam/hunt.json")
     expect bench.wait_for_exit(1m) == 1 and bench.stderr() == "hunt: no build named b7\n"
     expect read_file("cam/hunt.json") == before
@@ -1738,13 +1715,9 @@ test "whatever the benches suspect, right results give the same answer as with n
   suspects: [Position?; 3],
   confirms: Bool,
 ) with scenarios {
-  with_machine(() => {
+  with_hunt(confirms: confirms, () => {
     set_builds(culprit, kinds)
-    for top in ["cam", "plain"] {
-      expect run_command("start {top} builds {if confirms { "--confirm" } else { "" }}").exit_code
-        == 0
-    }
-
+    start_hunt("plain", confirms: confirms)
     plain = run_command("work plain --name a camera-test")
     var benches = List<HostProcess>()
     for number, suspect in suspects {
@@ -1836,8 +1809,7 @@ fn copy_of_hunt() -> Text {
 }
 
 test "a bench records nothing if a copy of the hunt gives it another build" with scenarios {
-  with_machine(() => {
-    start_numbered(1, 9)
+  with_hunt(builds: numbered(1, 9), () => {
     Lab.first_bad = "6"
     Lab.quirks["7"] = Behavior { takes: each(500ms, 1m), exit_code: 1 }
     left = join("left")
@@ -1896,8 +1868,7 @@ test "a bench that has lost its build stops its test with the usual grace, and l
 }
 
 test "a bench keeps its result if a copy of the hunt gives it the same build" with scenarios {
-  with_machine(() => {
-    start_numbered(1, 3, "--confirm")
+  with_hunt(builds: numbered(1, 3), confirms: true, () => {
     bench = join("a")
     backup = copy_of_hunt()
     wait(15s)
@@ -1907,8 +1878,7 @@ test "a bench keeps its result if a copy of the hunt gives it the same build" wi
 }
 
 test "runs with a mistyped command leave their suspect open for the mended one" with scenarios {
-  with_machine(() => {
-    start_numbered(100, 500)
+  with_hunt(builds: numbered(100, 500), () => {
     Lab.first_bad = "317"
     Lab.quirks["x"] = Behavior { exit_code: 127 }
     line = "work cam --name x --suspect 316 camera-test"
@@ -1943,7 +1913,7 @@ test "a failed check leaves an earlier run's crash, even if a copy of the hunt t
 }
 
 test "a failed check takes back the crashes that came after a retry" with scenarios {
-  with_short_hunt(() => {
+  with_hunt(builds: b0_to_b3, () => {
     // The second bench keeps the hunt open, and isn't left b1, since it has tried that.
     join("b").signal(:kill)
     Lab.quirks["b"] = Behavior { takes: 1h, exit_code: 1 }
@@ -1976,8 +1946,7 @@ fn tested_by(bench: Str) -> Text {
 
 test "with --confirm, a dead bench doesn't make a sound one walk through the builds"
     with scenarios {
-  with_machine(() => {
-    start_numbered(100, 500, "--confirm")
+  with_hunt(builds: numbered(100, 500), confirms: true, () => {
     Lab.first_bad = "200"
     Lab.quirks["dead"] = Behavior { takes: 0s, exit_code: 1 }
     (dead, good) = (join("dead"), join("good"))
@@ -2027,8 +1996,7 @@ test "whatever is wrong with the benches, one that disagrees is vetted before it
   confirms: Bool,
   members: [(Health, Seconds); 3],
 ) with scenarios {
-  with_machine(() => {
-    expect run_command("start cam builds {if confirms { "--confirm" } else { "" }}").exit_code == 0
+  with_hunt(confirms: confirms, () => {
     for member in Member.all {
       (health, slowness) = members[Int(member)]
       set_health(member.name, health, 200ms * slowness, culprit)
@@ -2090,8 +2058,7 @@ const struck_as_broken =
 const struck_as_blind = "{struck_for_disagreeing}, and can't see the fault, since it passes the build that's known to be bad\n"
 
 test "a hunt outlasts a mistyped command, a camera that breaks and a dead bench" with scenarios {
-  with_machine(() => {
-    start_numbered(1, 9, "--confirm")
+  with_hunt(builds: numbered(1, 9), confirms: true, () => {
     Lab.quirks["left"] = Behavior { exit_code: 127 }
     expect run_command("work cam --name left --suspect 6 -- camera-test").stderr
       .ends_with(seems_broken)
@@ -2137,8 +2104,7 @@ fn plant_tie(build: Str, passed_on: Str, failed_on: Str) {
 
 test "a run that joins in disagreement is vetted once, and is struck just for a wrong result"
     with scenarios {
-  with_machine(() => {
-    expect run_command("start cam builds {each("", "--vet")}").exit_code == 0
+  with_hunt(vets: each(false, true), () => {
     plant_tie("b4", "a", "b")
     plant_tie("b5", "c", "a")
     (first, last) = (each(Turn.all), each(Turn.all))
@@ -2184,7 +2150,7 @@ test "nobody is vetted for a disagreement once the hunt is over" with scenarios 
 }
 
 test "a disagreement that comes during a vetting, or after it, calls for another" with scenarios {
-  with_vetted_hunt(() => {
+  with_hunt(vets: true, () => {
     if each(true, false) { plant_tie("b4", "a", "b") }
     (delay, tested) = each((5s, "b0 b8 b0 b8 "), (15s, "b0 b8 b0 b8 "), (25s, "b0 b8 b4 b0 b8 b5"))
     bench = join("a")
@@ -2195,7 +2161,7 @@ test "a disagreement that comes during a vetting, or after it, calls for another
 }
 
 test "a vetting that began before the disagreement strikes nobody" with scenarios {
-  with_vetted_hunt(() => {
+  with_hunt(vets: true, () => {
     Lab.quirks["a"] = Behavior { exit_code: each(0, 1) }
     bench = join("a")
     plant_tie("b4", "a", "b")
@@ -2259,8 +2225,7 @@ test "whatever fails, a wrong result in vetting and its strike are saved togethe
 
 test "a waiting bench doesn't take a build just because a copy of the hunt gives it that"
     with scenarios {
-  with_machine(() => {
-    start_numbered(1, 3, "--confirm")
+  with_hunt(builds: numbered(1, 3), confirms: true, () => {
     (_, right) = (join("left"), join("right"))
     right.signal(:stop)
     backup = copy_of_hunt()
