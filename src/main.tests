@@ -108,7 +108,7 @@ fn join(name: Str, options: Str = "") -> HostProcess {
 
 fn report_has(text: Str) -> Bool { run_command("report cam").stdout.contains(text) }
 
-fn saved_hunt() -> Hunt { json.decode_saved<Hunt>(read_file("cam/hunt.json") else "") }
+fn saved_hunt() -> Hunt { json.decode_saved<Hunt>(copy_of_hunt()) }
 
 const found_b5 = "The first bad build is b5. The last good one is b4.\n"
 
@@ -281,11 +281,11 @@ test "a bench waits a moment for its name, if that's about to be free" with scen
 
 test "a test command that can't start leaves no mark on the hunt" with scenarios {
   with_hunt(() => {
-    before = read_file("cam/hunt.json")
+    before = copy_of_hunt()
     Exec.only_scripts = true
     result = run_command("work cam camera-test")
     expect result.exit_code == 1 and result.stderr.contains("hunt: can't run the test command: ")
-    expect read_file("cam/hunt.json") == before
+    expect copy_of_hunt() == before
   })
 }
 
@@ -330,22 +330,22 @@ test "a bench whose lock is gone stops, and records nothing" with scenarios {
 test "a bench that was taken for crashed stops, even if it has its lock back" with scenarios {
   with_hunt(() => {
     Lab.first_bad = "b1"
-    without_bench = read_file("cam/hunt.json") else panic("the hunt has started")
+    without_bench = copy_of_hunt()
     bench = join("a")
     write_file("cam/hunt.json", without_bench)
     expect bench.wait_for_exit(2s) == 1 and bench.stderr().contains("no longer in the hunt")
-    expect read_file("cam/hunt.json") == without_bench
+    expect copy_of_hunt() == without_bench
   })
 }
 
 test "a bench whose lock a colleague may not open isn't taken for crashed" with scenarios {
   with_hunt(() => {
     _ = join("a")
-    before = read_file("cam/hunt.json")
+    before = copy_of_hunt()
     main_host().edit_disk(disk => disk.denied = ["cam/benches/a"])
     expect run_command(each("work cam --name b camera-test", "retry cam", "report cam"))
       == refusal("\"cam/benches/a\": access is denied")
-    expect read_file("cam/hunt.json") == before
+    expect copy_of_hunt() == before
   })
 }
 
@@ -497,7 +497,7 @@ test "the wait at the end begins again if the hunt reopens" with scenarios {
     wait_for(1m, () => a.stderr().contains("b1: failed"))
     wait(2.5s)
 
-    ended = read_file("cam/hunt.json") else panic("the hunt has started")
+    ended = copy_of_hunt()
     write_file("cam/hunt.json", ended.replace("failed", "untestable"))
     wait(2s)
     write_file("cam/hunt.json", ended)
@@ -528,13 +528,13 @@ test "a bench stops its test when the hunt is removed" with scenarios {
 test "an interrupted bench stops its test, and leaves no mark on the hunt" with scenarios {
   with_hunt(() => {
     Lab.quirks["b4"] = Behavior { exit_code: 0, cleanup_takes: 8s }
-    before = read_file("cam/hunt.json")
+    before = copy_of_hunt()
     signal = each(unix.SignalKind.int, unix.SignalKind.term, unix.SignalKind.hup)
     bench = join("a")
     bench.signal(signal)
     expect bench.wait_for_exit(7s) is none and report_has("testing b4")
     expect bench.wait_for_exit(2s) == Int(signal.exit_code())
-    expect read_file("cam/hunt.json") == before
+    expect copy_of_hunt() == before
   })
 }
 
@@ -543,11 +543,11 @@ test "an interrupted bench gives its test the whole grace period, and then kills
   with_hunt(() => {
     (options, grace) = each(("", 10s), ("--grace 5m", 5m))
     Lab.quirks["b4"] = Behavior { exit_code: 0, cleanup_takes: 1h }
-    before = read_file("cam/hunt.json")
+    before = copy_of_hunt()
     bench = join("a", options)
     bench.signal(:int)
     expect bench.wait_for_exit(grace - 500ms) is none and report_has("testing b4")
-    expect bench.wait_for_exit(1s) == 130 and read_file("cam/hunt.json") == before
+    expect bench.wait_for_exit(1s) == 130 and copy_of_hunt() == before
   })
 }
 
@@ -557,7 +557,7 @@ test "a test that's interrupted just as it starts can clean up like any other" w
     bench = start_command("work cam --name a -- camera-test")
     delay = each(0..100)
     wait(1ms * delay)
-    if delay == 99 { expect Lab.started == ["a b4"] }  // So the start was among the moments tried.
+    if delay == 99 { expect tested_by("a") == "b4" }  // So the start was among the moments tried.
 
     bench.signal(:term)
     expect bench.wait_for_exit(1m) == 143 and Lab.running.is_empty()
@@ -568,11 +568,11 @@ test "a test that's interrupted just as it starts can clean up like any other" w
 test "a failure just before the bench's own signal isn't believed" with scenarios {
   with_hunt(() => {
     Lab.quirks["b4"] = Behavior { takes: 1s, exit_code: 1 }
-    before = read_file("cam/hunt.json")
+    before = copy_of_hunt()
     bench = join("a")
     wait(1s)
     bench.signal(:term)
-    expect bench.wait_for_exit(1s) == 143 and read_file("cam/hunt.json") == before
+    expect bench.wait_for_exit(1s) == 143 and copy_of_hunt() == before
   })
 }
 
@@ -622,7 +622,7 @@ test "a test that outlasts SIGKILL keeps its build until it has gone" with scena
     bench = join("a", "--timeout 1m")
     Lab.quirks.clear()
     wait(9m)
-    expect Lab.started == ["a b4"] and report_has("testing b4")
+    expect tested_by("a") == "b4" and report_has("testing b4")
     expect bench.wait_for_exit(5m) == 0 and report_has("timed out on a, passed on a")
   })
 }
@@ -632,7 +632,7 @@ test "a broken bench gives up, and the others finish the hunt" with scenarios {
     Lab.quirks["broken"] = Behavior { takes: 1s, exit_code: 127 }
     broken = join("broken")
     expect broken.wait_for_exit(1m) == 1 and broken.stderr().contains("this bench seems broken")
-    expect Lab.started == ["broken b4", "broken b2", "broken b6", "broken b0"]
+    expect tested_by("broken") == "b4 b2 b6 b0"
     expect run_command("work cam --name a camera-test").stdout == found_b5
   })
 }
@@ -646,7 +646,7 @@ test "a bench whose camera is unplugged finds itself broken, and leaves the hunt
     Lab.quirks["dead"] = Behavior { takes: 0s, exit_code: 125 }
     dead = join("dead")
     expect dead.wait_for_exit(1h) == 1 and dead.stderr().ends_with(seems_broken)
-    expect Lab.started == ["dead 300", "dead 200", "dead 400", "dead 100"]
+    expect tested_by("dead") == "300 200 400 100"
     expect saved_hunt().builds[1..].all(build => build.attempts.is_empty())
   })
 }
@@ -693,7 +693,8 @@ test "a broken bench's 125s and crash are removed, but a sound bench's 125s stay
   })
 }
 
-// Starts a bench that marks b4, b2 and b6, and returns as it begins a check that takes a minute.
+// Starts a bench that gives b4, b2 and b6 a 125, and returns as it begins a check that takes a
+// minute.
 fn join_unplugged() -> HostProcess {
   Lab.quirks["dead"] = Behavior { takes: 1s, exit_code: 125 }
   Lab.quirks["dead b0"] = Behavior { takes: 1m, exit_code: 125 }
@@ -702,7 +703,7 @@ fn join_unplugged() -> HostProcess {
   bench
 }
 
-fn marked_builds() -> List<Text> {
+fn builds_with_125() -> List<Text> {
   saved_hunt().builds
     .filter(build => build.attempts.any(attempt => attempt.outcome is :untestable))
     .map(build => copy build.name[..])
@@ -713,7 +714,7 @@ test "a check that's interrupted, or whose bench crashes, removes nothing" with 
     join_unplugged().signal(each(unix.SignalKind.int, unix.SignalKind.kill))
     wait(1s)
     _ = join(each("dead", "other"))  // This records the crash.
-    expect marked_builds() == ["b2", "b4", "b6"]
+    expect builds_with_125() == ["b2", "b4", "b6"]
   })
 }
 
@@ -721,7 +722,7 @@ test "a check that's abandoned as the hunt ends removes nothing, and retry is th
     with scenarios {
   with_hunt(() => {
     for bench in [join_unplugged(), join("a")] { expect bench.wait_for_exit(5m) == 3 }
-    expect marked_builds() == ["b2", "b4", "b6"]
+    expect builds_with_125() == ["b2", "b4", "b6"]
     expect run_command("retry cam").exit_code == 0
     expect run_command("work cam --name a camera-test").stdout == found_b5
   })
@@ -732,8 +733,8 @@ test "a check that's abandoned while the hunt goes on is made again" with scenar
     dead = join_unplugged()
     FileControl.flock.answer_next(:failed(:unsupported))
     wait(5s)
-    expect Lab.started[3..] == ["dead b0", "dead b0"] and marked_builds() == ["b2", "b4", "b6"]
-    expect dead.wait_for_exit(5m) == 1 and marked_builds() == ["b0"]
+    expect Lab.started[3..] == ["dead b0", "dead b0"] and builds_with_125() == ["b2", "b4", "b6"]
+    expect dead.wait_for_exit(5m) == 1 and builds_with_125() == ["b0"]
   })
 }
 
@@ -757,7 +758,7 @@ test "two unplugged benches leave, while a third goes on to name the build" with
       () => tasks.map_index(3, n => run_command("work cam --name n{n} camera-test")),
     )
     expect results.map(result => result.exit_code) == [1, 1, 0] and results[2].stdout == found_b5
-    expect marked_builds() == ["b0"] and Lab.overlaps == []
+    expect builds_with_125() == ["b0"] and Lab.overlaps == []
   })
 }
 
@@ -795,7 +796,7 @@ test "a bench doesn't check itself for lost attempts that have results between t
     Lab.first_bad = "b8"
     for build in ["b3", "b4", "b6"] { Lab.quirks[build] = Behavior { exit_code: 139 } }
     expect join("a").wait_for_exit(5m) == 0
-    expect Lab.started == ["a b4", "a b2", "a b6", "a b3", "a b5", "a b7"]
+    expect tested_by("a") == "b4 b2 b6 b3 b5 b7"
   })
 }
 
@@ -943,7 +944,7 @@ test "however benches come, go and freeze, they never overlap, lose a result or 
   })
 }
 
-// How one test goes, on a bench whose time limit is two seconds.
+// How one test goes, on a bench that has a time limit.
 table Turn | outcome: Outcome | exit_code: u8 | takes: Duration {
   passing  | :passed          | 0             | 0s
   failing  | :failed          | 1             | 0s
@@ -951,6 +952,8 @@ table Turn | outcome: Outcome | exit_code: u8 | takes: Duration {
   crashing | :test_crashed    | 139           | 0s
   hanging  | :timed_out       | 0             | 1h
 }
+
+fn Turn.behavior(self) -> Behavior { Behavior { takes: @takes, exit_code: @exit_code } }
 
 // A bench joins, and its tests go like this. After the last of them, its camera is unplugged.
 data Shift { member: Member, has_suspect: Bool, turns: List<Turn> }
@@ -1039,8 +1042,7 @@ test "whenever a bench breaks, it finds out after three attempts, and takes back
     var kept = List<(Text, Attempt)>()
     for shift in shifts {
       Lab.started.clear()
-      Lab.script =
-        shift.turns.map(turn => Behavior { takes: turn.takes, exit_code: turn.exit_code })
+      Lab.script = shift.turns.map(turn => turn.behavior())
       Lab.quirks[shift.member.name] = Behavior { takes: 0s, exit_code: 125 }
       suspect = if shift.has_suspect { "--suspect 1" } else { "" }
       bench = run_command("work cam --name {shift.member.name} {suspect} --timeout 2s camera-test")
@@ -1126,20 +1128,19 @@ test "with --vet, a bench that always passes is sent away, and its pass is set a
 test "a bench gets no other build unless it passes the first and fails the last" with scenarios {
   with_hunt(vets: true, () => {
     (first, last) = (each(Turn.all), each(Turn.all))
-    Lab.script =
-      [first, last].map(turn => Behavior { takes: turn.takes, exit_code: turn.exit_code })
+    Lab.script = [first, last].map(turn => turn.behavior())
     bench = run_command("work cam --name a --timeout 20s camera-test")
     expect report_has("known from the start, {first.outcome.words} on a\n")
     if first is not :passing {
       expect bench.exit_code == 1 and bench.stderr.ends_with(seems_broken)
-      expect Lab.started == ["a b0"]
+      expect tested_by("a") == "b0"
     } else if last is not :failing {
       expect bench.exit_code == 1 and bench.stderr.ends_with(cannot_see)
-      expect Lab.started == ["a b0", "a b8"]
+      expect tested_by("a") == "b0 b8"
       expect report_has("b8     bad       known from the start, {last.outcome.words} on a\n")
     } else {
       expect bench.exit_code == 0 and bench.stdout == found_b5
-      expect Lab.started == ["a b0", "a b8", "a b4", "a b6", "a b5"]
+      expect tested_by("a") == "b0 b8 b4 b6 b5"
     }
   })
 }
@@ -1226,11 +1227,11 @@ test "an older hunt opens, vets nobody, and gains no field that an older program
     write_file("cam/hunt.json", older_hunt)
     Lab.first_bad = "b1"
     bench = join("c")
-    saved = read_file("cam/hunt.json") else panic("the hunt has started")
+    saved = copy_of_hunt()
     expect saved.contains(`"c":{"build":1,`)
       and not saved.contains("vet")
       and not saved.contains("struck")
-    expect bench.wait_for_exit(1m) == 0 and Lab.started == ["c b1"]
+    expect bench.wait_for_exit(1m) == 0 and tested_by("c") == "b1"
   })
 }
 
@@ -1288,11 +1289,11 @@ test "every later run under a struck name is vetted, and no other is" with scena
 test "a strike of a name that the hunt doesn't know changes nothing" with scenarios {
   with_hunt(() => {
     join("a").signal(:kill)
-    before = read_file("cam/hunt.json")
+    before = copy_of_hunt()
     name = each("dead", "lab-3.example", "7_b")
     expect run_command("strike cam {name}") == refusal("no bench named {name}")
     expect run_command("strike cam ../a").exit_code == 2
-    expect read_file("cam/hunt.json") == before
+    expect copy_of_hunt() == before
   })
 }
 
@@ -1370,11 +1371,11 @@ test "whatever a struck run still records is struck, even as it's vetted" with s
   (vets, build) = each((false, "b4"), (true, "b0"))
   with_hunt(vets: vets, () => {
     turn = each(Turn.all)
-    Lab.quirks["dead"] = Behavior { takes: turn.takes + 500ms, exit_code: turn.exit_code }
+    Lab.quirks["dead"] = Behavior { ..turn.behavior(), takes: turn.takes + 500ms }
     dead = join("dead", "--timeout 700ms")
     expect run_command("strike cam dead") == struck("0 attempts by dead")
     expect dead.wait_for_exit(5s) == 1 and dead.stderr().ends_with(was_struck)
-    expect Lab.started == ["dead {build}"] and report_has("{turn.outcome.words} on dead (struck)\n")
+    expect tested_by("dead") == build and report_has("{turn.outcome.words} on dead (struck)\n")
   })
 }
 
@@ -1570,7 +1571,7 @@ test "after a wrong suspicion, a bench splits stretches as usual" with scenarios
     left = run_command("work cam --name left --suspect {suspect} -- camera-test")
     expect left.exit_code == 0
     expect left.stdout == "The first bad build is {culprit}. The last good one is {culprit - 1}.\n"
-    expect Lab.started == tested.words().map(build => "left {build}")
+    expect tested_by("left") == tested
   })
 }
 
@@ -1578,11 +1579,11 @@ test "a suspect that isn't in the list changes nothing, even if the hunt is over
   with_hunt(builds: numbered(1, 9), () => {
     earlier = join("a")
     if each(true, false) { expect earlier.wait_for_exit(5m) == 0 } else { earlier.signal(:kill) }
-    before = read_file("cam/hunt.json")
+    before = copy_of_hunt()
     name = each("12", "07", "/srv/fw/cam 7.bin", "nächtlich-3")
     expect run_command("work cam --name left --suspect '{name}' -- camera-test")
       == refusal("no build named {name}")
-    expect read_file("cam/hunt.json") == before and read_file("cam/benches/left") is none
+    expect copy_of_hunt() == before and read_file("cam/benches/left") is none
   })
 }
 
@@ -1604,8 +1605,7 @@ test "the build before the suspect is next only after a failure, and there's no 
     with scenarios {
   with_hunt(builds: numbered(100, 500), () => {
     (first, second) = (each(Turn.all), each(Turn.all))
-    Lab.script =
-      [first, second].map(turn => Behavior { takes: turn.takes, exit_code: turn.exit_code })
+    Lab.script = [first, second].map(turn => turn.behavior())
     bench = join("a", "--suspect 317 --timeout 20s")
     wait_for(1m, () => Lab.started.size >= 3 or bench.exit_code() is not none)
     expect Lab.started[0] == "a 317"
@@ -1625,7 +1625,7 @@ test "a suspicion is over once either of its tests is abandoned" with scenarios 
     bench = join("a", "--suspect b7")
     wait(delay)
     FileControl.flock.answer_next(:failed(:unsupported))
-    expect bench.wait_for_exit(5m) == 0 and Lab.started == tested.words().map(build => "a {build}")
+    expect bench.wait_for_exit(5m) == 0 and tested_by("a") == tested
   })
 }
 
@@ -1680,7 +1680,7 @@ test "vetting comes before a suspicion, and confirming after it" with scenarios 
   with_hunt(confirms: true, vets: true, () => {
     (suspect, tested) = each(("b5", "b0 b8 b5 b4 b4 b5"), ("b8", "b0 b8 b7 b3 b5 b4 b4 b5"))
     expect join("a", "--suspect {suspect}").wait_for_exit(5m) == 0
-    expect Lab.started == tested.words().map(build => "a {build}")
+    expect tested_by("a") == tested
   })
 }
 
@@ -1689,7 +1689,7 @@ test "a suspicion outlasts the retests that come first, in an older hunt too" wi
     more = `{"name":"b3"},{"name":"b4"},{"name":"b5"},{"name":"b6"}`
     write_file("cam/hunt.json", older_hunt.replace(`{"name":"b3","attempts":[]}`, more))
     expect join("c", "--suspect b5").wait_for_exit(5m) == 0
-    expect Lab.started == ["c b1", "c b0", "c b6", "c b1", "c b5", "c b4", "c b4", "c b5"]
+    expect tested_by("c") == "b1 b0 b6 b1 b5 b4 b4 b5"
   })
 }
 
@@ -1701,9 +1701,9 @@ test "a suspect is refused if the hunt is replaced while its bench waits for its
     bench = join("a", "--suspect b7")
     remove_file("cam/hunt.json")
     start_hunt("cam", numbered(1, 3))
-    before = read_file("cam/hunt.json")
+    before = copy_of_hunt()
     expect bench.wait_for_exit(1m) == 1 and bench.stderr() == "hunt: no build named b7\n"
-    expect read_file("cam/hunt.json") == before
+    expect copy_of_hunt() == before
   })
 }
 
@@ -1863,7 +1863,7 @@ test "a bench that has lost its build stops its test with the usual grace, and l
 
     if each(true, false) { write_file("cam/hunt.json", saved) }
     expect bench.wait_for_exit(2s) == 1 and bench.stderr().ends_with(was_replaced)
-    expect Lab.started == ["a b4"] and saved_attempts() == [] and not report_has("crashed")
+    expect tested_by("a") == "b4" and saved_attempts() == [] and not report_has("crashed")
   })
 }
 
@@ -1873,7 +1873,7 @@ test "a bench keeps its result if a copy of the hunt gives it the same build" wi
     backup = copy_of_hunt()
     wait(15s)
     write_file("cam/hunt.json", backup)
-    expect bench.wait_for_exit(1m) == 0 and Lab.started == ["a 2", "a 2", "a 2"]
+    expect bench.wait_for_exit(1m) == 0 and tested_by("a") == "2 2 2"
   })
 }
 
@@ -1940,6 +1940,7 @@ test "a signal that comes as a result is being saved neither loses it nor double
   })
 }
 
+// The builds whose tests the bench has started, in order, as in "b4 b6 b5".
 fn tested_by(bench: Str) -> Text {
   Lab.started.filter_map(line => line.strip_prefix("{bench} ")).join(" ")
 }
@@ -2108,8 +2109,7 @@ test "a run that joins in disagreement is vetted once, and is struck just for a 
     plant_tie("b4", "a", "b")
     plant_tie("b5", "c", "a")
     (first, last) = (each(Turn.all), each(Turn.all))
-    Lab.script =
-      [first, last].map(turn => Behavior { takes: turn.takes, exit_code: turn.exit_code })
+    Lab.script = [first, last].map(turn => turn.behavior())
     bench = run_command("work cam --name a --timeout 20s camera-test")
     (tested, last_words) = match (first, last) {
       (:passing, :failing) => ("b0 b8 b4 b5", "b5: failed (exit code 1)\n")
@@ -2188,7 +2188,7 @@ test "a failed vetting removes 125s only if a check was due, and the bench isn't
     wait_for(1m, () => Lab.started.size == marks)
     plant_tie("b1", "a", "b")
     expect bench.wait_for_exit(5m) == 1 and Lab.started[marks..] == ["a b0"]
-    expect marked_builds().size == if marks == 3 and code == 2 { 0 } else { marks }
+    expect builds_with_125().size == if marks == 3 and code == 2 { 0 } else { marks }
   })
 }
 
