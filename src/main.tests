@@ -1,80 +1,33 @@
 // These tests run the real main on a simulated machine.
 import json
 import sim
-import sockets
 import tasks
+import unix
 import server/scenarios {
-  HostProcess, main_host, read_file, remove_file, move_clock, start_command, wait, wait_for,
-  CommandResult, check_all_or_nothing, check_concurrent, run_command, write_file,
+  CommandResult, HostProcess, check_all_or_nothing, check_concurrent, main_host, move_clock,
+  read_file, remove_file, run_command, start_command, wait, wait_for, write_file,
 }
 import ./evidence { Attempt, Outcome }
-
-const b0_to_b8 = "b0\nb1\nb2\nb3\nb4\nb5\nb6\nb7\nb8\n"
-
-// The first bench takes b1 and the second b2, so a failure of b1 ends the hunt while b2 is tested.
-const b0_to_b3 = "b0\nb1\nb2\nb3\n"
-
-// A list of builds that are named by these numbers.
-fn numbered(first: Int, last: Int) -> Text {
-  List.filled_by(last - first + 1, index => "{first + index}\n").join("")
+import ./scenes/lab {
+  Behavior, Culprit, FakeLab, Kind, Lab, Member, Seconds, Turn, camera_test, set_builds, tested_by,
 }
-
-// How the test command behaves on a build.
-data Behavior { takes: Duration = 10s, exit_code: u8, cleanup_takes: Duration = 0s }
-
-// The cameras. They see every test that any bench starts.
-port Lab {
-  begin(bench: Str, build: Str) -> (Size, Behavior)  // The number is for `end`.
-  end(number: Size)
-}
-
-data Run { bench: Text, build: Text }
-
-shared type FakeLab {
-  first_bad: Text = "b5",
-  // Exceptions, for a build on any bench ("b2"), on one bench ("a b2"), or for a whole bench ("a").
-  quirks: Map<Text, Behavior> = Map(),
-  script: List<Behavior> = [],  // For the first tests in `started`, whatever their builds.
-  started: List<Text> = [],
-  running: Map<Size, Run> = Map(),  // A test that's ended by SIGKILL stays in here.
-  overlaps: List<Text> = [],
-}
-
-FakeLab is Lab {
-  fn begin(edit self, bench: Str, build: Str) -> (Size, Behavior) {
-    @started.push("{bench} {build}")
-    if @running.any((_, other) => other.build == build) { @overlaps.push(build) }
-    @running[@started.size] = Run { bench, build }
-    behavior = @script.get(@started.size - 1)
-      else @quirks.get("{bench} {build}")
-      else @quirks.get(build)
-      else @quirks.get(bench)
-      else Behavior { exit_code: if build < @first_bad { 0 } else { 1 } }
-    (@started.size, behavior)
-  }
-
-  fn end(edit self, number: Size) { _ = @running.swap_remove(number) }
+import ./scenes/messages {
+  cannot_see, found_b5, refusal, seems_broken, struck, struck_as_blind, struck_as_broken,
 }
 
 with Lab = FakeLab {}
 
-fn camera_test() -> u8 {
-  bench = Env.get("HUNT_BENCH") else panic("the bench is named")
-  build = Env.get("HUNT_BUILD") else panic("the build is named")
-  expect Env.args().last() == build
+pub const b0_to_b8 = "b0\nb1\nb2\nb3\nb4\nb5\nb6\nb7\nb8\n"
 
-  sockets.receive_signals([:term], signals => {
-    (number, behavior) = Lab.begin(bench, build)
-    is_interrupted = signals.next(wait: behavior.takes) is not none
-    if is_interrupted { _ = tasks.sleep(behavior.cleanup_takes) }
-    Lab.end(number)
+// The first bench takes b1 and the second b2, so a failure of b1 ends the hunt while b2 is tested.
+pub const b0_to_b3 = "b0\nb1\nb2\nb3\n"
 
-    // Many scripts exit with 1 when they're interrupted.
-    if is_interrupted { 1 } else { behavior.exit_code }
-  })
+// A list of builds that are named by these numbers.
+pub fn numbered(first: Int, last: Int) -> Text {
+  List.filled_by(last - first + 1, index => "{first + index}\n").join("")
 }
 
-fn with_machine(scene: fn()) {
+pub fn with_machine(scene: fn()) {
   scenarios.run(
     main,
     autostart: false,
@@ -84,7 +37,7 @@ fn with_machine(scene: fn()) {
   )
 }
 
-fn start_hunt(top: Str, builds: Str = b0_to_b8, confirms: Bool = false, vets: Bool = false) {
+pub fn start_hunt(top: Str, builds: Str = b0_to_b8, confirms: Bool = false, vets: Bool = false) {
   var line = "start {top} -"
   if confirms { line.add(" --confirm") }
   if vets { line.add(" --vet") }
@@ -92,7 +45,7 @@ fn start_hunt(top: Str, builds: Str = b0_to_b8, confirms: Bool = false, vets: Bo
 }
 
 // Plays the scene on a machine that has a new hunt in the folder cam.
-fn with_hunt(builds: Str = b0_to_b8, confirms: Bool = false, vets: Bool = false, scene: fn()) {
+pub fn with_hunt(builds: Str = b0_to_b8, confirms: Bool = false, vets: Bool = false, scene: fn()) {
   with_machine(() => {
     start_hunt("cam", builds, confirms, vets)
     scene()
@@ -100,20 +53,208 @@ fn with_hunt(builds: Str = b0_to_b8, confirms: Bool = false, vets: Bool = false,
 }
 
 // Starts a bench, and gives it time to claim a build.
-fn join(name: Str, options: Str = "") -> HostProcess {
+pub fn join(name: Str, options: Str = "") -> HostProcess {
   bench = start_command("work cam --name {name} {options} -- camera-test")
   wait(100ms)
   bench
 }
 
-fn report_has(text: Str) -> Bool { run_command("report cam").stdout.contains(text) }
+pub fn report_has(text: Str) -> Bool { run_command("report cam").stdout.contains(text) }
 
-fn saved_hunt() -> Hunt { json.decode_saved<Hunt>(copy_of_hunt()) }
+pub fn copy_of_hunt() -> Text {
+  read_file("cam/hunt.json") else panic("the hunt has started")
+}
 
-const found_b5 = "The first bad build is b5. The last good one is b4.\n"
+pub fn saved_hunt() -> Hunt { json.decode_saved<Hunt>(copy_of_hunt()) }
 
-fn refusal(message: Str) -> CommandResult {
-  CommandResult { exit_code: 1, stderr: "hunt: {message}\n" }
+// Every attempt that's saved, with its build.
+pub fn saved_attempts() -> List<(Text, Attempt)> {
+  saved_hunt().builds
+    .flat_map(build => build.attempts.map(attempt => (copy build.name[..], attempt)))
+}
+
+pub fn builds_with_125() -> List<Text> {
+  saved_hunt().builds
+    .filter(build => build.attempts.any(attempt => attempt.outcome is :untestable))
+    .map(build => copy build.name[..])
+}
+
+// Gives a build that has no attempts a pass by one bench and a failure by another.
+pub fn plant_tie(build: Str, passed_on: Str, failed_on: Str) {
+  row = "\"name\":\"{build}\",\"attempts\":"
+  attempts = json.encode([
+    Attempt { bench: passed_on, outcome: :passed },
+    Attempt { bench: failed_on, outcome: :failed },
+  ])
+  write_file("cam/hunt.json", copy_of_hunt().replace("{row}[]", "{row}{attempts}"))
+}
+
+// The program wrote this before it had vetting or strikes.
+pub const older_hunt = `{"builds":[{"name":"b0","attempts":[]},`
+  + `{"name":"b1","attempts":[{"bench":"a","outcome":"failed"}]},{"name":"b2","attempts":[]},`
+  + `{"name":"b3","attempts":[]}],"confirms":true,"benches":["a","b"],"claims":{`
+  + `"a":{"build":1,"since":"2027-01-01T00:00:00Z"},"b":{"build":0,"since":"2027-01-01T00:00:00Z"}}}`
+
+// Starts a bench that gives b4, b2 and b6 a 125, and returns as it begins a check that takes a
+// minute.
+fn join_unplugged() -> HostProcess {
+  Lab.quirks["dead"] = Behavior { takes: 1s, exit_code: 125 }
+  Lab.quirks["dead b0"] = Behavior { takes: 1m, exit_code: 125 }
+  bench = join("dead")
+  wait_for(1m, () => Lab.started.has("dead b0"))
+  bench
+}
+
+type Action = join | kill | interrupt | freeze | retry
+type Events = List<(Member, Action, Seconds)> where it.size <= 10
+
+// Every pass and failure that's saved, in the order of the builds.
+fn saved_results() -> List<(Text, Outcome)> {
+  saved_hunt().builds[1..].flat_map(build => {
+    build.attempts
+      .filter(attempt => attempt.outcome is :passed | :failed)
+      .map(attempt => (copy build.name[..], attempt.outcome))
+  })
+}
+
+// A bench joins, and its tests go like this. After the last of them, its camera is unplugged.
+data Shift { member: Member, has_suspect: Bool, turns: List<Turn> }
+type Shifts = List<Shift> where it.size <= 4
+type LastBuild = Int where 2 <= it <= 40
+
+// The builds before `last` where the bench has a result that counts, and another has the opposite.
+fn disputed_by(bench: Str, last: Str, kept: [(Text, Attempt)]) -> List<Text> {
+  var found = List<Text>()
+  for (build, ours) in kept {
+    if build == "0" or build == last or ours.bench != bench or ours.is_struck { continue }
+    for (other, theirs) in kept {
+      if other != build or theirs.bench == bench or theirs.is_struck { continue }
+      if (ours.outcome, theirs.outcome) is (:passed, :failed) | (:failed, :passed) {
+        found.push(build)
+      }
+    }
+  }
+
+  found
+}
+
+// Adds a shift's attempts to `kept`, and returns the error that its bench has to leave with, if
+// any.
+fn follow_shift(
+  shift: Shift,
+  last: Str,
+  tested: [Text],
+  edit kept: List<(Text, Attempt)>,
+) -> Text? {
+  bench = shift.member.name
+  var in_a_row = 0, has_result = false, parting: Text? = none
+  var vetting = List<Text>(), covered = List<Text>(), may_be_struck = false
+  if kept.any(((_, attempt)) => attempt.bench == bench and attempt.is_struck) {
+    vetting = ["0", last]
+  }
+
+  for index, build in tested {
+    expect parting is none
+    disputed = disputed_by(bench, last, kept)
+    if disputed.any(name => not covered.has(name)) {
+      vetting = ["0", last]
+      covered = disputed
+      may_be_struck = true
+    }
+
+    is_vetting = not vetting.is_empty()
+    if is_vetting {
+      expect build == vetting.remove(0)
+    } else {
+      expect (build == "0") == (in_a_row == 3) and build != last
+    }
+
+    outcome = shift.turns.get(index)?.outcome else Outcome.untestable
+    if build == "0" and outcome is not :passed { parting = seems_broken }
+    if build == last and outcome is not :failed { parting = cannot_see }
+    if parting is not none and not is_vetting {
+      three = kept.split_off(kept.size - 3)
+      if has_result {
+        kept.append(three.filter(((_, attempt)) => attempt.outcome is not :untestable))
+      }
+    }
+
+    kept.push((build, Attempt { bench, outcome }))
+    in_a_row = if outcome is :passed | :failed { 0 } else { in_a_row + 1 }
+    if outcome is :passed | :failed {
+      has_result = true
+      if parting is not none and is_vetting and may_be_struck {
+        parting = if build == "0" { struck_as_broken } else { struck_as_blind }
+        for edit entry in kept {
+          if entry.1.bench == bench { entry.1.is_struck = true }
+        }
+      }
+    }
+  }
+
+  parting
+}
+
+type Outcomes = List<Outcome> where it.size <= 5
+
+const was_struck = "hunt: this bench was struck from the hunt\n"
+
+type Mishap = join | kill | freeze | retry | strike
+type Mishaps = List<(Member, Mishap, Seconds)> where it.size <= 8
+type Position = Int where 0 <= it <= 8
+
+table Word  | text: Str {
+  name      | "--name"
+  joined    | "--name=cam2"
+  timeout   | "--timeout"
+  suspect   | "--suspect"
+  help      | "--help"
+  letter    | "-h"
+  unknown   | "--quick"
+  separator | "--"
+  dash      | "-"
+  time      | "1s"
+  empty     | ""
+  phrase    | "two words"
+}
+
+type Words = List<Word> where it.size <= 5
+
+const was_replaced =
+  "hunt: this bench is no longer in the hunt. Its lock was lost, or the hunt was replaced\n"
+
+type Tenths = Int where 0 <= it <= 50
+
+// A bench that's `unreliable` is right about the first build and the last, so vetting can't tell.
+type Health = sound | dead | blind | unreliable(is_wrong: [Bool; 7])
+
+fn set_health(bench: Str, health: Health, takes: Duration, culprit: Culprit) {
+  for build in 0..=8 {
+    is_failure = match health {
+      :dead => true
+      :blind => false
+      :unreliable(is_wrong) if 1 <= build <= 7 and is_wrong[build - 1] => build < culprit
+      :sound | :unreliable(_) => build >= culprit
+    }
+
+    Lab.quirks["{bench} b{build}"] = Behavior { takes, exit_code: if is_failure { 1 } else { 0 } }
+  }
+}
+
+// Each build that the bench disagrees on, with each bench that it disagrees with there.
+fn quarrels(hunt: Hunt, bench: Str) -> List<(Int, Text)> {
+  var found = List<(Int, Text)>()
+  for build in 1..8 {
+    attempts = hunt.builds[build].counted()
+    for pass in attempts.filter(attempt => attempt.outcome is :passed) {
+      for failure in attempts.filter(attempt => attempt.outcome is :failed) {
+        if pass.bench == bench and failure.bench != bench { found.push((build, failure.bench)) }
+        if failure.bench == bench and pass.bench != bench { found.push((build, pass.bench)) }
+      }
+    }
+  }
+
+  found
 }
 
 test "a hunt starts from a file or from standard input, and only once" with scenarios {
@@ -637,9 +778,6 @@ test "a broken bench gives up, and the others finish the hunt" with scenarios {
   })
 }
 
-const seems_broken =
-  "hunt: this bench seems broken, since it can't pass the build that's known to work\n"
-
 test "a bench whose camera is unplugged finds itself broken, and leaves the hunt open"
     with scenarios {
   with_hunt(builds: numbered(100, 500), () => {
@@ -691,22 +829,6 @@ test "a broken bench's 125s and crash are removed, but a sound bench's 125s stay
         """,
     }
   })
-}
-
-// Starts a bench that gives b4, b2 and b6 a 125, and returns as it begins a check that takes a
-// minute.
-fn join_unplugged() -> HostProcess {
-  Lab.quirks["dead"] = Behavior { takes: 1s, exit_code: 125 }
-  Lab.quirks["dead b0"] = Behavior { takes: 1m, exit_code: 125 }
-  bench = join("dead")
-  wait_for(1m, () => Lab.started.has("dead b0"))
-  bench
-}
-
-fn builds_with_125() -> List<Text> {
-  saved_hunt().builds
-    .filter(build => build.attempts.any(attempt => attempt.outcome is :untestable))
-    .map(build => copy build.name[..])
 }
 
 test "a check that's interrupted, or whose bench crashes, removes nothing" with scenarios {
@@ -864,39 +986,6 @@ test "a run of builds that hang doesn't drive away a healthy bench" with scenari
   })
 }
 
-type Member = a | b | c
-type Action = join | kill | interrupt | freeze | retry
-type Kind = quick | slow | broken | crashing
-type Seconds = Int where 0 <= it <= 6
-type Events = List<(Member, Action, Seconds)> where it.size <= 10
-type Culprit = Int where 1 <= it <= 8
-
-// Sets how b1 to b7 behave. Any result that they give is right.
-fn set_builds(culprit: Culprit, kinds: [Kind; 7]) {
-  Lab.first_bad = "b{culprit}"
-  for index, kind in kinds {
-    truth: u8 = if index + 1 < culprit { 0 } else { 1 }
-    Lab.quirks["b{index + 1}"] = Behavior {
-      takes: if kind is :slow { 9s } else { 2s },
-      exit_code: match kind {
-        :quick | :slow => truth
-        :broken => 125
-        :crashing => 139
-      },
-      cleanup_takes: 3s,
-    }
-  }
-}
-
-// Every pass and failure that's saved, in the order of the builds.
-fn saved_results() -> List<(Text, Outcome)> {
-  saved_hunt().builds[1..].flat_map(build => {
-    build.attempts
-      .filter(attempt => attempt.outcome is :passed | :failed)
-      .map(attempt => (copy build.name[..], attempt.outcome))
-  })
-}
-
 test "however benches come, go and freeze, they never overlap, lose a result or blame wrongly" (
   culprit: Culprit,
   kinds: [Kind; 7],
@@ -944,95 +1033,6 @@ test "however benches come, go and freeze, they never overlap, lose a result or 
   })
 }
 
-// How one test goes, on a bench that has a time limit.
-table Turn | outcome: Outcome | exit_code: u8 | takes: Duration {
-  passing  | :passed          | 0             | 0s
-  failing  | :failed          | 1             | 0s
-  skipping | :untestable      | 125           | 0s
-  crashing | :test_crashed    | 139           | 0s
-  hanging  | :timed_out       | 0             | 1h
-}
-
-fn Turn.behavior(self) -> Behavior { Behavior { takes: @takes, exit_code: @exit_code } }
-
-// A bench joins, and its tests go like this. After the last of them, its camera is unplugged.
-data Shift { member: Member, has_suspect: Bool, turns: List<Turn> }
-type Shifts = List<Shift> where it.size <= 4
-type LastBuild = Int where 2 <= it <= 40
-
-// The builds before `last` where the bench has a result that counts, and another has the opposite.
-fn disputed_by(bench: Str, last: Str, kept: [(Text, Attempt)]) -> List<Text> {
-  var found = List<Text>()
-  for (build, ours) in kept {
-    if build == "0" or build == last or ours.bench != bench or ours.is_struck { continue }
-    for (other, theirs) in kept {
-      if other != build or theirs.bench == bench or theirs.is_struck { continue }
-      if (ours.outcome, theirs.outcome) is (:passed, :failed) | (:failed, :passed) {
-        found.push(build)
-      }
-    }
-  }
-
-  found
-}
-
-// Adds a shift's attempts to `kept`, and returns the error that its bench has to leave with, if
-// any.
-fn follow_shift(
-  shift: Shift,
-  last: Str,
-  tested: [Text],
-  edit kept: List<(Text, Attempt)>,
-) -> Text? {
-  bench = shift.member.name
-  var in_a_row = 0, has_result = false, parting: Text? = none
-  var vetting = List<Text>(), covered = List<Text>(), may_be_struck = false
-  if kept.any(((_, attempt)) => attempt.bench == bench and attempt.is_struck) {
-    vetting = ["0", last]
-  }
-
-  for index, build in tested {
-    expect parting is none
-    disputed = disputed_by(bench, last, kept)
-    if disputed.any(name => not covered.has(name)) {
-      vetting = ["0", last]
-      covered = disputed
-      may_be_struck = true
-    }
-
-    is_vetting = not vetting.is_empty()
-    if is_vetting {
-      expect build == vetting.remove(0)
-    } else {
-      expect (build == "0") == (in_a_row == 3) and build != last
-    }
-
-    outcome = shift.turns.get(index)?.outcome else Outcome.untestable
-    if build == "0" and outcome is not :passed { parting = seems_broken }
-    if build == last and outcome is not :failed { parting = cannot_see }
-    if parting is not none and not is_vetting {
-      three = kept.split_off(kept.size - 3)
-      if has_result {
-        kept.append(three.filter(((_, attempt)) => attempt.outcome is not :untestable))
-      }
-    }
-
-    kept.push((build, Attempt { bench, outcome }))
-    in_a_row = if outcome is :passed | :failed { 0 } else { in_a_row + 1 }
-    if outcome is :passed | :failed {
-      has_result = true
-      if parting is not none and is_vetting and may_be_struck {
-        parting = if build == "0" { struck_as_broken } else { struck_as_blind }
-        for edit entry in kept {
-          if entry.1.bench == bench { entry.1.is_struck = true }
-        }
-      }
-    }
-  }
-
-  parting
-}
-
 test "whenever a bench breaks, it finds out after three attempts, and takes back just what it should" (
   last: LastBuild,
   confirms: Bool,
@@ -1062,8 +1062,6 @@ test "whenever a bench breaks, it finds out after three attempts, and takes back
   })
 }
 
-type Outcomes = List<Outcome> where it.size <= 5
-
 test "whatever the results, work gives its answer with just the doubts that report does" (
   outcomes: [Outcomes; 6],
   confirms: Bool,
@@ -1092,9 +1090,6 @@ test "whatever the results, work gives its answer with just the doubts that repo
       == if doubts.is_empty() { lines[0] } else { lines[0] + "\n" + doubts.join("") }
   })
 }
-
-const cannot_see =
-  "hunt: this bench can't see the fault, since it doesn't fail the build that's known to be bad\n"
 
 test "with --vet, a bench that always passes is sent away, and its pass is set aside"
     with scenarios {
@@ -1215,12 +1210,6 @@ test "with --confirm too, a retest is left to a bench that's still being vetted"
   })
 }
 
-// The program wrote this before it had vetting or strikes.
-const older_hunt = `{"builds":[{"name":"b0","attempts":[]},`
-  + `{"name":"b1","attempts":[{"bench":"a","outcome":"failed"}]},{"name":"b2","attempts":[]},`
-  + `{"name":"b3","attempts":[]}],"confirms":true,"benches":["a","b"],"claims":{`
-  + `"a":{"build":1,"since":"2027-01-01T00:00:00Z"},"b":{"build":0,"since":"2027-01-01T00:00:00Z"}}}`
-
 test "an older hunt opens, vets nobody, and gains no field that an older program would refuse"
     with scenarios {
   with_hunt(() => {
@@ -1234,8 +1223,6 @@ test "an older hunt opens, vets nobody, and gains no field that an older program
     expect bench.wait_for_exit(1m) == 0 and tested_by("c") == "b1"
   })
 }
-
-fn struck(what: Str) -> CommandResult { CommandResult { stdout: "Struck {what}.\n" } }
 
 test "a strike reopens the hunt, and the mended bench is vetted when it comes back" with scenarios {
   with_hunt(builds: numbered(1, 9), () => {
@@ -1337,8 +1324,6 @@ test "two strikes at once take turns" with scenarios {
   })
 }
 
-const was_struck = "hunt: this bench was struck from the hunt\n"
-
 test "a struck bench stops its test with the usual grace, and keeps its build until then"
     with scenarios {
   with_hunt(() => {
@@ -1437,15 +1422,6 @@ test "a bench that's struck just as it finishes gives an answer just if it had l
     expect dead.stdout().is_empty() == was_at_work
     expect run_command("report cam").exit_code == 5
   })
-}
-
-type Mishap = join | kill | freeze | retry | strike
-type Mishaps = List<(Member, Mishap, Seconds)> where it.size <= 8
-
-// Every attempt that's saved, with its build.
-fn saved_attempts() -> List<(Text, Attempt)> {
-  saved_hunt().builds
-    .flat_map(build => build.attempts.map(attempt => (copy build.name[..], attempt)))
 }
 
 // Bench a gives any results between the first build and the last, so vetting doesn't catch it.
@@ -1707,8 +1683,6 @@ test "a suspect is refused if the hunt is replaced while its bench waits for its
   })
 }
 
-type Position = Int where 0 <= it <= 8
-
 test "whatever the benches suspect, right results give the same answer as with no suspicion" (
   culprit: Culprit,
   kinds: [Kind; 7],
@@ -1739,23 +1713,6 @@ test "an option after the test's program is the test's" with scenarios {
   })
 }
 
-table Word  | text: Str {
-  name      | "--name"
-  joined    | "--name=cam2"
-  timeout   | "--timeout"
-  suspect   | "--suspect"
-  help      | "--help"
-  letter    | "-h"
-  unknown   | "--quick"
-  separator | "--"
-  dash      | "-"
-  time      | "1s"
-  empty     | ""
-  phrase    | "two words"
-}
-
-type Words = List<Word> where it.size <= 5
-
 test "wherever the bench's options are, they're its own, and all after the program is the test's" (
   is_before_folder: [Bool; 3],
   has_separator: Bool,
@@ -1772,7 +1729,7 @@ test "wherever the bench's options are, they're its own, and all after the progr
   with_hunt(() => {
     expect run_command("work {before} cam {after} camera-test {quoted}").stdout == found_b5
     expect Exec.calls[0] == ["camera-test"] + arguments + ["b5"]
-    expect Lab.started == ["a b5", "a b4"]
+    expect tested_by("a") == "b5 b4"
   })
 }
 
@@ -1801,13 +1758,6 @@ test "a mistake in the bench's options isn't blamed on the test's" with scenario
   })
 }
 
-const was_replaced =
-  "hunt: this bench is no longer in the hunt. Its lock was lost, or the hunt was replaced\n"
-
-fn copy_of_hunt() -> Text {
-  read_file("cam/hunt.json") else panic("the hunt has started")
-}
-
 test "a bench records nothing if a copy of the hunt gives it another build" with scenarios {
   with_hunt(builds: numbered(1, 9), () => {
     Lab.first_bad = "6"
@@ -1821,8 +1771,6 @@ test "a bench records nothing if a copy of the hunt gives it another build" with
     expect saved_attempts() == [] and saved_hunt().claims.is_empty()
   })
 }
-
-type Tenths = Int where 0 <= it <= 50
 
 test "whenever a copy of the hunt is made and put back, each result is for the build tested" (
   culprit: Culprit,
@@ -1940,11 +1888,6 @@ test "a signal that comes as a result is being saved neither loses it nor double
   })
 }
 
-// The builds whose tests the bench has started, in order, as in "b4 b6 b5".
-fn tested_by(bench: Str) -> Text {
-  Lab.started.filter_map(line => line.strip_prefix("{bench} ")).join(" ")
-}
-
 test "with --confirm, a dead bench doesn't make a sound one walk through the builds"
     with scenarios {
   with_hunt(builds: numbered(100, 500), confirms: true, () => {
@@ -1958,38 +1901,6 @@ test "with --confirm, a dead bench doesn't make a sound one walk through the bui
     expect good.stdout() == "The first bad build is 200. The last good one is 199.\n"
     expect dead.exit_code() == 1 and dead.stderr().contains("was struck")
   })
-}
-
-// A bench that's `unreliable` is right about the first build and the last, so vetting can't tell.
-type Health = sound | dead | blind | unreliable(is_wrong: [Bool; 7])
-
-fn set_health(bench: Str, health: Health, takes: Duration, culprit: Culprit) {
-  for build in 0..=8 {
-    is_failure = match health {
-      :dead => true
-      :blind => false
-      :unreliable(is_wrong) if 1 <= build <= 7 and is_wrong[build - 1] => build < culprit
-      :sound | :unreliable(_) => build >= culprit
-    }
-
-    Lab.quirks["{bench} b{build}"] = Behavior { takes, exit_code: if is_failure { 1 } else { 0 } }
-  }
-}
-
-// Each build that the bench disagrees on, with each bench that it disagrees with there.
-fn quarrels(hunt: Hunt, bench: Str) -> List<(Int, Text)> {
-  var found = List<(Int, Text)>()
-  for build in 1..8 {
-    attempts = hunt.builds[build].counted()
-    for pass in attempts.filter(attempt => attempt.outcome is :passed) {
-      for failure in attempts.filter(attempt => attempt.outcome is :failed) {
-        if pass.bench == bench and failure.bench != bench { found.push((build, failure.bench)) }
-        if failure.bench == bench and pass.bench != bench { found.push((build, pass.bench)) }
-      }
-    }
-  }
-
-  found
 }
 
 test "whatever is wrong with the benches, one that disagrees is vetted before it goes on" (
@@ -2050,14 +1961,6 @@ test "whatever is wrong with the benches, one that disagrees is vetted before it
   })
 }
 
-const struck_for_disagreeing =
-  "hunt: this bench was struck from the hunt. It disagreed with another"
-
-const struck_as_broken =
-  "{struck_for_disagreeing}, and seems broken, since it fails the build that's known to work\n"
-
-const struck_as_blind = "{struck_for_disagreeing}, and can't see the fault, since it passes the build that's known to be bad\n"
-
 test "a hunt outlasts a mistyped command, a camera that breaks and a dead bench" with scenarios {
   with_hunt(builds: numbered(1, 9), confirms: true, () => {
     Lab.quirks["left"] = Behavior { exit_code: 127 }
@@ -2091,16 +1994,6 @@ test "a hunt outlasts a mistyped command, a camera that breaks and a dead bench"
     expect run_command("work cam --name right camera-test --name cam2").stdout
       == "The first bad build is 7. The last good one is 6.\n"
   })
-}
-
-// Gives a build that has no attempts a pass by one bench and a failure by another.
-fn plant_tie(build: Str, passed_on: Str, failed_on: Str) {
-  row = "\"name\":\"{build}\",\"attempts\":"
-  attempts = json.encode([
-    Attempt { bench: passed_on, outcome: :passed },
-    Attempt { bench: failed_on, outcome: :failed },
-  ])
-  write_file("cam/hunt.json", copy_of_hunt().replace("{row}[]", "{row}{attempts}"))
 }
 
 test "a run that joins in disagreement is vetted once, and is struck just for a wrong result"
