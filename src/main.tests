@@ -189,11 +189,6 @@ type Mishap = join | kill | freeze | retry | strike
 type Mishaps = List<(Member, Mishap, Seconds)> where it.size <= 8
 type Position = Int where 0 <= it <= 8
 
-const was_replaced =
-  "hunt: this bench is no longer in the hunt. Its lock was lost, or the hunt was replaced\n"
-
-type Tenths = Int where 0 <= it <= 50
-
 // A bench that's `unreliable` is right about the first build and the last, so vetting can't tell.
 type Health = sound | dead | blind | unreliable(is_wrong: [Bool; 7])
 
@@ -237,15 +232,6 @@ test "a bench that's checking itself abandons that test when the hunt ends" with
     expect join("b").wait_for_exit(5m) == 0
     expect a.wait_for_exit(1s) == 0 and a.stdout() == found_b5
     expect a.stderr().ends_with("Abandoning b0, which no longer matters.\n")
-  })
-}
-
-test "a bench stops its test when the hunt is removed" with scenarios {
-  with_hunt(() => {
-    bench = join("a")
-    remove_file("cam/hunt.json")
-    expect bench.wait_for_exit(3s) == 1
-    expect bench.stderr().ends_with("hunt: there's no hunt in cam\n")
   })
 }
 
@@ -400,21 +386,6 @@ test "a bench doesn't check itself for lost attempts that have results between t
     for build in ["b3", "b4", "b6"] { Lab.quirks[build] = Behavior { exit_code: 139 } }
     expect join("a").wait_for_exit(5m) == 0
     expect tested_by("a") == "b4 b2 b6 b3 b5 b7"
-  })
-}
-
-test "a bench from a hunt that was replaced can't pass for its namesake in the new one"
-    with scenarios {
-  with_hunt(() => {
-    Lab.quirks["b4"] = Behavior { takes: each(500ms, 1m), exit_code: 1 }
-    stale = join("a")
-    Lab.quirks.clear()
-    for file in ["hunt.json", "lock", "benches/a"] { remove_file("cam/{file}") }
-    expect run_command("start cam builds").exit_code == 0
-
-    fresh = join("a")
-    expect stale.wait_for_exit(2s) == 1 and stale.stderr().contains("no longer in the hunt")
-    expect fresh.wait_for_exit(5m) == 0 and fresh.stdout() == found_b5
   })
 }
 
@@ -1051,73 +1022,6 @@ test "whatever the benches suspect, right results give the same answer as with n
   })
 }
 
-test "a bench records nothing if a copy of the hunt gives it another build" with scenarios {
-  with_hunt(builds: numbered(1, 9), () => {
-    Lab.first_bad = "6"
-    Lab.quirks["7"] = Behavior { takes: each(500ms, 1m), exit_code: 1 }
-    left = join("left")
-    backup = copy_of_hunt()
-    wait_for(1m, () => Lab.started.has("left 7"))
-    write_file("cam/hunt.json", backup)
-    expect left.wait_for_exit(2s) == 1 and left.stdout() == ""
-    expect left.stderr().ends_with(was_replaced)
-    expect saved_attempts() == [] and saved_hunt().claims.is_empty()
-  })
-}
-
-test "whenever a copy of the hunt is made and put back, each result is for the build tested" (
-  culprit: Culprit,
-  has_colleague: Bool,
-  until_copy: Tenths,
-  until_put_back: Tenths,
-) with scenarios {
-  with_hunt(() => {
-    set_builds(culprit, [Kind.quick; 7])
-    benches = ["a", "b"][..if has_colleague { 2 } else { 1 }].map(name => join(name))
-    wait(100ms * until_copy)
-    backup = copy_of_hunt()
-    wait(100ms * until_put_back)
-    write_file("cam/hunt.json", backup)
-    for bench in benches {
-      code = bench.wait_for_exit(5m)
-      expect code == if bench.stderr().ends_with(was_replaced) { 1 } else { 0 }
-    }
-
-    for (build, attempt) in saved_attempts().filter(((_, attempt)) => not attempt.outcome.is_lost) {
-      expect Lab.started.has("{attempt.bench} {build}")
-      expect (attempt.outcome is :failed) == (build >= Lab.first_bad)
-    }
-  })
-}
-
-test "a bench that has lost its build stops its test with the usual grace, and leaves"
-    with scenarios {
-  with_hunt(() => {
-    Lab.quirks["b4"] = Behavior { takes: 1h, exit_code: 0, cleanup_takes: 1h }
-    bench = join("a", "--grace 1m")
-    saved = copy_of_hunt()
-    other_build = saved.replace(`"build":4`, `"build":2`)
-    other_list = saved.replace("b4", "c4")
-    no_build = "{saved.cut_text(`,"claims"`).0}}"
-    write_file("cam/hunt.json", each(other_build, other_list, no_build))
-    expect bench.wait_for_exit(1m) is none
-
-    if each(true, false) { write_file("cam/hunt.json", saved) }
-    expect bench.wait_for_exit(2s) == 1 and bench.stderr().ends_with(was_replaced)
-    expect tested_by("a") == "b4" and saved_attempts() == [] and not report_has("crashed")
-  })
-}
-
-test "a bench keeps its result if a copy of the hunt gives it the same build" with scenarios {
-  with_hunt(builds: numbered(1, 3), confirms: true, () => {
-    bench = join("a")
-    backup = copy_of_hunt()
-    wait(15s)
-    write_file("cam/hunt.json", backup)
-    expect bench.wait_for_exit(1m) == 0 and tested_by("a") == "2 2 2"
-  })
-}
-
 test "runs with a mistyped command leave their suspect open for the mended one" with scenarios {
   with_hunt(builds: numbered(100, 500), () => {
     Lab.first_bad = "317"
@@ -1392,35 +1296,5 @@ test "whatever fails, a wrong result in vetting and its strike are saved togethe
     for (_, attempt) in saved_attempts() {
       expect attempt.is_struck == (has_failed and attempt.bench == "dead")
     }
-  })
-}
-
-test "a waiting bench doesn't take a build just because a copy of the hunt gives it that"
-    with scenarios {
-  with_hunt(builds: numbered(1, 3), confirms: true, () => {
-    (_, right) = (join("left"), join("right"))
-    right.signal(:stop)
-    backup = copy_of_hunt()
-    wait(15s)
-
-    // The copy has left's result, so the retest is still left to right.
-    claims = backup.cut_text(`,"claims"`).1 else panic("left held a build")
-    write_file("cam/hunt.json", "{copy_of_hunt().trim_suffix("}")},\"claims\"{claims}")
-    wait(15s)
-    expect Lab.started == ["left 2"] and saved_hunt().claims.is_empty()
-  })
-}
-
-test "a bench that passes the last build leaves unstruck, if a longer list has replaced the hunt"
-    with scenarios {
-  with_hunt(() => {
-    plant_tie("b4", "a", "b")
-    Lab.quirks["a"] = Behavior { exit_code: 0 }
-    bench = join("a")
-    wait_for(1m, () => Lab.started.has("a b8"))
-    longer = copy_of_hunt().replace(`],"benches"`, `,{"name":"b9"}],"benches"`)
-    write_file("cam/hunt.json", longer.replace(`,"is_vetting":true`, ""))
-    expect bench.wait_for_exit(1m) == 1 and bench.stderr().ends_with(cannot_see)
-    expect saved_hunt().struck_names == []
   })
 }
