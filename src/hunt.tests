@@ -1,67 +1,57 @@
 import sim
-
-// A hunt whose builds are named for their positions, from 0 to `last`.
-fn hunt_to(last: Int, benches: [BenchName], confirms: Bool = false) -> Hunt {
-  var hunt = Hunt.new(List.filled_by(last + 1, build => BuildName("{build}")), confirms)
-  for bench in benches { hunt.join(bench) }
-  hunt
-}
-
-fn Hunt.next(edit self, bench: BenchName, suspect: Size? = none) -> Size? {
-  @claim_next(bench, Moment.epoch(), suspect)
-}
+import ./moves { Member, Move, after_moves, hunt_to, next, play }
 
 test "each bench splits the largest stretch that the others have left" {
   var hunt = hunt_to(100, ["a", "b", "c", "d"])
-  expect hunt.next("a") == 50
-  expect hunt.next("b") == 25
-  expect hunt.next("c") == 75
+  expect next(edit hunt, "a") == 50
+  expect next(edit hunt, "b") == 25
+  expect next(edit hunt, "c") == 75
   hunt.finish("a", :passed)
-  expect hunt.next("a") == 62
-  expect hunt.next("d") == 87
+  expect next(edit hunt, "a") == 62
+  expect next(edit hunt, "d") == 87
 }
 
 test "a bench waits while the only build is another's, and gets it if that one leaves" {
   var hunt = hunt_to(2, ["a", "b"])
-  expect hunt.next("a") == 1
-  expect hunt.next("b") is none
+  expect next(edit hunt, "a") == 1
+  expect next(edit hunt, "b") is none
   hunt.leave("a")
-  expect hunt.next("b") == 1
+  expect next(edit hunt, "b") == 1
 }
 
 test "the choice after an untestable build is far from it" {
   var hunt = hunt_to(100, ["a"])
-  expect hunt.next("a") == 50
+  expect next(edit hunt, "a") == 50
   hunt.finish("a", :untestable)
-  expect hunt.next("a") == 25
+  expect next(edit hunt, "a") == 25
 }
 
 test "a contradiction is retested first, each side by the other bench" {
   var hunt = hunt_to(100, ["a", "b"])
-  expect hunt.next("a") == 50 and hunt.next("b") == 25
+  expect next(edit hunt, "a") == 50 and next(edit hunt, "b") == 25
   hunt.finish("b", :failed)
   hunt.finish("a", :passed)
-  expect hunt.next("a") == 25 and hunt.next("b") == 50
+  expect next(edit hunt, "a") == 25 and next(edit hunt, "b") == 50
 
   // The two benches disagree about 25, and either may break the tie.
   hunt.finish("a", :passed)
   hunt.finish("b", :passed)
-  expect hunt.next("a") == 25 and hunt.next("b") == 75
+  expect next(edit hunt, "a") == 25 and next(edit hunt, "b") == 75
 }
 
 test "a bench goes back to a build that it lost only when no other can try" {
   var hunt = hunt_to(2, ["a", "b"])
-  expect hunt.next("a") == 1
+  expect next(edit hunt, "a") == 1
   hunt.finish("a", :timed_out)
-  expect hunt.next("a") is none
+  expect next(edit hunt, "a") is none
   hunt.leave("b")
-  expect hunt.next("a") == 1
+  expect next(edit hunt, "a") == 1
 }
 
 test "one bench takes no more tests than a plain bisection" {
   culprit = each(1..=256)
   var hunt = hunt_to(256, ["a"]), tests = 0
-  while hunt.next("a") is some(build) {
+  while next(edit hunt, "a") is some(build) {
     hunt.finish("a", if build < culprit { :passed } else { :failed })
     tests += 1
   }
@@ -70,51 +60,39 @@ test "one bench takes no more tests than a plain bisection" {
   expect tests == 8
 }
 
-type Member = a | b | c
-type Move = take_build(Member) | report(Member, Outcome) | rejoin(Member)
-
 test "after any moves and any results, the benches can bring the hunt to an end" (
   moves: List<Move>,
   confirms: Bool,
 ) {
-  var hunt = hunt_to(8, ["a", "b", "c"], confirms)
-  for move in moves {
-    match move {
-      :take_build(bench) => if not hunt.claims.has(bench.name) { _ = hunt.next(bench.name) }
-      :report(bench, outcome) => hunt.finish(bench.name, outcome)
-      :rejoin(bench) => {
-        hunt.leave(bench.name)
-        hunt.join(bench.name)
-      }
-    }
+  var hunt = after_moves(8, moves, confirms)
+  for member in Member.all {
+    if hunt.is_struck(member.name) { play(edit hunt, :rejoin(member)) }
   }
 
-  // No build takes more than five attempts, and each round makes at least one.
+  // No build takes more than five attempts that count, and each round makes at least one.
   for _ in 0..7 * 5 {
-    for bench in Member.all {
-      if hunt.claims.has(bench.name) or hunt.next(bench.name) is not none {
-        hunt.finish(bench.name, sim.one_of(Outcome.all))
-      }
+    for member in Member.all {
+      play(edit hunt, :test_build(member, sim.one_of(Outcome.all)))
     }
   }
 
   expect hunt.conclusion() is not none
-  expect hunt.builds.all(build => build.attempts.size <= 5)
+  expect hunt.builds.all(build => build.attempts.count(attempt => not attempt.is_struck) <= 5)
 }
 
 test "a retry keeps every pass and failure" {
   var hunt = hunt_to(3, ["a", "b"])
-  expect hunt.next("a") == 1 and hunt.next("b") == 2
+  expect next(edit hunt, "a") == 1 and next(edit hunt, "b") == 2
   hunt.finish("a", :failed)
   hunt.finish("b", :passed)
-  expect hunt.next("b") == 1
+  expect next(edit hunt, "b") == 1
   hunt.finish("b", :untestable)
 
   expect hunt.retry_untestable() == 1
   expect hunt.standings() == [:good, :failed, :passed, :bad]
 
   // Now it's the pass that can't be confirmed.
-  expect hunt.next("a") == 2
+  expect next(edit hunt, "a") == 2
   hunt.finish("a", :untestable)
   expect hunt.retry_untestable() == 1
   expect hunt.builds[2].attempts == [Attempt { bench: "b", outcome: :passed }]
@@ -125,7 +103,7 @@ test "benches take turns to check themselves, and can't change the first build's
   for bench in ["a", "b"] { hunt.claim_for_check(bench, Moment.epoch()) }
   expect hunt.is_waiting_for("a") and not hunt.claims.has("b")
   hunt.finish("a", :failed)
-  expect hunt.standings()[0] == :good and hunt.next("b") == 2
+  expect hunt.standings()[0] == :good and next(edit hunt, "b") == 2
 }
 
 test "any number of benches are vetted on one build, even while another checks itself" {
@@ -143,13 +121,13 @@ test "any number of benches are vetted on one build, even while another checks i
 
 test "a struck attempt of any kind counts for nothing, and its bench hasn't tried the build" {
   var hunt = hunt_to(2, ["a", "b"], confirms: true)
-  expect hunt.next("a") == 1
+  expect next(edit hunt, "a") == 1
   hunt.finish("a", each(Outcome.all))
   hunt.leave("a")
   expect hunt.strike("a") == 1
   hunt.join("a")
   expect hunt.standings()[1] == :untested and hunt.first_left_to("b") is none
-  expect hunt.next("a") == 1
+  expect next(edit hunt, "a") == 1
   hunt.finish("a", :failed)
   expect hunt.standings()[1] == :failed
 }
@@ -159,7 +137,7 @@ test "a struck crash isn't one of a build's three, and a retry leaves it" {
   for bench in ["a", "b", "c", "d"] {
     if bench == "d" { expect hunt.strike("b") == 1 and hunt.conclusion() is none }
     hunt.join(bench)
-    expect hunt.next(bench) == 1
+    expect next(edit hunt, bench) == 1
     hunt.remove_crashed(bench)
   }
 
@@ -170,29 +148,29 @@ test "a struck crash isn't one of a build's three, and a retry leaves it" {
 
 test "a bench gets its suspect, unless another holds it or it can't narrow the search" {
   var hunt = hunt_to(100, ["a", "b"])
-  expect hunt.next("a", suspect: 20) == 20
-  expect hunt.next("b", suspect: 20) == 60
+  expect next(edit hunt, "a", suspect: 20) == 20
+  expect next(edit hunt, "b", suspect: 20) == 60
   hunt.finish("a", :passed)
   hunt.finish("b", :failed)
-  expect hunt.next("a", suspect: 30) == 30
+  expect next(edit hunt, "a", suspect: 30) == 30
   hunt.finish("a", :untestable)
-  expect hunt.next("b", suspect: each(0, 10, 20, 30, 60, 70, 100)) == 45
+  expect next(edit hunt, "b", suspect: each(0, 10, 20, 30, 60, 70, 100)) == 45
 }
 
 test "a retest comes before a suspect" {
   var hunt = hunt_to(100, ["a", "b"])
-  expect hunt.next("a") == 50 and hunt.next("b") == 25
+  expect next(edit hunt, "a") == 50 and next(edit hunt, "b") == 25
   hunt.finish("b", :failed)
   hunt.finish("a", :passed)
-  expect hunt.next("a", suspect: 7) == 25
+  expect next(edit hunt, "a", suspect: 7) == 25
 }
 
 test "a bench goes back to a suspect that it lost only when no other can try" {
   var hunt = hunt_to(100, ["a", "b"])
-  expect hunt.next("a", suspect: 20) == 20
+  expect next(edit hunt, "a", suspect: 20) == 20
   hunt.join("a")  // This records its crash.
-  expect hunt.next("a", suspect: 20) == 60
+  expect next(edit hunt, "a", suspect: 20) == 60
   hunt.release("a")
   hunt.leave("b")
-  expect hunt.next("a", suspect: 20) == 20
+  expect next(edit hunt, "a", suspect: 20) == 20
 }

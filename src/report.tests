@@ -1,22 +1,18 @@
 import json
+import ./moves { Move, after_moves, hunt_to, next, turn }
 
 // Plays these turns among the builds b0 to b4. In each, a bench takes the next build and reports.
 fn after(turns: [(BenchName, Outcome)]) -> Hunt {
-  var hunt = Hunt.new(["b0", "b1", "b2", "b3", "b4"])
-  for (bench, outcome) in turns { hunt.turn(bench, outcome) }
+  var hunt = hunt_to(4, [])
+  for (bench, outcome) in turns { turn(edit hunt, bench, outcome) }
   hunt
-}
-
-fn Hunt.turn(edit self, bench: BenchName, outcome: Outcome) {
-  expect @claim_next(bench, Moment.epoch()) is not none
-  @finish(bench, outcome)
 }
 
 // Here b1 fails while b2 passes.
 fn contradicted() -> Hunt {
   var hunt = after([])
-  _ = hunt.claim_next("a", Moment.epoch())
-  hunt.turn("b", :failed)
+  _ = next(edit hunt, "a")
+  turn(edit hunt, "b", :failed)
   hunt.finish("a", :passed)
   hunt
 }
@@ -43,7 +39,7 @@ test "a hunt in progress shows its contradiction, and what each bench is doing" 
   var hunt = contradicted()
   hunt.join("a")
   hunt.join("b")
-  _ = hunt.claim_next("a", Moment.epoch())
+  _ = next(edit hunt, "a")
   expect full(hunt) == """
     Still searching. So far b0 passes and b1 fails, with 0 builds between.
 
@@ -69,22 +65,22 @@ test "a range of several builds is given whole" {
 
 test "a build that passed and failed is shown as disputed" {
   var hunt = contradicted()
-  hunt.turn("c", :passed)
+  turn(edit hunt, "c", :passed)
   expect doubts(hunt) == "Contradiction: b1 failed, but the later b2 passed.\n"
   expect results(hunt).contains("b1     disputed  failed on b, passed on c\n")
 
-  var alone = Hunt.new(["b0", "b1", "b2"], confirms: true)
-  alone.turn("a", :passed)
-  alone.turn("b", :failed)
+  var alone = hunt_to(2, [], confirms: true)
+  turn(edit alone, "a", :passed)
+  turn(edit alone, "b", :failed)
   expect doubts(alone) == "Contradiction: b1 both passed and failed.\n"
 }
 
 test "every result that was outvoted, or couldn't be confirmed, is shown" {
   (first, opposite) = each((Outcome.passed, Outcome.failed), (Outcome.failed, Outcome.passed))
-  var hunt = Hunt.new(["b0", "b1", "b2"], confirms: true)
-  hunt.turn("a", first)
+  var hunt = hunt_to(2, [], confirms: true)
+  turn(edit hunt, "a", first)
   for outcome in each([opposite, opposite][..], [Outcome.untestable][..]) {
-    hunt.turn("b", outcome)
+    turn(edit hunt, "b", outcome)
   }
 
   expect doubts(hunt) == "Set aside: b1 {first.name} on a, but that wasn't confirmed.\n"
@@ -92,44 +88,18 @@ test "every result that was outvoted, or couldn't be confirmed, is shown" {
 
 test "a contradiction that was settled is still shown" {
   var hunt = contradicted()
-  for bench in ["c", "d"] { hunt.turn(bench, :passed) }
+  for bench in ["c", "d"] { turn(edit hunt, bench, :passed) }
   expect doubts(hunt) == "Set aside: b1 failed on b, but that wasn't confirmed.\n"
 }
 
 test "a contradiction that stands blames no build" {
   var hunt = contradicted()
-  hunt.turn("c", :failed)
-  hunt.turn("c", :passed)
+  turn(edit hunt, "c", :failed)
+  turn(edit hunt, "c", :passed)
   expect headline(hunt)
     == "No build is blamed, because the results contradict each other even after retests. "
       + "The earliest failure is b1, and the last pass before it is b0."
   expect doubts(hunt) == "Contradiction: b1 failed, but the later b2 passed.\n"
-}
-
-type Member = a | b | c
-type Move = take_build(Member) | test_build(Member, Outcome) | leave(Member) | strike(Member)
-
-fn after_moves(moves: [Move], confirms: Bool) -> Hunt {
-  var hunt = Hunt.new(["b0", "b1", "b2", "b3", "b4"], confirms)
-  for member in Member.all { hunt.join(member.name) }
-  for move in moves {
-    match move {
-      :take_build(member) => hunt.take_build(member.name)
-      :test_build(member, outcome) => {
-        hunt.take_build(member.name)
-        hunt.finish(member.name, outcome)
-      }
-      :leave(member) => hunt.leave(member.name)
-      :strike(member) => _ = hunt.strike(member.name) catch _ { 0 }  // It may be unknown.
-    }
-  }
-
-  hunt
-}
-
-fn Hunt.take_build(edit self, bench: BenchName) {
-  if not @benches.has(bench) { @join(bench) }
-  if not @claims.has(bench) and not @is_struck(bench) { _ = @claim_next(bench, Moment.epoch()) }
 }
 
 fn expected_idle_row(hunt: Hunt, bench: BenchName) -> Text {
@@ -152,14 +122,14 @@ test "after any moves, an idle bench's row names the earliest build that's left 
   confirms: Bool,
 ) {
   for done in 0..=moves.size {
-    hunt = after_moves(moves[..done], confirms)
+    hunt = after_moves(4, moves[..done], confirms)
     rows = full(hunt).lines().map(line => copy line)
     for bench in hunt.benches.filter(name => not hunt.claims.has(name)) {
       expect rows.has(expected_idle_row(hunt, bench))
 
       // If a bench has to wait though nobody is testing, the report says which it's waiting for.
-      var next = copy hunt
-      is_held_up = hunt.conclusion() is none and next.claim_next(bench, Moment.epoch()) is none
+      var trial = copy hunt
+      is_held_up = hunt.conclusion() is none and next(edit trial, bench) is none
       if is_held_up and hunt.claims.is_empty() and not hunt.is_struck(bench) {
         expect rows.any(row => row.ends_with("left to it") and not row.starts_with(bench))
       }
@@ -170,7 +140,7 @@ test "after any moves, an idle bench's row names the earliest build that's left 
 test "a struck result is no contradiction, and isn't set aside" {
   var hunt = contradicted()
   if each(true, false) {
-    for bench in ["c", "d"] { hunt.turn(bench, :passed) }
+    for bench in ["c", "d"] { turn(edit hunt, bench, :passed) }
   }
 
   expect doubts(hunt) != ""
@@ -197,11 +167,11 @@ test "after any moves, the answer and each bench's next build are as if nothing 
   confirms: Bool,
 ) {
   for done in 0..=moves.size {
-    var hunt = after_moves(moves[..done], confirms)
+    var hunt = after_moves(4, moves[..done], confirms)
     var plain = without_struck(hunt)
     expect answer(hunt) == answer(plain)
     for bench in plain.benches.filter(name => not plain.claims.has(name)) {
-      expect hunt.claim_next(bench, Moment.epoch()) == plain.claim_next(bench, Moment.epoch())
+      expect next(edit hunt, bench) == next(edit plain, bench)
     }
 
     expect hunt.retry_untestable() == plain.retry_untestable()
