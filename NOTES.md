@@ -59,8 +59,6 @@ README.md explains "run", "attempt", "result", "check" and "vetting", and gives 
   nor starts the count again.
 - A failed check is recorded, and its attempts are removed, in one step. A check removes nothing if
   it's abandoned or interrupted, if its bench crashes, or if its command can't be started.
-- By rule 9, a build that breaks the camera in a run's first test is handed out again. After a result
-  the crashes stay, since a build may be to blame, and they can leave a range until `retry`.
 
 ### Vetting
 - A disagreement is over a build between the first and the last, and between two results that aren't

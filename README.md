@@ -7,10 +7,9 @@ Benches can join and leave at any time. There's no server, only a shared folder.
 
 ## Try it
 
-Run this from the project's top. Two benches search builds 100 to 500, with a test that fails from
-317 on.
+`stet build` writes the program to tmp/main. After that, run these lines from the project's top. Two
+benches search builds 100 to 500, with a test that fails from 317 on.
 
-    stet build > /dev/null 2>&1
     cd tmp && cp main hunt
     seq 100 500 | ./hunt start cam -
     ./hunt work cam --name left -- sh -c 'sleep 1; [ $HUNT_BUILD -lt 317 ]' 2> left.log &
@@ -104,6 +103,10 @@ NOTES.md has the exact rules.
 - A hunt may end on a broken bench's crashes or 125s before that bench has finished its check, as when
   only a few builds were left, or when it crashes on all three retests of a sound bench's result. Mend
   the bench, run `retry`, and start `work` again.
+- Such attempts can also stay behind, and leave a range until `retry`. A run that's stopped before its
+  check has ended leaves up to three. One that had a result keeps its crashes even if its check fails,
+  since a build may have broken its camera. One that had none takes them back, so a build that breaks
+  the camera in a run's first test is handed out again.
 - A strike can't be taken back.
 
 **When a hunt stands still**
@@ -148,7 +151,8 @@ every answer.
   or 125, and only for the build that the test was given. A bench's crash never makes a build pass or
   fail.
 - A build passes or fails by most of its results, and it takes two that agree to confirm it. One that
-  isn't confirmed is untestable just if a test said so or three attempts were lost.
+  isn't confirmed is untestable just if a test said so or three attempts were lost, and then it neither
+  passes nor fails. The first and last builds are taken as given.
 - A build is named only if it fails and the one before it passes. A range is given only if it runs
   from a pass to a failure with just untestable builds between. Neither is given while a contradiction
   stands.
@@ -159,13 +163,15 @@ every answer.
   then the order of testing can't change the answer, and so nor can `--suspect`.
 
 **Who tests what**
-- Two benches never hold one build, unless one is being vetted on it. No bench takes away another's
-  build unless that one's lock was found free or missing, or its name has been taken up again.
+- Two benches never hold one build, unless one is being vetted on it. When a bench joins, leaves,
+  crashes, or takes or finishes a build, every other keeps the build that it had.
+- A bench is taken for crashed only if its lock was found free or missing, or its name has been taken
+  up again.
 - A build is handed out only if it could narrow the search, or for a retest, a check or vetting. A
   retest is for just the unconfirmed builds in a contradiction, or with `--confirm` beside the answer.
 - A bench gets the middle of the longest stretch that's free for it, unless vetting, a check, a retest
-  or `--suspect` comes first. A suspicion chooses at most two of a run's tests: the suspect, and the
-  build before it if the suspect fails.
+  or `--suspect` comes first. A suspicion chooses at most two of a run's tests, which are the suspect
+  and, if that fails, the build before it.
 - A test is wanted for just as long as its build needs a test or a retest. A check or vetting is wanted
   until the hunt is over.
 - The benches never all wait for each other. If the hunt isn't over and nobody is testing, there's a
@@ -175,7 +181,7 @@ every answer.
 - A run turns to a check just when it has had three attempts in a row with no result, unless vetting
   comes first. It takes no more builds once it has failed either.
 - With `--vet`, or under a struck name, a run takes no other build until it has been vetted. Nor does
-  one that's tied with another bench, unless it has been vetted since they disagreed.
+  one whose disagreement has left a build's results tied, unless it has been vetted since.
 - A strike marks every attempt under that name, and no other, and every bench keeps its build. A struck
   run gets no new test, and nothing that it still records counts.
 - Apart from `strike`, a bench is struck only for failing the first build or passing the last as it's
