@@ -4,7 +4,7 @@ import ./hunt { End, Hunt, Mark }
 import ./names { BenchName }
 import ./streak { Streak }
 import ./suspicion { Suspicion }
-import ./vetting { Vetting }
+import ./vetting { Vetting, disagrees }
 
 pub type Run {
   pub readonly vetting: Vetting,
@@ -52,6 +52,14 @@ pub fn Run.judge(self, tested: End?, outcome: Outcome) -> Dismissal? {
 // Follows a test that didn't dismiss the run. `hunt` is as it stood when the build was claimed. An
 // abandoned test has no outcome.
 pub fn Run.remember(edit self, hunt: Hunt, bench: BenchName, build: Size, recorded: Outcome?) {
+  // Only a vetting's test of the first build covers a disagreement.
+  claim every over in @vetting.covered {
+    (old @vetting).covered.has(over)
+      or (recorded is not none
+        and (old @vetting).next is some(:first)
+        and disagrees(hunt, bench, over))
+  }
+
   @suspicion = @suspicion.after_test(hunt, build, recorded)
   outcome = recorded else return
   @vetting.advance(hunt, bench)
