@@ -154,6 +154,13 @@ test "a run of builds that hang doesn't drive away a healthy bench" with scenari
 test "two unplugged benches leave, while a third goes on to name the build" with scenarios {
   with_hunt(() => {
     for name in ["n0", "n1"] { Lab.quirks[name] = Behavior { takes: 1s, exit_code: 125 } }
+
+    // The hunt may end on their 125s if the third has a result before they've checked themselves,
+    // which the simulation's delays can put off for over ten seconds.
+    for build in 1..=7 {
+      Lab.quirks["n2 b{build}"] = Behavior { takes: 30s, exit_code: if build < 5 { 0 } else { 1 } }
+    }
+
     results = simulate(
       only: [],
       () => tasks.map_index(3, n => run_command("work cam --name n{n} camera-test")),

@@ -99,6 +99,12 @@ test "benches are vetted at the same time, and the bad ones don't spoil the hunt
   with_hunt(vets: true, () => {
     Lab.quirks["n0"] = Behavior { takes: 0s, exit_code: 1 }
     Lab.quirks["n1"] = Behavior { takes: 0s, exit_code: 0 }
+
+    // These have to overlap, though the simulation's delays can put the two over ten seconds apart.
+    for name in ["n2", "n3"] {
+      Lab.quirks["{name} b8"] = Behavior { takes: 30s, exit_code: 1 }
+    }
+
     results = simulate(
       only: [],
       () => tasks.map_index(4, n => run_command("work cam --name n{n} camera-test")),
