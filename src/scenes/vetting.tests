@@ -102,7 +102,7 @@ test "benches are vetted at the same time, and the bad ones don't spoil the hunt
 
     // These have to overlap, though the simulation's delays can put the two over ten seconds apart.
     for name in ["n2", "n3"] {
-      Lab.quirks["{name} b8"] = Behavior { takes: 30s, exit_code: 1 }
+      Lab.quirks["{name} b8"] = Behavior { takes: 20s, exit_code: 1 }
     }
 
     results = simulate(
